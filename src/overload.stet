@@ -1,0 +1,114 @@
+// Compares a transformer's load with its rating, to find its peak and its sustained overloads.
+import ./load { Load }
+import ./runs { Run, long_runs }
+
+pub type Capacity = Int where it > 0
+
+// One interval's load, and the energy that the transformer is rated to carry in that time.
+pub data Slot { load: Load, capacity: Capacity }
+
+pub type Certainty = confirmed | suspected
+pub data Overload { run: Run, certainty: Certainty }
+
+// Current heats a transformer whichever way it flows.
+fn Slot.is_over(self) -> Bool { @load.net > @capacity or @load.net < -@capacity }
+
+// An excess among the measured homes only bears out an overload that flows the same way.
+fn Slot.is_measured_over(self) -> Bool {
+  if @load.net > 0 { @load.measured > @capacity } else { @load.measured < -@capacity }
+}
+
+spec fn stays_over(slots: [Slot], first: Int, end: Int) -> Bool {
+  0 <= first
+    and end <= slots.size
+    and every i in first..end { slots[i].load.net.abs() > slots[i].capacity }
+}
+
+spec fn stays_over_as_measured(slots: [Slot], first: Int, end: Int) -> Bool {
+  0 <= first and end <= slots.size and every i in first..end {
+    slots[i].load.measured.abs() > slots[i].capacity
+      and (slots[i].load.measured > 0) == (slots[i].load.net > 0)
+  }
+}
+
+spec fn shows_without_estimates(slots: [Slot], run: Run, min_slots: Int) -> Bool {
+  any first in run.first..run.end {
+    first + min_slots <= run.end and stays_over_as_measured(slots, first, first + min_slots)
+  }
+}
+
+fn certainty_of(slots: [Slot], run: Run, min_slots: Int) -> Certainty {
+  require min_slots >= 1, run.end <= slots.size
+  claim (result is :confirmed) == shows_without_estimates(slots, run, min_slots)
+
+  var start = run.first
+  for at in run.first..run.end {
+    invariant run.first <= start <= at and at - start < min_slots
+    invariant stays_over_as_measured(slots, start, at)
+    invariant every first in run.first..start {
+      not stays_over_as_measured(slots, first, first + min_slots)
+    }
+
+    if not slots[at].is_measured_over() { start = at + 1 }
+    if at + 1 - start >= min_slots { return :confirmed }
+  }
+
+  :suspected
+}
+
+// Returns the overloads that last for `min_slots` intervals or more, in order.
+pub fn find_overloads(slots: [Slot], min_slots: Int) -> List<Overload> {
+  require min_slots >= 1
+
+  // Nothing shorter or milder is reported, and nothing is reported twice.
+  claim every overload in result {
+    overload.run.end - overload.run.first >= min_slots
+      and stays_over(slots, overload.run.first, overload.run.end)
+  }
+
+  claim every k in 1..result.size { result[k - 1].run.end < result[k].run.first }
+
+  // Every sustained overload is reported.
+  claim every first in 0..slots.size {
+    if stays_over(slots, first, first + min_slots) {
+      any overload in result {
+        overload.run.first <= first and first + min_slots <= overload.run.end
+      }
+    }
+  }
+
+  // An overload is confirmed just when it would also be found with no estimated readings.
+  claim every overload in result {
+    (overload.certainty is :confirmed) == shows_without_estimates(slots, overload.run, min_slots)
+  }
+
+  long_runs(slots.map(slot => slot.is_over()), min_slots)
+    .map(run => Overload { run, certainty: certainty_of(slots, run, min_slots) })
+}
+
+fn Slot.is_more_loaded_than(self, other: Slot) -> Bool {
+  i128(@load.net).abs() * other.capacity > i128(other.load.net).abs() * @capacity
+}
+
+// Returns the first of the run's intervals whose load is the largest fraction of its rating.
+pub fn find_peak(slots: [Slot], run: Run) -> Size {
+  require run.end <= slots.size
+  claim run.first <= result < run.end
+  claim every i in run.first..run.end {
+    slots[i].load.net.abs() * slots[result].capacity
+      <= slots[result].load.net.abs() * slots[i].capacity
+  }
+
+  var peak = run.first
+  for at in run.first..run.end {
+    invariant run.first <= peak < run.end
+    invariant every i in run.first..at {
+      slots[i].load.net.abs() * slots[peak].capacity
+        <= slots[peak].load.net.abs() * slots[i].capacity
+    }
+
+    if slots[at].is_more_loaded_than(slots[peak]) { peak = at }
+  }
+
+  peak
+}

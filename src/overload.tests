@@ -1,0 +1,40 @@
+// Each pair is an interval's net load and its measured part, against a capacity of 100.
+fn slots_of(loads: [(Int, Int)]) -> List<Slot> {
+  loads.map(((net, measured)) => Slot { load: Load { net, measured }, capacity: 100 })
+}
+
+fn measured(loads: [Int]) -> List<Slot> { slots_of(loads.map(net => (net, net))) }
+
+fn labels(loads: [(Int, Int)]) -> List<Certainty> {
+  find_overloads(slots_of(loads), 2).map(overload => overload.certainty)
+}
+
+test "a spike isn't sustained, and a load at the rating isn't over it" {
+  expect find_overloads(measured([900, 100, 100, 101, 101, 0]), 2)
+    == [Overload { run: Run { first: 3, end: 5 }, certainty: :confirmed }]
+}
+
+test "reverse flow can overload a transformer" {
+  expect labels([(-101, -101), (-150, -150), (-100, -100), (-150, -150)]) == [:confirmed]
+}
+
+test "an overload that needs estimates for its depth or its length is suspected" {
+  expect labels([(120, 90), (120, 100)]) == [:suspected]
+  expect labels([(120, 120), (120, 90), (120, 120)]) == [:suspected]
+}
+
+test "an estimate doesn't cast doubt on an overload that shows without it" {
+  expect labels([(150, 110), (150, 110)]) == [:confirmed]
+  expect labels([(120, 90), (120, 120), (120, 120)]) == [:confirmed]
+}
+
+test "measured exports don't confirm an estimated demand" {
+  expect labels([(120, -120), (120, -120)]) == [:suspected]
+}
+
+test "the peak is judged against the rating of its time, and the first of equals wins" {
+  var slots = measured([150, 120, -120, 10])
+  slots[0].capacity = 200
+  expect find_peak(slots, Run { first: 0, end: 4 }) == 1
+  expect find_peak(slots, Run { first: 2, end: 4 }) == 2
+}
