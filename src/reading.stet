@@ -44,6 +44,13 @@ pub fn Reading.clipped(self, span: Span) -> Reading? {
   Reading { ..self, span: try @span.overlap(span), energy: @energy_in(span) }
 }
 
+// Returns the shortest span that covers all the readings, or none if there are none.
+pub fn extent(readings: [Reading]) -> Span? {
+  var covered = (try readings.first()).span
+  for reading in readings { covered = covered.joined(reading.span) }
+  covered
+}
+
 test "energy that doesn't divide evenly is all kept" (sign: Bool) {
   reading = Reading { span: Span { start: 0, end: 30 }, energy: if sign { 100 } else { -100 } }
   parts = [0, 10, 20].map(start => reading.energy_in(Span { start, end: start + 10 }))

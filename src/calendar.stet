@@ -1,0 +1,41 @@
+// Converts between instants and the clocks and dates of the service area.
+import time { Date }
+import zone { Zone }
+import ./span { Instant }
+
+pub table BadTime | message: Str {
+  malformed       | "isn't a date or a time, such as 2026-07-14 or 2026-07-14T18:30-05:00"
+  fractional      | "isn't a whole second"
+  ambiguous       | "happens twice, as the clocks go back, so it needs its offset from UTC"
+  skipped         | "never happens, as the clocks go forward"
+}
+
+// Reads an ISO 8601 time. One with no offset is local, and a bare date is the start of that day.
+pub fn read_instant(text: Str, local: Zone) -> Instant {
+  if Date.parse(text) is some(date) { return start_of_day(date, local) }
+  parsed = zone.parse_iso8601(text) else fail BadTime.malformed
+  moment = match parsed.moment_in(local) {
+    :unique(moment) => moment
+    :ambiguous(_, _) => fail BadTime.ambiguous
+    :skipped(_, _) => fail BadTime.skipped
+  }
+
+  if moment != Moment.from_seconds(moment.seconds()) { fail BadTime.fractional }
+  moment.seconds()
+}
+
+pub fn start_of_day(date: Date, local: Zone) -> Instant { local.start_of_day(date).seconds() }
+
+pub fn date_at(instant: Instant, local: Zone) -> Date {
+  local.to_local(Moment.from_seconds(instant)).date
+}
+
+// Returns the local time, for people to read.
+pub fn clock_text(instant: Instant, local: Zone) -> Text {
+  local.format("%F %H:%M", Moment.from_seconds(instant))
+}
+
+// Returns the time with its offset, which names one instant even when the clocks go back.
+pub fn exact_text(instant: Instant, local: Zone) -> Text {
+  local.format("%FT%T%:z", Moment.from_seconds(instant))
+}

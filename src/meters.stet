@@ -1,0 +1,105 @@
+// Gathers the rows of the readings files into a history for each meter.
+import csv
+import zone { Zone }
+import ./calendar
+import ./input { BadInput, Id }
+import ./reading { Reading, extent }
+import ./span { Span }
+
+// A unit of this type is a milliwatt-hour.
+pub type Kwh = Decimal(6)
+
+// These ranges are far beyond any household. They catch placeholders such as -9999.
+pub type MeteredKwh = Kwh where 0 <= it <= 100_000, "must be from 0 to 100,000"
+pub type Minutes = Int where 1 <= it <= 366 * 24 * 60
+const first_year = 1970
+const last_year = 2099
+
+// A longer reading says too little about when its energy was used to confirm an overload.
+const longest_measured_minutes = 60
+
+pub type Quality = actual | estimated
+
+pub data Row {
+  meter: Id,
+  start: Text,
+  minutes: Minutes,
+  import_kwh: MeteredKwh?,
+  export_kwh: MeteredKwh? = none,
+  quality: Quality? = none,
+}
+
+pub Row is csv.Csv
+pub const optional_columns = ["export_kwh", "quality"]
+
+// Returns none for a row that only marks a missing reading.
+fn Row.reading(self, local: Zone) -> Reading? {
+  start = input.read_time("start", @start, local)
+  if not first_year <= calendar.date_at(start, local).year <= last_year {
+    fail BadInput { message: "start: the year must be from {first_year} to {last_year}" }
+  }
+
+  exported = @export_kwh else 0
+  if @import_kwh is none and exported > 0 {
+    fail BadInput { message: "import_kwh: can't be blank in a row that has an export" }
+  }
+
+  imported = try @import_kwh
+  Reading {
+    span: Span { start, end: start + @minutes * 60 },
+    energy: imported.units - exported.units,
+    is_estimated: @quality == :estimated or @minutes > longest_measured_minutes,
+  }
+}
+
+// Each meter's readings, as they arrived.
+pub type Inbox { by_meter: Map<Text, List<Reading>> = Map() }
+
+pub fn Inbox.new() -> Inbox { Inbox {} }
+
+pub fn Inbox.add(edit self, row: Row, local: Zone) {
+  reading = row.reading(local) else return
+  @by_meter.get_or_insert(row.meter, []).push(reading)
+}
+
+// Each meter's readings, in order of time. No two of a meter's readings overlap.
+pub type Meters { pub readonly histories: Map<Text, List<Reading>>, pub readonly repeats: Int }
+
+// Drops exact repeats, which overlapping exports often have, and refuses any other overlap.
+fn put_in_order(edit readings: List<Reading>, meter: Str, local: Zone) {
+  claim if succeeds {
+    every k in 1..readings.size { readings[k - 1].span.end <= readings[k].span.start }
+  }
+
+  readings.sort_by_int(reading => reading.span.start)
+  readings.dedup()
+  for k in 1..readings.size {
+    if readings[k].span.start < readings[k - 1].span.end {
+      first = calendar.exact_text(readings[k - 1].span.start, local)
+      second = calendar.exact_text(readings[k].span.start, local)
+      fail BadInput { message: "meter {meter} has readings that overlap, at {first} and {second}" }
+    }
+  }
+}
+
+pub fn Inbox.finish(take self, local: Zone) -> Meters {
+  var histories = take @by_meter, repeats = 0
+  for meter, edit readings in histories {
+    arrived = readings.size
+    put_in_order(edit readings, meter, local)
+    repeats += arrived - readings.size
+  }
+
+  Meters { histories, repeats }
+}
+
+// Returns the time from the first reading to the last, or none if there are no readings.
+pub fn Meters.period(self) -> Span? {
+  var period: Span? = none
+  for _, readings in @histories {
+    covered = extent(readings) else continue
+    period = covered.joined(period else covered)
+  }
+
+  period
+}
