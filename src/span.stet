@@ -6,6 +6,8 @@ pub type Instant = Int where -1_000_000_000_000 <= it <= 1_000_000_000_000
 // A span includes its start and excludes its end.
 pub data Span { start: Instant, end: Instant } where start < end
 
+pub const all_time = Span { start: -1_000_000_000_000, end: 1_000_000_000_000 }
+
 pub fn Span.seconds(self) -> Int { @end - @start }
 
 // Returns the time that both spans cover, or none if they don't meet.
