@@ -1,0 +1,64 @@
+// Each transformer's rating through the seasons of the year.
+import csv
+import time { Date }
+import ./input { BadInput, Id }
+import ./overload { Capacity }
+import ./span { Step }
+
+// A unit of this type is a volt-ampere.
+pub type Kva = Decimal(3)
+pub type Rating = Kva where 1 <= it <= 100_000, "must be from 1 to 100,000"
+
+pub type Fraction = Decimal(3)
+pub type PowerFactor = Fraction where 0.1 <= it <= 1, "must be from 0.1 to 1"
+
+// A season lasts until the transformer's next one starts, so no day has two ratings or none.
+pub data Row { transformer: Id, season_start: Text, kva: Rating }
+
+pub Row is csv.Csv
+
+// A month and a day.
+type DayOfYear = (Int, Int)
+
+fn day_of_year(date: Date) -> DayOfYear { (date.month, date.day) }
+
+data Season { start: DayOfYear, rating: Rating }
+
+// The seasons are in the order of the calendar.
+pub type Seasons { seasons: List<Season> } where not seasons.is_empty()
+
+pub fn Seasons.rating_on(self, date: Date) -> Rating {
+  today = day_of_year(date)
+
+  // Until the year's first season starts, the last one of the year before carries on.
+  (@seasons.last_where(season => season.start <= today) else @seasons[@seasons.size - 1]).rating
+}
+
+pub type Ratings { pub readonly by_transformer: Map<Text, Seasons> = Map() }
+
+pub fn Ratings.new() -> Ratings { Ratings {} }
+
+pub fn Ratings.add(edit self, row: Row) {
+  // 2000 is a leap year, so it has every day.
+  date = Date.parse("2000-{row.season_start}")
+    else fail BadInput { message: "season_start: must be a month and a day, such as 06-01" }
+  season = Season { start: day_of_year(date), rating: row.kva }
+  var seasons: List<Season> = @by_transformer.get(row.transformer)?.seasons else []
+  if seasons.any(other => other.start == season.start) {
+    fail BadInput { message: "{row.transformer} already has a season from {row.season_start}" }
+  }
+
+  seasons.push(season)
+  seasons.sort_by(other => other.start)
+  @by_transformer[row.transformer] = Seasons { seasons }
+}
+
+// Returns the most energy that a transformer can carry in one interval within its rating.
+pub fn capacity(rating: Rating, power_factor: PowerFactor, step: Step) -> Capacity {
+  // Rounding never decides whether a load is over the rating. Both sides are in milliwatt-seconds.
+  claim every energy: Int {
+    (energy > result) == (energy * 3600 > rating.units * power_factor.units * step)
+  }
+
+  rating.units * power_factor.units * step / 3600
+}
