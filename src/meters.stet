@@ -2,8 +2,9 @@
 import csv
 import zone { Zone }
 import ./calendar
+import ./history { History }
 import ./input { BadInput, Id }
-import ./reading { Reading, extent }
+import ./reading { Reading }
 import ./span { Span }
 
 // A unit of this type is a milliwatt-hour.
@@ -62,32 +63,21 @@ pub fn Inbox.add(edit self, row: Row, local: Zone) {
   @by_meter.get_or_insert(row.meter, []).push(reading)
 }
 
-// Each meter's readings, in order of time. No two of a meter's readings overlap.
-pub type Meters { pub readonly histories: Map<Text, List<Reading>>, pub readonly repeats: Int }
-
-// Drops exact repeats, which overlapping exports often have, and refuses any other overlap.
-fn put_in_order(edit readings: List<Reading>, meter: Str, local: Zone) {
-  claim if succeeds {
-    every k in 1..readings.size { readings[k - 1].span.end <= readings[k].span.start }
-  }
-
-  readings.sort_by_int(reading => reading.span.start)
-  readings.dedup()
-  for k in 1..readings.size {
-    if readings[k].span.start < readings[k - 1].span.end {
-      first = calendar.exact_text(readings[k - 1].span.start, local)
-      second = calendar.exact_text(readings[k].span.start, local)
-      fail BadInput { message: "meter {meter} has readings that overlap, at {first} and {second}" }
-    }
-  }
-}
+// `repeats` counts the rows that were dropped as exact copies of another.
+pub data Meters { histories: Map<Text, History>, repeats: Int }
 
 pub fn Inbox.finish(take self, local: Zone) -> Meters {
-  var histories = take @by_meter, repeats = 0
-  for meter, edit readings in histories {
+  var histories = Map<Text, History>(), repeats = 0
+  for meter, readings in take @by_meter {
     arrived = readings.size
-    put_in_order(edit readings, meter, local)
-    repeats += arrived - readings.size
+    history = History.of(readings) catch overlap {
+      first = calendar.exact_text(overlap.first, local)
+      second = calendar.exact_text(overlap.second, local)
+      fail BadInput { message: "meter {meter} has readings that overlap, at {first} and {second}" }
+    }
+
+    repeats += arrived - history.readings.size
+    histories[meter] = history
   }
 
   Meters { histories, repeats }
@@ -96,8 +86,8 @@ pub fn Inbox.finish(take self, local: Zone) -> Meters {
 // Returns the time from the first reading to the last, or none if there are no readings.
 pub fn Meters.period(self) -> Span? {
   var period: Span? = none
-  for _, readings in @histories {
-    covered = extent(readings) else continue
+  for _, history in @histories {
+    covered = history.extent() else continue
     period = covered.joined(period else covered)
   }
 

@@ -9,7 +9,7 @@ fn meters_of(rows: Str) -> Meters {
   inbox.finish(chicago())
 }
 
-fn history(rows: Str) -> List<Reading> { meters_of(rows).histories.get("A") else [] }
+fn history(rows: Str) -> List<Reading> { meters_of(rows).histories.get("A")?.readings else [] }
 
 test "exports are netted against imports" {
   readings = history("A,2026-07-14 12:00,60,0.25,1.5,\nA,2026-07-14 13:00,60,0.000001,,")
@@ -23,7 +23,8 @@ test "rows may come in any order, and an exact repeat counts once" {
     A,2026-07-14 12:00,60,1,,
     A,2026-07-14T18:00Z,30,2.0,0,actual
     """)
-  expect meters.histories.get("A")?.map(reading => reading.energy) == [1_000_000, 2_000_000]
+  expect meters.histories.get("A")?.readings.map(reading => reading.energy)
+    == [1_000_000, 2_000_000]
   expect meters.repeats == 1
   expect meters.period() == Span { start: at("2026-07-14 12:00"), end: at("2026-07-14 14:00") }
 }

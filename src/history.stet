@@ -1,0 +1,62 @@
+// One meter's readings in order of time, so that those of any span can be found quickly.
+import ./reading { Reading, used_between }
+import ./span { Instant, Span }
+
+pub type History { pub readonly readings: List<Reading> }
+  // No moment of a meter's time is counted twice.
+  claim every later in 0..@readings.size {
+    every earlier in 0..later { @readings[earlier].span.end <= @readings[later].span.start }
+  }
+
+// The starts of two readings that cover some of the same time.
+pub data Overlap { first: Instant, second: Instant }
+
+// Drops exact repeats, which overlapping exports often have, and refuses any other overlap.
+pub fn History.of(take readings: List<Reading>) -> History {
+  readings.sort_by_int(reading => reading.span.start)
+  readings.dedup()
+  for k in 1..readings.size {
+    if readings[k].span.start < readings[k - 1].span.end {
+      fail Overlap { first: readings[k - 1].span.start, second: readings[k].span.start }
+    }
+  }
+
+  History { readings }
+}
+
+// Returns the time from the first reading to the last, or none if there are no readings.
+pub fn History.extent(self) -> Span? {
+  Span { start: (try @readings.first()).span.start, end: (try @readings.last()).span.end }
+}
+
+// Returns the readings that fall in `span`, with those at its edges cut down to it.
+pub fn History.during(self, span: Span) -> List<Reading> {
+  claim result.sum(part => part.energy)
+    == @readings.sum(reading => used_between(reading, span.start, span.end))
+  claim every part in result { span.start <= part.span.start and part.span.end <= span.end }
+
+  var parts = List<Reading>()
+  first = @readings.partition_point(reading => reading.span.end <= span.start)
+  for at in first..@readings.size {
+    invariant parts.sum(part => part.energy)
+      == @readings[..at].sum(reading => used_between(reading, span.start, span.end))
+
+    parts.push(@readings[at].clipped(span) else break)
+  }
+
+  parts
+}
+
+test "a span's readings are cut at its edges, and skip its gaps" {
+  history = History.of([30, 0, 10, 50].map(start => Reading {
+    span: Span { start, end: start + 10 },
+    energy: 100,
+  }))
+
+  expect history.during(Span { start: 12, end: 35 }) == [
+    Reading { span: Span { start: 12, end: 20 }, energy: 80 },
+    Reading { span: Span { start: 30, end: 35 }, energy: 50 },
+  ]
+  expect history.during(Span { start: 20, end: 30 }).is_empty()
+  expect history.extent() == Span { start: 0, end: 60 }
+}
