@@ -43,7 +43,7 @@ pub fn Ratings.add(edit self, row: Row) {
   date = Date.parse("2000-{row.season_start}")
     else fail BadInput { message: "season_start: must be a month and a day, such as 06-01" }
   season = Season { start: day_of_year(date), rating: row.kva }
-  var seasons: List<Season> = @by_transformer.get(row.transformer)?.seasons else []
+  var seasons = copy @by_transformer.get(row.transformer)?.seasons else []
   if seasons.any(other => other.start == season.start) {
     fail BadInput { message: "{row.transformer} already has a season from {row.season_start}" }
   }
