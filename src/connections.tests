@@ -1,11 +1,9 @@
-import ./helpers { at, chicago }
+import ./helpers { at, between, chicago }
 
 fn network_of(rows: Str) -> Network {
   decoded = csv.decode<Row>("meter,transformer,from,until\n{rows}", ',')
   Network.of(decoded.map(row => row.connection(chicago())), chicago())
 }
-
-fn between(start: Str, end: Str) -> Span { Span { start: at(start), end: at(end) } }
 
 test "a meter can move on the day that its old connection ends" {
   network = network_of("A,T2,2026-07-10,\nA,T1,,2026-07-10\nB,T3,2020-01-01,2026-07-01")

@@ -2,11 +2,27 @@
 import tzdata
 import zone { Zone }
 import ./calendar
-import ./span { Instant }
+import ./history { History }
+import ./reading { Reading }
+import ./span { Instant, Span }
 
 // In 2026, its clocks go forward on March 8 and back on November 1.
 pub fn chicago() -> Zone { tzdata.load("America/Chicago") else panic("that's a zone") }
 
 pub fn at(text: Str) -> Instant {
   calendar.read_instant(text, chicago()) catch _ { panic("a test's time is valid") }
+}
+
+pub fn between(start: Str, end: Str) -> Span { Span { start: at(start), end: at(end) } }
+
+// Returns consecutive hourly readings, each of so many kilowatt-hours.
+pub fn hourly(start: Str, kwh: [Int]) -> List<Reading> {
+  List.filled_by(kwh.size, hour => Reading {
+    span: Span { start: at(start) + hour * 3600, end: at(start) + (hour + 1) * 3600 },
+    energy: kwh[hour] * 1_000_000,
+  })
+}
+
+pub fn history_of(take readings: List<Reading>) -> History {
+  History.of(readings) catch _ { panic("a test's readings don't overlap") }
 }
