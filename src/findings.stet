@@ -1,0 +1,72 @@
+// What a planner needs to know about one transformer's load.
+import ./overload { Certainty, Overload, Slot, find_overloads, find_peak }
+import ./ratings { Rating }
+import ./runs { Run }
+import ./span { Span }
+import ./transformer { Transformer }
+
+// Depth times duration: the excess in millionths of the rating, times the seconds that it lasts.
+pub type Severity = i128
+
+// `loading` is in millionths of the rating, whichever way the energy flows.
+pub data Peak { interval: Span, energy: Int, rating: Rating, loading: Int }
+
+pub data Episode { span: Span, certainty: Certainty, severity: Severity, peak: Peak }
+
+// The intervals in which the homes together sent energy back. The amounts are positive.
+pub data ReverseFlow { seconds: Int = 0, energy: Int = 0, most_in_an_interval: Int = 0 }
+
+pub data Findings { peak: Peak, episodes: List<Episode>, reverse_flow: ReverseFlow }
+
+const full_loading = 1_000_000
+
+// This rounds up, so that the slightest overload still has some depth.
+fn loading(slot: Slot) -> Int {
+  claim (result > full_loading) == (slot.load.net.abs() > slot.capacity)
+
+  slot.load.net.abs().mul_div(full_loading, slot.capacity, :ceiling)
+    else panic("no load is trillions of times its rating")
+}
+
+fn peak_of(transformer: Transformer, run: Run) -> Peak {
+  index = find_peak(transformer.slots, run)
+  Peak {
+    interval: transformer.grid.interval(index),
+    energy: transformer.slots[index].load.net,
+    rating: transformer.ratings[index],
+    loading: loading(transformer.slots[index]),
+  }
+}
+
+fn episode_of(transformer: Transformer, overload: Overload) -> Episode {
+  run = overload.run
+  depth = transformer.slots[run.first..run.end].sum(slot => loading(slot) - full_loading)
+  Episode {
+    span: Span { start: transformer.grid.edge(run.first), end: transformer.grid.edge(run.end) },
+    certainty: overload.certainty,
+    severity: i128(depth) * transformer.grid.step,
+    peak: peak_of(transformer, run),
+  }
+}
+
+fn reverse_flow_of(transformer: Transformer) -> ReverseFlow {
+  var flow = ReverseFlow {}
+  for slot in transformer.slots {
+    if slot.load.net >= 0 { continue }
+    flow.seconds += transformer.grid.step
+    flow.energy -= slot.load.net
+    flow.most_in_an_interval = max(flow.most_in_an_interval, -slot.load.net)
+  }
+
+  flow
+}
+
+// An overload is sustained if it lasts for at least `sustain_seconds`.
+pub fn Findings.of(transformer: Transformer, sustain_seconds: Int) -> Findings {
+  overloads = find_overloads(transformer.slots, sustain_seconds.ceil_div(transformer.grid.step))
+  Findings {
+    peak: peak_of(transformer, Run { first: 0, end: transformer.slots.size }),
+    episodes: overloads.map(overload => episode_of(transformer, overload)),
+    reverse_flow: reverse_flow_of(transformer),
+  }
+}

@@ -1,0 +1,36 @@
+import ./helpers { between, history_of, hourly }
+import ./home { Home }
+import ./span { Grid, all_time }
+
+// Each list is one home's hourly kilowatt-hours from noon, on a transformer of 10 kVA.
+fn findings_of(usage: [List<Int>], sustain_seconds: Int = 7200) -> Findings {
+  homes = List.filled_by(usage.size, index => {
+    Home.of("M{index}", [all_time], history_of(hourly("2026-07-14 12:00", usage[index])))
+  })
+
+  transformer = Transformer.of(homes, Grid { start: 0, step: 900, count: 1 }, 1, _ => 10)
+  Findings.of(transformer else panic("it has readings"), sustain_seconds)
+}
+
+test "the peak is of simultaneous demand" {
+  findings = findings_of([[9, 9, 1, 1], [0, 0, 7, 7]])
+  expect findings.peak.loading == 900_000
+  expect findings.peak.interval == between("2026-07-14 12:00", "2026-07-14 12:15")
+  expect findings.episodes.is_empty()
+}
+
+test "an episode has its own peak, and a severity of depth times duration" {
+  findings = findings_of([[30, 5, 11, 15, 5]])
+  expect findings.peak.loading == 3_000_000
+  expect findings.episodes.map(episode => (episode.span, episode.severity, episode.peak.loading))
+    == [(between("2026-07-14 14:00", "2026-07-14 16:00"), i128(600_000 * 3600), 1_500_000)]
+}
+
+test "an overload isn't sustained until it has lasted the whole time" {
+  expect findings_of([[11, 11]], 7201).episodes.is_empty()
+}
+
+test "flow is reversed only when exports exceed the neighbors' demand" {
+  expect findings_of([[-3, -4, -6, -1], [3, 2, 1, 2]]).reverse_flow
+    == ReverseFlow { seconds: 7200, energy: 7_000_000, most_in_an_interval: 1_250_000 }
+}
