@@ -11,6 +11,8 @@ pub type History { pub readonly readings: List<Reading> }
 // The starts of two readings that cover some of the same time.
 pub data Overlap { first: Instant, second: Instant }
 
+pub fn History.empty() -> History { History { readings: [] } }
+
 // Drops exact repeats, which overlapping exports often have, and refuses any other overlap.
 pub fn History.of(take readings: List<Reading>) -> History {
   readings.sort_by_int(reading => reading.span.start)

@@ -93,3 +93,9 @@ pub fn Meters.period(self) -> Span? {
 
   period
 }
+
+pub fn Meters.energy(self) -> Int {
+  var total = 0
+  for _, history in @histories { total += history.readings.sum(reading => reading.energy) }
+  total
+}

@@ -1,0 +1,44 @@
+import csv
+import ./connections
+import ./helpers { chicago, history_of, hourly }
+import ./ratings
+
+// Each meter has hourly kilowatt-hours from noon, and T1 to T5 are rated for 10 kVA.
+fn league_of(usage: [(Text, List<Int>)], links: Str) -> League {
+  histories = Map.of(usage, ((meter, kwh)) => (meter, history_of(hourly("2026-07-14 12:00", kwh))))
+  rows = csv.decode<connections.Row>("meter,transformer,from,until\n{links}", ',')
+  network = Network.of(rows.map(row => row.connection(chicago())), chicago())
+  var rated = Ratings()
+  for n in 1..=5 {
+    rated.add(ratings.Row { transformer: "T{n}", season_start: "01-01", kva: 10 })
+  }
+
+  settings = Settings { local: chicago(), step: 900, sustain_seconds: 7200, power_factor: 1 }
+  League.of(Meters { histories, repeats: 0 }, network, rated, settings)
+}
+
+test "long and deep overloads outrank a higher spike, and no data comes last" {
+  league = league_of(
+    [("A", [40, 0, 0, 0]), ("B", [13, 13, 0, 0]), ("C", [12, 12, 12, 12]), ("D", [0])],
+    "A,T2,,\nB,T3,,\nC,T4,,\nD,T5,,\nE,T1,,",
+  )
+  expect league.standings.map(standing => "{standing.transformer} {standing.status().label}")
+    == ["T4 confirmed", "T3 confirmed", "T2 none", "T5 none", "T1 no data"]
+}
+
+test "a reading is split between the transformers that its meter was on, and none" {
+  league = league_of([("A", [60]), ("B", [-2])], "A,T1,,2026-07-14 12:15\nA,T2,2026-07-14 12:50,")
+  expect league.standings.map(standing => standing.findings?.peak.energy)
+    == [15_000_000, 10_000_000]
+  expect league.strays
+    == [Stray { meter: "A", energy: 35_000_000 }, Stray { meter: "B", energy: -2_000_000 }]
+  expect (league.metered, league.supplied) == (58_000_000, 25_000_000)
+}
+
+test "a transformer that's in use needs a rating, and a retired one doesn't" {
+  expect league_of([("A", [1])], "A,T9,,") fails BadInput {
+    message: "transformer T9 has meters but no rating",
+  }
+
+  expect league_of([("A", [1])], "A,T9,,2020-01-01\nA,T1,2020-01-01,").standings.size == 1
+}

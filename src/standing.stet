@@ -1,0 +1,40 @@
+// A transformer's place in the league.
+import ./findings { Episode, Findings, Severity }
+import ./home { Coverage }
+
+// `findings` is none if none of the transformer's meters has a reading.
+pub data Standing { transformer: Text, meters: Int, coverage: Coverage, findings: Findings? }
+
+pub table Status | label: Str {
+  confirmed      | "confirmed"
+  suspected      | "suspected"
+  not_overloaded | "none"
+  no_data        | "no data"
+}
+
+pub fn Standing.episodes(self) -> [Episode] { @findings?.episodes else [] }
+
+pub fn Standing.status(self) -> Status {
+  claim (result is :confirmed) == any episode in @episodes() { episode.certainty is :confirmed }
+  claim (result is :suspected)
+    == (@episodes().size > 0 and every episode in @episodes() { episode.certainty is :suspected })
+
+  if @findings is none { return :no_data }
+  if @episodes().is_empty() { return :not_overloaded }
+  if @episodes().any(episode => episode.certainty is :confirmed) { :confirmed } else { :suspected }
+}
+
+pub fn Standing.severity(self) -> Severity { @episodes().sum(episode => episode.severity) }
+
+// Lower keys come first. A transformer with no data follows even one with no load.
+fn Standing.order(self) -> (Severity, Int, Text) {
+  (-@severity(), -(@findings?.peak.loading else -1), @transformer)
+}
+
+// Puts the worst first, and breaks ties by the peak's loading and then by name.
+pub fn ranked(standings: [Standing]) -> List<Standing> {
+  claim is_permutation(result, standings)
+  claim every k in 1..result.size { result[k - 1].severity() >= result[k].severity() }
+
+  standings.sorted_by(standing => standing.order())
+}
