@@ -22,8 +22,8 @@ pub fn Span.joined(self, other: Span) -> Span {
   Span { start: min(@start, other.start), end: max(@end, other.end) }
 }
 
-// The length of a grid's intervals, in seconds.
-pub type Step = Int where 60 <= it <= 3600
+// The length of a grid's intervals, in seconds. A whole number of them make an hour.
+pub type Step = Int where 60 <= it <= 3600 and 3600 % it == 0
 
 // `count` consecutive intervals, each `step` seconds long.
 pub data Grid { start: Instant, step: Step, count: Size }

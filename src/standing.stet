@@ -26,6 +26,13 @@ pub fn Standing.status(self) -> Status {
 
 pub fn Standing.severity(self) -> Severity { @episodes().sum(episode => episode.severity) }
 
+pub fn Standing.overload_seconds(self) -> Int { @episodes().sum(episode => episode.span.seconds()) }
+
+pub fn Standing.suspected_seconds(self) -> Int {
+  @episodes()
+    .sum(episode => if episode.certainty is :suspected { episode.span.seconds() } else { 0 })
+}
+
 // Lower keys come first. A transformer with no data follows even one with no load.
 fn Standing.order(self) -> (Severity, Int, Text) {
   (-@severity(), -(@findings?.peak.loading else -1), @transformer)

@@ -1,0 +1,69 @@
+// Reads the input files, a row at a time.
+import csv
+import io
+import system
+import zone { Zone }
+import ./connections { Connection, Network }
+import ./input { BadInput }
+import ./meters { Inbox, Meters }
+import ./ratings { Ratings }
+
+// An optional column whose name is misspelled would otherwise be dropped in silence.
+fn warn_of_unknown_columns(path: Path, found: [Text], known: [Text]) {
+  for name in found {
+    if not known.has(name.trim()) {
+      io.print_error("league: warning: {path}: ignoring the column \"{name}\"")
+    }
+  }
+}
+
+// Passes each row to `handle`, and adds the file and the line to any complaint about it.
+fn each_row<T: csv.Csv + Owned>(path: Path, optional: [Str], handle: fn(T) fails BadInput) {
+  options = csv.RecordOptions { allow_missing: optional, trim_cells: true }
+  var rows = csv.named_line_reader(',')
+  {
+    io.reader(path).each_line(system.no_limit, line => match rows.add_line(line) {
+      :row => handle(rows.decode<T>(options))
+      :need_input => {}
+      :invalid(kind) => fail BadInput { message: kind.message().text() }
+    })
+
+    if rows.end() is :invalid(kind) { fail BadInput { message: kind.message().text() } }
+  } catch e {
+    message = match e {
+      BadInput(bad) => bad.message
+      csv.RecordError(bad) if bad.hint.is_empty() => "{bad.column}: {bad.message}"
+      csv.RecordError(bad) => "{bad.column}: {bad.message} ({bad.hint})"
+      io.Error(unreadable) => fail unreadable
+    }
+
+    fail BadInput { message: "{path}:{rows.line}: {message}" }
+  }
+
+  warn_of_unknown_columns(path, rows.names, csv.column_names<T>())
+}
+
+pub fn read_meters(paths: [Path], local: Zone) -> Meters {
+  var inbox = Inbox()
+  for path in paths {
+    each_row<meters.Row>(path, meters.optional_columns, row => inbox.add(row, local))
+  }
+
+  inbox.finish(local)
+}
+
+pub fn read_network(path: Path, local: Zone) -> Network {
+  var links = List<Connection>()
+  each_row<connections.Row>(
+    path,
+    connections.optional_columns,
+    row => links.push(row.connection(local)),
+  )
+  Network.of(links, local)
+}
+
+pub fn read_ratings(path: Path) -> Ratings {
+  var rated = Ratings()
+  each_row<ratings.Row>(path, [], row => rated.add(row))
+  rated
+}
