@@ -1,6 +1,6 @@
 // Converts between instants and the clocks and dates of the service area.
 import time { Date }
-import zone { Zone }
+import zone { LocalTime, Zone }
 import ./span { Instant }
 
 pub table BadTime | message: Str {
@@ -28,6 +28,20 @@ pub fn start_of_day(date: Date, local: Zone) -> Instant { local.start_of_day(dat
 
 pub fn date_at(instant: Instant, local: Zone) -> Date {
   local.to_local(Moment.from_seconds(instant)).date
+}
+
+fn is_weekend(date: Date) -> Bool { date.weekday() >= 6 }
+
+// Returns the instant when the clocks show the same time, `days` later. Returns none if only one of
+// the two days is a weekend, or if the clocks skip that time.
+pub fn on_similar_day(instant: Instant, days: Int, local: Zone) -> Instant? {
+  clock = local.to_local(Moment.from_seconds(instant))
+  date = try clock.date.plus_days(days)
+  if is_weekend(date) != is_weekend(clock.date) { return none }
+  match local.to_moment(LocalTime { date, time: clock.time }) {
+    :unique(moment) | :ambiguous(moment, _) => moment.seconds()
+    :skipped(_, _) => none
+  }
 }
 
 // Returns the local time, for people to read.

@@ -10,6 +10,10 @@ pub const all_time = Span { start: -1_000_000_000_000, end: 1_000_000_000_000 }
 
 pub fn Span.seconds(self) -> Int { @end - @start }
 
+pub fn Span.shifted(self, seconds: Int) -> Span {
+  Span { start: @start + seconds, end: @end + seconds }
+}
+
 // Returns the time that both spans cover, or none if they don't meet.
 pub fn Span.overlap(self, other: Span) -> Span? {
   start = max(@start, other.start)

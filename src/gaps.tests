@@ -1,0 +1,74 @@
+import ./helpers { between, chicago, history_of, hourly }
+
+// July 15, 2026 is a Wednesday. The gap is from 18:00 to 20:00.
+fn around_gap(date: Str = "2026-07-15") -> List<Reading> {
+  hourly("{date} 17:00", [50]) + hourly("{date} 20:00", [50])
+}
+
+fn evening(date: Str, kwh: [Int]) -> List<Reading> { hourly("{date} 18:00", kwh) }
+
+fn estimates_for(take readings: List<Reading>, max_seconds: Int = 7200) -> List<Reading> {
+  estimate_gaps(
+    history_of(readings),
+    max_seconds,
+    Grid { start: 0, step: 3600, count: 0 },
+    chicago(),
+  )
+}
+
+fn estimated_wh(take readings: List<Reading>) -> List<Int> {
+  estimates_for(readings).map(estimate => estimate.energy / 1000)
+}
+
+test "a gap gets the mean of similar days, hour by hour" {
+  readings = around_gap() + evening("2026-07-14", [2, -3]) + evening("2026-07-16", [5, 0])
+  expect estimated_wh(readings) == [3500, -1500]
+}
+
+test "a gap that's a second too long is left open" {
+  expect estimates_for(around_gap() + evening("2026-07-14", [2, 2]), 7199).is_empty()
+}
+
+test "weekdays and weekends don't stand in for each other" {
+  others = evening("2026-07-12", [9, 9]) + evening("2026-07-17", [1, 1])
+  expect estimated_wh(around_gap() + others) == [1000, 1000]
+  expect estimated_wh(around_gap("2026-07-18") + others) == [9000, 9000]
+}
+
+test "only the four nearest days count, and the earlier wins a tie" {
+  near = ["14", "16", "17"].flat_map(day => evening("2026-07-{day}", [1, 1]))
+  tied = evening("2026-07-10", [5, 5]) + evening("2026-07-20", [99, 99])
+  expect estimated_wh(around_gap() + near + tied) == [2000, 2000]
+}
+
+test "a day more than two weeks away isn't similar" {
+  expect estimated_wh(around_gap() + evening("2026-07-29", [1, 1])) == [1000, 1000]
+  expect estimated_wh(around_gap() + evening("2026-07-30", [1, 1])).is_empty()
+}
+
+test "a day that's incomplete or itself estimated isn't used" {
+  var estimated = evening("2026-07-14", [1, 1])
+  estimated[1].is_estimated = true
+  expect estimated_wh(around_gap() + estimated + evening("2026-07-16", [1])).is_empty()
+}
+
+test "days are matched by the local clock when the clocks change" {
+  expect estimated_wh(around_gap("2026-03-09") + hourly("2026-03-06 17:00", [1, 2, 3, 4]))
+    == [2000, 3000]
+}
+
+test "a gap that's out of step with the grid is filled exactly" {
+  readings = hourly("2026-07-15 17:30", [1]) + hourly("2026-07-15 19:15", [1])
+  expect estimates_for(readings + evening("2026-07-14", [2, 8])) == [
+    Reading {
+      span: between("2026-07-15 18:30", "2026-07-15 19:00"),
+      energy: 1_000_000,
+      is_estimated: true,
+    },
+    Reading {
+      span: between("2026-07-15 19:00", "2026-07-15 19:15"),
+      energy: 2_000_000,
+      is_estimated: true,
+    },
+  ]
+}
