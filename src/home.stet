@@ -1,5 +1,6 @@
 // What one meter contributes to one transformer.
 import ./history { History }
+import ./reading { Reading }
 import ./span { Span }
 
 // How the time that meters were connected is accounted for, in seconds. The rest was measured.
@@ -12,14 +13,25 @@ pub fn Coverage.add(edit self, other: Coverage) {
 }
 
 // `history` has only what the meter recorded during `stays`, when it was on this transformer.
-pub data Home { meter: Text, stays: List<Span>, history: History }
+// `filled` is the energy in it that came from estimating gaps.
+pub data Home { meter: Text, stays: List<Span>, history: History, filled: Int }
 
-pub fn Home.of(meter: Str, take stays: List<Span>, recorded: History) -> Home {
-  history = History.of(stays.flat_map(stay => recorded.during(stay))) catch _ {
-    panic("a meter's stays don't overlap, and nor do its readings")
+fn merged(take readings: List<Reading>) -> History {
+  History.of(readings) catch _ {
+    panic("a meter's stays, readings and estimates don't overlap")
   }
+}
 
-  Home { meter, stays, history }
+pub fn Home.of(
+  meter: Str,
+  take stays: List<Span>,
+  recorded: History,
+  take estimates: List<Reading> = [],
+) -> Home {
+  estimated = merged(estimates)
+  fills = stays.flat_map(stay => estimated.during(stay))
+  history = merged(stays.flat_map(stay => recorded.during(stay)) + fills)
+  Home { meter, stays, history, filled: fills.sum(part => part.energy) }
 }
 
 pub fn Home.coverage(self, span: Span) -> Coverage {

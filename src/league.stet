@@ -3,6 +3,7 @@ import zone { Zone }
 import ./calendar
 import ./connections { Connection, Network }
 import ./findings { Findings }
+import ./gaps { estimate_gaps }
 import ./history { History }
 import ./home { Coverage, Home }
 import ./input { BadInput }
@@ -12,30 +13,41 @@ import ./span { Grid, Span, Step }
 import ./standing { Standing, ranked }
 import ./transformer { Transformer }
 
-pub data Settings { local: Zone, step: Step, sustain_seconds: Int, power_factor: PowerFactor }
+pub data Settings {
+  local: Zone,
+  step: Step,
+  sustain_seconds: Int,
+  max_gap_seconds: Int,
+  power_factor: PowerFactor,
+}
 
 // What a meter recorded while it had no transformer.
 pub data Stray { meter: Text, energy: Int }
 
-// `metered` is the net energy of all the readings, and `supplied` is that of all the transformers.
+// `metered` is the net energy of all the readings, `filled` is what was estimated for their gaps,
+// and `supplied` is that of all the transformers.
 pub data League {
   period: Span,
   standings: List<Standing>,
   strays: List<Stray>,
   metered: Int,
+  filled: Int,
   supplied: Int,
 }
 
 pub fn League.stray_energy(self) -> Int { @strays.sum(stray => stray.energy) }
 
-fn homes_of(connections: [Connection], meters: Meters) -> List<Home> {
+fn homes_of(
+  connections: [Connection],
+  meters: Meters,
+  grid: Grid,
+  settings: Settings,
+) -> List<Home> {
   no_readings = History.empty()
   connections.group_by(connection => connection.meter).map((meter, own) => {
-    Home.of(
-      meter,
-      own.map(connection => connection.span),
-      meters.histories.get(meter) else no_readings,
-    )
+    recorded = meters.histories.get(meter) else no_readings
+    estimates = estimate_gaps(recorded, settings.max_gap_seconds, grid, settings.local)
+    Home.of(meter, own.map(connection => connection.span), recorded, estimates)
   })
 }
 
@@ -54,11 +66,12 @@ pub fn League.of(meters: Meters, network: Network, ratings: Ratings, settings: S
   midnight = calendar.start_of_day(calendar.date_at(period.start, local), local)
   grid = Grid { start: midnight, step: settings.step, count: 0 }.aligned_over(period)
 
-  var standings = List<Standing>(), supplied = 0
+  var standings = List<Standing>(), filled = 0, supplied = 0
   for name, connections in network.by_transformer(period) {
     seasons = ratings.by_transformer.get(name)
       else fail BadInput { message: "transformer {name} has meters but no rating" }
-    homes = homes_of(connections, meters)
+    homes = homes_of(connections, meters, grid, settings)
+    filled += homes.sum(home => home.filled)
     meter_count = homes.size
     var coverage = Coverage {}
     for home in homes { coverage.add(home.coverage(period)) }
@@ -77,12 +90,13 @@ pub fn League.of(meters: Meters, network: Network, ratings: Ratings, settings: S
     standings: ranked(standings),
     strays: find_strays(meters, network),
     metered: meters.energy(),
+    filled,
     supplied,
   }
 
   // The two sides are worked out separately, so this catches a reading that's lost or counted
   // twice.
-  if league.supplied + league.stray_energy() != league.metered {
+  if league.supplied + league.stray_energy() != league.metered + league.filled {
     panic("every watt-hour is on one transformer, or is a stray")
   }
 

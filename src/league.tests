@@ -13,7 +13,14 @@ fn league_of(usage: [(Text, List<Int>)], links: Str) -> League {
     rated.add(ratings.Row { transformer: "T{n}", season_start: "01-01", kva: 10 })
   }
 
-  settings = Settings { local: chicago(), step: 900, sustain_seconds: 7200, power_factor: 1 }
+  settings = Settings {
+    local: chicago(),
+    step: 900,
+    sustain_seconds: 7200,
+    max_gap_seconds: 14_400,
+    power_factor: 1,
+  }
+
   League.of(Meters { histories, repeats: 0 }, network, rated, settings)
 }
 

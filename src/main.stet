@@ -20,6 +20,8 @@ type Interval = Duration
 type Sustain = Duration
   where is_whole_minutes(it) and it >= 1m, "must be one or more whole minutes, such as 90m"
 
+type MaxGap = Duration where is_whole_minutes(it) and it >= 0s, "must be whole minutes, such as 90m"
+
 fn is_whole_minutes(duration: Duration) -> Bool { duration == 1m * (duration.seconds() / 60) }
 
 // Ranks transformers by sustained overload, from the readings of the meters that they supply.
@@ -30,6 +32,7 @@ data Options {
   zone: Text = "UTC",             // the local time zone, such as America/Chicago
   interval: Interval = 15m,       // the length of the intervals that readings are aligned to
   sustain: Sustain = 2h,          // how long an overload has to last
+  max_gap: MaxGap = 4h,           // the longest gap to fill from similar days, or 0s for none
   power_factor: PowerFactor = 1,  // the homes' kW per kVA
 }
 
@@ -45,15 +48,15 @@ fn Options.settings(self) -> Settings {
     local: tzdata.load(@zone) else fail BadInput { message: "--zone: {@zone} isn't a time zone" },
     step: @interval.seconds(),
     sustain_seconds: @sustain.seconds(),
+    max_gap_seconds: @max_gap.seconds(),
     power_factor: @power_factor,
   }
 }
 
 fn warn_of_unused_readings(meters: Meters, league: League) {
   if meters.repeats > 0 {
-    io.print_error(
-      "league: warning: ignoring {meters.repeats.with_noun("repeated reading", "repeated readings")}"
-    )
+    repeats = meters.repeats.with_noun("repeated reading", "repeated readings")
+    io.print_error("league: warning: ignoring {repeats}")
   }
 
   for stray in league.strays {

@@ -48,7 +48,8 @@ test "the league table" with scenarios {
     expect run_command("{usual} -z America/Chicago") == CommandResult {
       stdout: """
         Transformer Loading League, 2026-07-14 18:00 to 2026-07-14 20:00 (America/Chicago)
-        Intervals of 15 minutes. An overload is sustained after 2.00 hours.
+        15-minute intervals, power factor 1.000
+        Overloads count from 2.00 hours. Gaps of up to 4.00 hours are filled.
 
                                              Total  Suspected     Peak  Reverse  Reverse  Estimated  Missing
         Rank  Transformer  Overload   Score  hours      hours  loading  peak kW    hours       data     data
@@ -59,7 +60,8 @@ test "the league table" with scenarios {
 
         Net energy              kWh
         In the readings      46.500
-        With no transformer   0.000
+        Plus filled gaps      0.000
+        Less unconnected      0.000
         On the transformers  46.500
 
         """,
@@ -72,6 +74,30 @@ test "the options change what counts as an overload" with scenarios {
     expect run_command("{usual} --sustain 1h").stdout.contains("T2           confirmed")
     expect not run_command("{usual} --sustain 121m").stdout.contains("confirmed")
     expect run_command("{usual} --power-factor 0.75").stdout.contains("200.0%")
+  })
+}
+
+test "an overload that only a filled gap reveals is suspected" with scenarios {
+  with_tool(() => {
+    // A charges on Monday and B on Tuesday, when A's meter is silent.
+    write_file(
+      "readings",
+      """
+        meter,start,minutes,import_kwh
+        A,2026-07-20 18:00,60,7
+        A,2026-07-20 19:00,60,7
+        A,2026-07-21 17:00,60,1
+        A,2026-07-21 20:00,60,1
+        B,2026-07-21 18:00,60,6
+        B,2026-07-21 19:00,60,6
+        """,
+    )
+    filled = run_command(usual).stdout
+    expect filled.contains("T1           suspected   60.0   2.00       2.00   130.0%")
+    expect filled.contains("Plus filled gaps     14.000")
+    expect filled.contains("On the transformers  42.000")
+    expect run_command("{usual} --max-gap {each("0s", "119m")}").stdout
+      .contains("T1           none")
   })
 }
 

@@ -15,9 +15,12 @@ fn aligned(rows: [List<Text>], words: [Int]) -> Text {
 fn heading(league: League, settings: Settings) -> Text {
   start = clock_text(league.period.start, settings.local)
   end = clock_text(league.period.end, settings.local)
+  sustain = amounts.hours(settings.sustain_seconds)
+  max_gap = amounts.hours(settings.max_gap_seconds)
   """
     Transformer Loading League, {start} to {end} ({settings.local.name() else "UTC"})
-    Intervals of {settings.step / 60} minutes. An overload is sustained after {amounts.hours(settings.sustain_seconds)} hours.
+    {settings.step / 60}-minute intervals, power factor {settings.power_factor}
+    Overloads count from {sustain} hours. Gaps of up to {max_gap} hours are filled.
 
     """
 }
@@ -59,7 +62,8 @@ fn energy_account(league: League) -> Text {
     [
       ["Net energy", "kWh"],
       ["In the readings", amounts.kwh(league.metered)],
-      ["With no transformer", amounts.kwh(league.stray_energy())],
+      ["Plus filled gaps", amounts.kwh(league.filled)],
+      ["Less unconnected", amounts.kwh(league.stray_energy())],
       ["On the transformers", amounts.kwh(league.supplied)],
     ],
     words: [0],
