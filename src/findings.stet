@@ -1,4 +1,5 @@
 // What a planner needs to know about one transformer's load.
+import ./home { Share }
 import ./overload { Certainty, Overload, Slot, find_overloads, find_peak }
 import ./ratings { Rating }
 import ./runs { Run }
@@ -8,8 +9,9 @@ import ./transformer { Transformer }
 // Depth times duration: the excess in millionths of the rating, times the seconds that it lasts.
 pub type Severity = i128
 
-// `loading` is in millionths of the rating, whichever way the energy flows.
-pub data Peak { interval: Span, energy: Int, rating: Rating, loading: Int }
+// `loading` is in millionths of the rating, whichever way the energy flows. The shares that add
+// most to the peak come first.
+pub data Peak { interval: Span, energy: Int, rating: Rating, loading: Int, shares: List<Share> }
 
 pub data Episode { span: Span, certainty: Certainty, severity: Severity, peak: Peak }
 
@@ -29,12 +31,20 @@ fn loading(slot: Slot) -> Int {
 }
 
 fn peak_of(transformer: Transformer, run: Run) -> Peak {
+  claim result.shares.sum(share => share.energy) == result.energy
+
   index = find_peak(transformer.slots, run)
+  energy = transformer.slots[index].load.net
+  shares = transformer.shares(index).sorted_by(share => {
+    (if energy < 0 { share.energy } else { -share.energy }, share.meter[..])
+  })
+
   Peak {
     interval: transformer.grid.interval(index),
-    energy: transformer.slots[index].load.net,
+    energy,
     rating: transformer.ratings[index],
     loading: loading(transformer.slots[index]),
+    shares,
   }
 }
 

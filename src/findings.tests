@@ -26,6 +26,13 @@ test "an episode has its own peak, and a severity of depth times duration" {
     == [(between("2026-07-14 14:00", "2026-07-14 16:00"), i128(600_000 * 3600), 1_500_000)]
 }
 
+test "shares are of the peak's own interval, and the largest in its direction comes first" {
+  shares_of_peak = findings_of([[1, 8], [12, 0], [-2, 0]]).peak.shares
+  expect shares_of_peak.map(share => (share.meter, share.energy))
+    == [("M1", 3_000_000), ("M0", 250_000), ("M2", -500_000)]
+  expect findings_of([[1], [-4], [-8]]).peak.shares.map(share => share.meter) == ["M2", "M1", "M0"]
+}
+
 test "an overload isn't sustained until it has lasted the whole time" {
   expect findings_of([[11, 11]], 7201).episodes.is_empty()
 }

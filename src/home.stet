@@ -12,6 +12,16 @@ pub fn Coverage.add(edit self, other: Coverage) {
   @missing += other.missing
 }
 
+// Says in a word how far a share can be trusted.
+pub fn Coverage.label(self) -> Str {
+  if @missing == @connected { return "missing" }
+  if @missing > 0 { return "incomplete" }
+  if @estimated > 0 { "estimated" } else { "measured" }
+}
+
+// A meter's part in one interval's load.
+pub data Share { meter: Text, energy: Int, coverage: Coverage }
+
 // `history` has only what the meter recorded during `stays`, when it was on this transformer.
 // `filled` is the energy in it that came from estimating gaps.
 pub data Home { meter: Text, stays: List<Span>, history: History, filled: Int }

@@ -29,6 +29,7 @@ data Options {
   readings: ReadingFiles,         // CSV of meter,start,minutes,import_kwh[,export_kwh][,quality]
   connections: cli.File,          // CSV of meter,transformer,from[,until]
   ratings: cli.File,              // CSV of transformer,season_start,kva
+  transformer: Text?,             // show every overload of this one transformer
   zone: Text = "UTC",             // the local time zone, such as America/Chicago
   interval: Interval = 15m,       // the length of the intervals that readings are aligned to
   sustain: Sustain = 2h,          // how long an overload has to last
@@ -40,6 +41,7 @@ Options is cli.Cli {
   readings as "READINGS"
   connections as "-c --connections FILE"
   ratings as "-r --ratings FILE"
+  transformer as "-t --transformer NAME"
   zone as "-z --zone NAME"
 }
 
@@ -72,7 +74,9 @@ fn run(options: Options) -> Text {
   meters = files.read_meters(options.readings.map(file => file.path()), settings.local)
   league = League.of(meters, network, rated, settings)
   warn_of_unused_readings(meters, league)
-  report.summary(league, settings)
+  name = options.transformer else return report.summary(league, settings)
+  report.detail(league, name, settings)
+    else fail BadInput { message: "--transformer: {name} has no meters during the readings" }
 }
 
 fn main() -> u8 {

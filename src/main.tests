@@ -43,7 +43,7 @@ fn refusal(message: Str) -> CommandResult {
   CommandResult { exit_code: 2, stderr: "league: {message}\n" }
 }
 
-test "the league table" with scenarios {
+test "the league table, and who shares the worst overloads" with scenarios {
   with_tool(() => {
     expect run_command("{usual} -z America/Chicago") == CommandResult {
       stdout: """
@@ -64,8 +64,67 @@ test "the league table" with scenarios {
         Less unconnected      0.000
         On the transformers  46.500
 
+        T1: confirmed overload from 2026-07-14 18:00 for 2.00 hours, score 70.0
+        Peak of 15.00 kW at 2026-07-14 19:00, 150.0% of 10 kVA
+          Meter    kW  Share  Data
+          A      8.00  53.3%  measured
+          B      7.00  46.7%  measured
+
+        T2: suspected overload from 2026-07-14 18:00 for 2.00 hours, score 20.0
+        Peak of 11.00 kW at 2026-07-14 18:00, 110.0% of 10 kVA
+          Meter     kW   Share  Data
+          C      11.00  100.0%  measured
+
         """,
     }
+  })
+}
+
+test "one transformer in detail" with scenarios {
+  with_tool(() => {
+    write_file(
+      "connections",
+      """
+        meter,transformer,from,until
+        A,T3,,2026-07-14 18:30
+        B,T1,,
+        C,T1,2026-07-14 19:00,
+        D,T3,,
+        E,T3,,
+        A,T1,2026-07-14 18:30,2026-07-14 18:45
+        """,
+    )
+    expect run_command("{usual} -t T1 --sustain 15m").stdout.ends_with("""
+         1  T1           confirmed   85.0   1.25       1.00   180.0%     0.00     0.00      30.8%     0.0%
+
+      T1: highest loading
+      Peak of 18.00 kW at 2026-07-14 19:00, 180.0% of 10 kVA
+        Meter     kW  Share  Data
+        C      11.00  61.1%  estimated
+        B       7.00  38.9%  measured
+
+      T1: confirmed overload from 2026-07-14 18:30 for 0.25 hours, score 5.0
+      Peak of 12.00 kW at 2026-07-14 18:30, 120.0% of 10 kVA
+        Meter    kW  Share  Data
+        A      8.00  66.7%  measured
+        B      4.00  33.3%  measured
+
+      T1: suspected overload from 2026-07-14 19:00 for 1.00 hours, score 80.0
+      Peak of 18.00 kW at 2026-07-14 19:00, 180.0% of 10 kVA
+        Meter     kW  Share  Data
+        C      11.00  61.1%  estimated
+        B       7.00  38.9%  measured
+
+      """)
+    expect run_command("{usual} -t T3").stdout.ends_with("""
+      Peak of 5.50 kW at 2026-07-14 18:00, 55.0% of 10 kVA
+        Meter     kW   Share  Data
+        A       8.00  145.5%  measured
+        E       0.00    0.0%  missing
+        D      -2.50  -45.5%  measured
+
+      """)
+    expect run_command("{usual} -t T9").exit_code == 2
   })
 }
 

@@ -1,7 +1,9 @@
 // The report that people read.
+import printf
 import unicode
 import ./amounts
 import ./calendar { clock_text }
+import ./findings { Episode, Peak }
 import ./league { League, Settings }
 import ./standing { Standing }
 
@@ -45,16 +47,12 @@ fn league_row(rank: Int, standing: Standing, settings: Settings) -> List<Text> {
   ]
 }
 
-fn league_table(league: League, settings: Settings) -> Text {
-  var rows: List<List<Text>> = [
-    ["", "", "", "", "Total", "Suspected", "Peak", "Reverse", "Reverse", "Estimated", "Missing"],
-    [
-      "Rank", "Transformer", "Overload", "Score", "hours", "hours", "loading", "peak kW", "hours",
-      "data", "data",
-    ],
+fn league_table(rows: [List<Text>]) -> Text {
+  titles = [
+    ",,,,Total,Suspected,Peak,Reverse,Reverse,Estimated,Missing",
+    "Rank,Transformer,Overload,Score,hours,hours,loading,peak kW,hours,data,data",
   ]
-  for index, standing in league.standings { rows.push(league_row(index + 1, standing, settings)) }
-  aligned(rows, words: [1, 2])
+  aligned(titles.map(line => line.split(',').map(title => "{title}")) + rows, words: [1, 2])
 }
 
 fn energy_account(league: League) -> Text {
@@ -70,6 +68,67 @@ fn energy_account(league: League) -> Text {
   )
 }
 
+fn peak_section(title: Str, peak: Peak, settings: Settings) -> Text {
+  var rows: List<List<Text>> = [["", "Meter", "kW", "Share", "Data"]]
+  for share in peak.shares {
+    percent = amounts.share_percent(share.energy, peak.energy).map(text => "{text}%") else "-"
+    rows.push([
+      "",
+      share.meter,
+      amounts.kw(share.energy, settings.step),
+      percent,
+      share.coverage.label(),
+    ])
+  }
+
+  power = amounts.kw(peak.energy, settings.step)
+  direction = if peak.energy < 0 { " (reverse flow)" } else { "" }
+  loading = amounts.loading_percent(peak.loading)
+  rating = peak.rating.text().without_trailing_zeros()
+  when = clock_text(peak.interval.start, settings.local)
+  "{printf.replace_control_chars(title)}\nPeak of {power} kW{direction} at {when}, {loading}% of {rating} kVA\n"
+    + aligned(rows, words: [0, 1, 4])
+}
+
+fn episode_section(transformer: Str, episode: Episode, settings: Settings) -> Text {
+  start = clock_text(episode.span.start, settings.local)
+  hours = amounts.hours(episode.span.seconds())
+  score = amounts.score(episode.severity)
+  title =
+    "{transformer}: {episode.certainty} overload from {start} for {hours} hours, score {score}"
+  peak_section(title, episode.peak, settings)
+}
+
+// The whole league, and then who shares the peak of each transformer's worst overload.
 pub fn summary(league: League, settings: Settings) -> Text {
-  [heading(league, settings), league_table(league, settings), energy_account(league)].join("\n")
+  rows = List.filled_by(
+    league.standings.size,
+    index => league_row(index + 1, league.standings[index], settings),
+  )
+  var sections: List<Text> = [heading(league, settings), league_table(rows), energy_account(league)]
+  for standing in league.standings {
+    worst = standing.episodes().min_by(episode => -episode.severity) else continue
+    sections.push(episode_section(standing.transformer, worst, settings))
+  }
+
+  sections.join("\n")
+}
+
+// One transformer's row, its highest peak and all its overloads. Returns none if it isn't listed.
+pub fn detail(league: League, transformer: Str, settings: Settings) -> Text? {
+  index = try league.standings.find_where(standing => standing.transformer == transformer)
+  standing = league.standings[index]
+  var sections: List<Text> = [
+    heading(league, settings),
+    league_table([league_row(index + 1, standing, settings)]),
+  ]
+  if standing.findings is some(findings) {
+    sections.push(peak_section("{transformer}: highest loading", findings.peak, settings))
+  }
+
+  for episode in standing.episodes() {
+    sections.push(episode_section(transformer, episode, settings))
+  }
+
+  sections.join("\n")
 }

@@ -1,5 +1,5 @@
 // A transformer's homes, and the load that they put on it in each interval.
-import ./home { Home }
+import ./home { Home, Share }
 import ./load { add_up, net_part }
 import ./overload { Slot }
 import ./ratings { PowerFactor, Rating, capacity }
@@ -59,6 +59,27 @@ pub fn Transformer.of(
   })
 
   Transformer { homes, grid, ratings: in_force, slots }
+}
+
+// Returns what each home used in one interval, leaving out those that weren't connected then.
+pub fn Transformer.shares(self, index: Size) -> List<Share> {
+  require index < @slots.size
+  claim result.sum(share => share.energy) == @slots[index].load.net
+
+  interval = @grid.interval(index)
+  var shares = List<Share>()
+  for done, home in @homes {
+    invariant shares.sum(share => share.energy)
+      == @homes[..done].sum(each => used_by_home(each, @grid, index))
+
+    energy = home.history.during(interval).sum(part => part.energy)
+    coverage = home.coverage(interval)
+    if energy != 0 or coverage.connected > 0 {
+      shares.push(Share { meter: home.meter, energy, coverage })
+    }
+  }
+
+  shares
 }
 
 pub fn Transformer.energy(self) -> Int { @slots.sum(slot => slot.load.net) }
