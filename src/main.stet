@@ -4,6 +4,7 @@ import io
 import system
 import tzdata
 import ./amounts
+import ./export
 import ./files
 import ./input { BadInput }
 import ./league { League, Settings }
@@ -30,6 +31,7 @@ data Options {
   connections: cli.File,          // CSV of meter,transformer,from[,until]
   ratings: cli.File,              // CSV of transformer,season_start,kva
   transformer: Text?,             // show every overload of this one transformer
+  csv: export.Sheet?,             // print this table as CSV, in place of the report
   zone: Text = "UTC",             // the local time zone, such as America/Chicago
   interval: Interval = 15m,       // the length of the intervals that readings are aligned to
   sustain: Sustain = 2h,          // how long an overload has to last
@@ -42,6 +44,7 @@ Options is cli.Cli {
   connections as "-c --connections FILE"
   ratings as "-r --ratings FILE"
   transformer as "-t --transformer NAME"
+  csv as "--csv"
   zone as "-z --zone NAME"
 }
 
@@ -67,6 +70,11 @@ fn warn_of_unused_readings(meters: Meters, league: League) {
   }
 }
 
+fn position_of(name: Str, league: League) -> Size {
+  league.standings.find_where(standing => standing.transformer == name)
+    else fail BadInput { message: "--transformer: {name} has no meters during the readings" }
+}
+
 fn run(options: Options) -> Text {
   settings = options.settings()
   network = files.read_network(options.connections.path(), settings.local)
@@ -74,9 +82,13 @@ fn run(options: Options) -> Text {
   meters = files.read_meters(options.readings.map(file => file.path()), settings.local)
   league = League.of(meters, network, rated, settings)
   warn_of_unused_readings(meters, league)
-  name = options.transformer else return report.summary(league, settings)
-  report.detail(league, name, settings)
-    else fail BadInput { message: "--transformer: {name} has no meters during the readings" }
+  only: Size? = if options.transformer is some(name) { position_of(name, league) } else { none }
+  if options.csv is some(sheet) { return export.sheet_text(sheet, league, only, settings) }
+  if only is some(index) {
+    report.detail(league, index, settings)
+  } else {
+    report.summary(league, settings)
+  }
 }
 
 fn main() -> u8 {

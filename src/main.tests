@@ -1,4 +1,5 @@
 // These tests run the real main on a simulated machine.
+import csv
 import server/scenarios { CommandResult, run_command, start_command, write_file }
 
 const readings_csv = """
@@ -125,6 +126,38 @@ test "one transformer in detail" with scenarios {
 
       """)
     expect run_command("{usual} -t T9").exit_code == 2
+  })
+}
+
+// Returns the rows without their quotes.
+fn sheet_rows(options: Str) -> List<Text> {
+  csv.rows(run_command("{usual} {options}").stdout, ',').map(row => row.join(","))
+}
+
+test "the league and the peaks as CSV" with scenarios {
+  with_tool(() => {
+    league = sheet_rows("--csv league")
+    expect league[0].starts_with("rank,transformer,overload,score,overloads,overload_hours,")
+    expect league[1..] == [
+      "1,T1,confirmed,70.0,1,2.00,0.00,2026-07-14T19:00:00+00:00,15.00,10.000,150.0,0.00,0.00,0.000,2,0.0,0.0",
+      "2,T2,suspected,20.0,1,2.00,2.00,2026-07-14T18:00:00+00:00,11.00,10.000,110.0,0.00,0.00,0.000,1,50.0,0.0",
+      ",T3,none,0.0,0,0.00,0.00,2026-07-14T18:00:00+00:00,-2.50,10.000,25.0,2.50,1.00,2.500,1,0.0,50.0",
+      ",T4,no data,0.0,0,0.00,0.00,,,,,,,,1,0.0,100.0",
+    ]
+
+    overload = "T1,confirmed,2026-07-14T18:00:00-05:00,2026-07-14T20:00:00-05:00,70.0"
+    peak = "2026-07-14T19:00:00-05:00,15.00,10.000,150.0"
+    expect sheet_rows("--csv peaks -t T1 -z America/Chicago")[1..]
+      == ["{overload},{peak},A,8.00,53.3,measured", "{overload},{peak},B,7.00,46.7,measured"]
+  })
+}
+
+test "a name can't run as a formula, or control the terminal" with scenarios {
+  with_tool(() => {
+    write_file("connections", connections_csv.replace("T1", "=T\u{1b}[2J"))
+    write_file("ratings", ratings_csv.replace("T1", "=T\u{1b}[2J"))
+    expect sheet_rows("--csv league")[1].starts_with("1,'=T")
+    expect not run_command(usual).stdout.contains("\u{1b}")
   })
 }
 

@@ -27,21 +27,24 @@ fn heading(league: League, settings: Settings) -> Text {
     """
 }
 
+fn cell<T: Shown>(amount: T?, unit: Str = "") -> Text {
+  if amount is some(known) { "{known}{unit}" } else { "-" }
+}
+
 fn league_row(rank: Int, standing: Standing, settings: Settings) -> List<Text> {
   is_ranked = not standing.episodes().is_empty()
-  findings = standing.findings
+  flow = standing.findings?.reverse_flow
   coverage = standing.coverage
   [
     if is_ranked { "{rank}" } else { "-" },
     standing.transformer,
     standing.status().label,
-    if is_ranked { amounts.score(standing.severity()) } else { "-" },
-    if is_ranked { amounts.hours(standing.overload_seconds()) } else { "-" },
-    if is_ranked { amounts.hours(standing.suspected_seconds()) } else { "-" },
-    findings.map(found => "{amounts.loading_percent(found.peak.loading)}%") else "-",
-    findings.map(found => amounts.kw(found.reverse_flow.most_in_an_interval, settings.step))
-      else "-",
-    findings.map(found => amounts.hours(found.reverse_flow.seconds)) else "-",
+    if is_ranked { "{amounts.score(standing.severity())}" } else { "-" },
+    if is_ranked { "{amounts.hours(standing.overload_seconds())}" } else { "-" },
+    if is_ranked { "{amounts.hours(standing.suspected_seconds())}" } else { "-" },
+    cell(standing.findings.map(it => amounts.loading_percent(it.peak.loading)), "%"),
+    cell(flow.map(it => amounts.kw(it.most_in_an_interval, settings.step))),
+    cell(flow.map(it => amounts.hours(it.seconds))),
     "{amounts.time_percent(coverage.estimated, coverage.connected)}%",
     "{amounts.time_percent(coverage.missing, coverage.connected)}%",
   ]
@@ -59,10 +62,10 @@ fn energy_account(league: League) -> Text {
   aligned(
     [
       ["Net energy", "kWh"],
-      ["In the readings", amounts.kwh(league.metered)],
-      ["Plus filled gaps", amounts.kwh(league.filled)],
-      ["Less unconnected", amounts.kwh(league.stray_energy())],
-      ["On the transformers", amounts.kwh(league.supplied)],
+      ["In the readings", "{amounts.kwh(league.metered)}"],
+      ["Plus filled gaps", "{amounts.kwh(league.filled)}"],
+      ["Less unconnected", "{amounts.kwh(league.stray_energy())}"],
+      ["On the transformers", "{amounts.kwh(league.supplied)}"],
     ],
     words: [0],
   )
@@ -71,11 +74,11 @@ fn energy_account(league: League) -> Text {
 fn peak_section(title: Str, peak: Peak, settings: Settings) -> Text {
   var rows: List<List<Text>> = [["", "Meter", "kW", "Share", "Data"]]
   for share in peak.shares {
-    percent = amounts.share_percent(share.energy, peak.energy).map(text => "{text}%") else "-"
+    percent = cell(amounts.share_percent(share.energy, peak.energy), "%")
     rows.push([
       "",
       share.meter,
-      amounts.kw(share.energy, settings.step),
+      "{amounts.kw(share.energy, settings.step)}",
       percent,
       share.coverage.label(),
     ])
@@ -114,10 +117,10 @@ pub fn summary(league: League, settings: Settings) -> Text {
   sections.join("\n")
 }
 
-// One transformer's row, its highest peak and all its overloads. Returns none if it isn't listed.
-pub fn detail(league: League, transformer: Str, settings: Settings) -> Text? {
-  index = try league.standings.find_where(standing => standing.transformer == transformer)
+// One transformer's row, its highest peak and all its overloads.
+pub fn detail(league: League, index: Size, settings: Settings) -> Text {
   standing = league.standings[index]
+  transformer = standing.transformer
   var sections: List<Text> = [
     heading(league, settings),
     league_table([league_row(index + 1, standing, settings)]),

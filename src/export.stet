@@ -1,0 +1,117 @@
+// The results as CSV, for a spreadsheet.
+import csv
+import ./amounts { Hours, Kw, Kwh, Percent, Score }
+import ./calendar { exact_text }
+import ./league { League, Settings }
+import ./ratings { Rating }
+import ./standing { Standing }
+
+// `league` has a row for each transformer, and `peaks` one for each meter in each overload's peak.
+pub type Sheet = league | peaks
+
+// A blank cell is an amount that there's nothing to work out from.
+data LeagueRow {
+  rank: Int?,
+  transformer: Text,
+  overload: Text,
+  score: Score,
+  overloads: Int,
+  overload_hours: Hours,
+  suspected_hours: Hours,
+  peak_start: Text?,
+  peak_kw: Kw?,
+  peak_rating_kva: Rating?,
+  peak_loading_percent: Percent?,
+  reverse_peak_kw: Kw?,
+  reverse_hours: Hours?,
+  reverse_kwh: Kwh?,
+  meters: Int,
+  estimated_percent: Percent,
+  missing_percent: Percent,
+}
+
+LeagueRow is csv.Csv
+
+fn league_row(rank: Int, standing: Standing, settings: Settings) -> LeagueRow {
+  peak = standing.findings?.peak
+  flow = standing.findings?.reverse_flow
+  coverage = standing.coverage
+  LeagueRow {
+    rank: if standing.episodes().is_empty() { none } else { rank },
+    transformer: standing.transformer,
+    overload: standing.status().label,
+    score: amounts.score(standing.severity()),
+    overloads: standing.episodes().size,
+    overload_hours: amounts.hours(standing.overload_seconds()),
+    suspected_hours: amounts.hours(standing.suspected_seconds()),
+    peak_start: peak.map(it => exact_text(it.interval.start, settings.local)),
+    peak_kw: peak.map(it => amounts.kw(it.energy, settings.step)),
+    peak_rating_kva: peak.map(it => it.rating),
+    peak_loading_percent: peak.map(it => amounts.loading_percent(it.loading)),
+    reverse_peak_kw: flow.map(it => amounts.kw(it.most_in_an_interval, settings.step)),
+    reverse_hours: flow.map(it => amounts.hours(it.seconds)),
+    reverse_kwh: flow.map(it => amounts.kwh(it.energy)),
+    meters: standing.meters,
+    estimated_percent: amounts.time_percent(coverage.estimated, coverage.connected),
+    missing_percent: amounts.time_percent(coverage.missing, coverage.connected),
+  }
+}
+
+data ShareRow {
+  transformer: Text,
+  overload: Text,
+  start: Text,
+  end: Text,
+  score: Score,
+  peak_start: Text,
+  peak_kw: Kw,
+  rating_kva: Rating,
+  loading_percent: Percent,
+  meter: Text,
+  meter_kw: Kw,
+  share_percent: Percent?,
+  meter_data: Text,
+}
+
+ShareRow is csv.Csv
+
+fn share_rows(standing: Standing, settings: Settings) -> List<ShareRow> {
+  standing.episodes().flat_map(episode => episode.peak.shares.map(share => ShareRow {
+    transformer: standing.transformer,
+    overload: episode.certainty.name,
+    start: exact_text(episode.span.start, settings.local),
+    end: exact_text(episode.span.end, settings.local),
+    score: amounts.score(episode.severity),
+    peak_start: exact_text(episode.peak.interval.start, settings.local),
+    peak_kw: amounts.kw(episode.peak.energy, settings.step),
+    rating_kva: episode.peak.rating,
+    loading_percent: amounts.loading_percent(episode.peak.loading),
+    meter: share.meter,
+    meter_kw: amounts.kw(share.energy, settings.step),
+    share_percent: amounts.share_percent(share.energy, episode.peak.energy),
+    meter_data: share.coverage.label(),
+  }))
+}
+
+fn write<T: csv.Csv>(edit out: csv.Writer, row: T) {
+  out.write_record(row) catch _ { panic("every field is one cell") }
+}
+
+// If `only` is the position of a standing, the others are left out.
+pub fn sheet_text(sheet: Sheet, league: League, only: Size?, settings: Settings) -> Text {
+  var out = csv.Writer.for_people(',', line_ending: :lf)
+  match sheet {
+    :league => out.write_header<LeagueRow>()
+    :peaks => out.write_header<ShareRow>()
+  }
+
+  for index, standing in league.standings {
+    if only is some(chosen) and chosen != index { continue }
+    match sheet {
+      :league => write(edit out, league_row(index + 1, standing, settings))
+      :peaks => for row in share_rows(standing, settings) { write(edit out, row) }
+    }
+  }
+
+  out.take_text()
+}
