@@ -50,11 +50,11 @@ fn peak_of(transformer: Transformer, run: Run) -> Peak {
 
 fn episode_of(transformer: Transformer, overload: Overload) -> Episode {
   run = overload.run
-  depth = transformer.slots[run.first..run.end].sum(slot => loading(slot) - full_loading)
+  depth = transformer.slots[run.first..run.end].sum(slot => i128(loading(slot) - full_loading))
   Episode {
     span: Span { start: transformer.grid.edge(run.first), end: transformer.grid.edge(run.end) },
     certainty: overload.certainty,
-    severity: i128(depth) * transformer.grid.step,
+    severity: depth * transformer.grid.step,
     peak: peak_of(transformer, run),
   }
 }

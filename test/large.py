@@ -1,0 +1,81 @@
+#!/usr/bin/env python3
+"""Runs the built program, $PROGRAM, on a large input and on extreme ones. An argument sets how many
+meters the large one has, each with a year of quarter-hourly readings."""
+import csv
+import datetime
+import os
+import random
+import subprocess
+import sys
+
+HEADER = "meter,start,minutes,import_kwh,export_kwh\n"
+
+
+def write(name, lines):
+    with open(name, "w") as file:
+        file.writelines(lines)
+
+
+def league(*options):
+    command = [os.environ["PROGRAM"], "readings", "-c", "connections", "-r", "ratings", *options]
+    return subprocess.run(command, check=True, stdout=subprocess.PIPE, text=True).stdout
+
+
+def sheet(name, *options):
+    return list(csv.DictReader(league("--csv", name, *options).splitlines()))
+
+
+def account_wh(report, label):
+    line = next(line for line in report.splitlines() if line.startswith(label))
+    return int(line.split()[-1].replace(".", ""))
+
+
+def a_year_of_readings(meter_count):
+    rng = random.Random(1)
+    new_year = datetime.datetime(2026, 1, 1)
+    times = [new_year + datetime.timedelta(minutes=15 * n) for n in range(365 * 96)]
+    total_wh = 0
+    with open("readings", "w") as file:
+        file.write(HEADER)
+        for time in times:
+            start = time.isoformat()
+            for meter in range(meter_count):
+                if rng.random() < 0.01:
+                    continue
+                used = rng.randrange(400) + (1800 if time.hour < 4 and meter % 3 == 0 else 0)
+                sent = rng.randrange(1500) if 16 <= time.hour < 21 and meter % 4 == 0 else 0
+                total_wh += used - sent
+                file.write(f"M{meter},{start}Z,15,{used / 1000},{sent / 1000}\n")
+
+    transformers = sorted({f"T{meter // 10}" for meter in range(meter_count)})
+    write("connections", ["meter,transformer,from\n"] + [f"M{m},T{m // 10},\n" for m in range(meter_count)])
+    write("ratings", ["transformer,season_start,kva\n"] + [f"{t},01-01,25\n" for t in transformers])
+
+    for interval in ["1m", "15m", "1h"]:
+        report = league("--interval", interval, "--max-gap", "0s", "-z", "America/Chicago")
+        assert account_wh(report, "On the transformers") == total_wh, interval
+
+    standings = sheet("league", "-z", "America/Chicago")
+    assert sorted(row["transformer"] for row in standings) == transformers
+    assert all(0.9 <= float(row["estimated_percent"]) <= 1.2 for row in standings)
+    overloads = sum(int(row["overloads"]) for row in standings)
+    assert overloads > 0 and len(sheet("peaks", "-z", "America/Chicago")) == overloads * 10
+
+
+def the_ends_of_every_range():
+    write("connections", ["meter,transformer,from,until\n", "A,T,0001-01-01,9999-12-31\n"])
+    write("ratings", ["transformer,season_start,kva\n", "T,02-29,1\n"])
+
+    write("readings", [HEADER, "A,1970-01-01,1,100000,\n", "A,2099-12-31 23:59,527040,0,100000\n"])
+    assert account_wh(league("--max-gap", "2000000h"), "On the transformers") == 0
+
+    # One unbroken overload, as deep as the ranges allow, for 200,000 minutes.
+    start = datetime.datetime(2026, 1, 1)
+    minutes = (start + datetime.timedelta(minutes=n) for n in range(200_000))
+    write("readings", [HEADER] + [f"A,{minute},1,100000,\n" for minute in minutes])
+    [row] = sheet("league", "--interval", "1m", "--power-factor", "0.1")
+    assert (row["overload"], row["peak_kw"]) == ("confirmed", "6000000.00"), row
+
+
+a_year_of_readings(int(sys.argv[1]) if len(sys.argv) > 1 else 30)
+the_ends_of_every_range()
