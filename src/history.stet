@@ -15,6 +15,14 @@ pub fn History.empty() -> History { History { readings: [] } }
 
 // Drops exact repeats, which overlapping exports often have, and refuses any other overlap.
 pub fn History.of(take readings: List<Reading>) -> History {
+  claim if succeeds {
+    every reading in old readings { result.readings.has(reading) }
+  }
+
+  claim if succeeds {
+    every reading in result.readings { (old readings).has(reading) }
+  }
+
   readings.sort_by_int(reading => reading.span.start)
   readings.dedup()
   for k in 1..readings.size {
