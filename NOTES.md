@@ -21,3 +21,27 @@
 5. Every sustained overload is reported, and nothing shorter or milder is.
 6. An estimate fills only a short gap, comes only from measured readings, and never replaces one.
 7. A transformer never ranks below one whose overloads come to less in depth and duration.
+
+## Other rules
+- The period runs from the first reading of any meter to the last. A connected meter that's silent
+  for part of it counts as missing, even before its own first reading or after its last.
+- A reading of more than an hour counts as estimated, since when its energy was used is a guess.
+- A blank `import_kwh` is a gap, and is refused if the row has an export. A blank `export_kwh` is 0.
+- A reading is 0 to 100,000 kWh with at most six decimal places, lasts up to 366 days, and starts in
+  the years 1970 to 2099. A rating is 1 to 100,000 kVA. Anything else is refused.
+- An exact repeat of a reading counts once, with a warning. Any other overlap, of a meter's readings
+  or of its connections, stops the run.
+- A local time that happens twice or never, as the clocks change, is refused unless it has an offset.
+- A reading that spans a change of transformer is split in proportion to time.
+- A meter's energy while it has no transformer, and an unknown column, each get a warning.
+- A transformer with meters in the period needs a rating. One with no meters then isn't listed.
+- One interval at or under the rating ends an overload, even if that's for lack of data.
+- Missing data doesn't change an overload's label, though a silent home might have offset it.
+- `--sustain` is rounded up to whole intervals, and intervals count from local midnight.
+- A similar day has to be measured for the whole of the gap. The earlier of two equally near days
+  comes first. A gap belongs to the day on which it starts, and holidays are ordinary days.
+- Suspected overloads score as confirmed ones do. Ties, and transformers with no overload, are
+  ordered by peak loading and then by name. Those with no data come last.
+- The earliest of equal peaks is shown. A home that offsets a peak has a negative share.
+- Scores, loadings and the shares of estimated and missing data are rounded up, so a trace shows.
+- In CSV output, a name that a spreadsheet would run as a formula gets a leading `'`.

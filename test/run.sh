@@ -29,3 +29,11 @@ expect_text err 'no such file or folder'
 
 expect_exit 0 "$PROGRAM" --help
 expect_text out usage
+
+# The example in README.md.
+sample=$(dirname "$0")/../sample
+expect_exit 0 "$PROGRAM" "$sample/readings.csv" -c "$sample/connections.csv" \
+  -r "$sample/ratings.csv" -z America/Chicago
+expect_text out '1  T-ELM        confirmed  154.8'
+expect_text out '2  T-OAK        suspected   98.2'
+expect_text out 'oak-3  9.38  44.6%  estimated'
