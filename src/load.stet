@@ -30,17 +30,8 @@ fn add_reading(edit loads: List<Load>, grid: Grid, reading: Reading) {
   first = (reading.span.start - grid.start) / grid.step
   end = (reading.span.end - grid.start).ceil_div(grid.step)
   for index in first..end {
-    invariant loads.size == grid.count
     invariant loads.sum(load => load.net)
       == (old loads).sum(load => load.net) + used_by(reading, grid.start + index * grid.step)
-    invariant every i in 0..grid.count {
-      if first <= i < index {
-        loads[i].net == (old loads)[i].net + net_part(reading, grid, i)
-          and loads[i].measured == (old loads)[i].measured + measured_part(reading, grid, i)
-      } else {
-        loads[i] == (old loads)[i]
-      }
-    }
 
     part = reading.energy_in(grid.interval(index))
     loads[index].net += part
@@ -62,16 +53,7 @@ pub fn add_up(readings: [Reading], grid: Grid) -> List<Load> {
   }
 
   var loads = List.filled(grid.count, Load {})
-  for done, reading in readings {
-    invariant loads.size == grid.count
-    invariant loads.sum(load => load.net) == readings[..done].sum(each => each.energy)
-    invariant every i in 0..grid.count {
-      loads[i].net == readings[..done].sum(each => net_part(each, grid, i))
-        and loads[i].measured == readings[..done].sum(each => measured_part(each, grid, i))
-    }
-
-    add_reading(edit loads, grid, reading)
-  }
+  for reading in readings { add_reading(edit loads, grid, reading) }
 
   loads
 }

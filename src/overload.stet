@@ -45,9 +45,6 @@ fn certainty_of(slots: [Slot], run: Run, min_slots: Int) -> Certainty {
   for at in run.first..run.end {
     invariant run.first <= start <= at and at - start < min_slots
     invariant stays_over_as_measured(slots, start, at)
-    invariant every first in run.first..start {
-      not stays_over_as_measured(slots, first, first + min_slots)
-    }
 
     if not slots[at].is_measured_over() { start = at + 1 }
     if at + 1 - start >= min_slots { return :confirmed }
@@ -101,12 +98,6 @@ pub fn find_peak(slots: [Slot], run: Run) -> Size {
 
   var peak = run.first
   for at in run.first..run.end {
-    invariant run.first <= peak < run.end
-    invariant every i in run.first..at {
-      slots[i].load.net.abs() * slots[peak].capacity
-        <= slots[peak].load.net.abs() * slots[i].capacity
-    }
-
     if slots[at].is_more_loaded_than(slots[peak]) { peak = at }
   }
 

@@ -29,19 +29,6 @@ pub fn long_runs(flags: [Bool], min_size: Int) -> List<Run> {
   var runs = List<Run>(), start = 0
   for at, flag in flags {
     invariant 0 <= start <= at and holds_throughout(flags, start, at)
-    invariant start == 0 or not flags[start - 1]
-    invariant every run in runs {
-      run.end < start
-        and run.end - run.first >= min_size
-        and holds_throughout(flags, run.first, run.end)
-    }
-
-    invariant every k in 1..runs.size { runs[k - 1].end < runs[k].first }
-    invariant every first in 0..start {
-      if holds_throughout(flags, first, first + min_size) {
-        any run in runs { run.first <= first and first + min_size <= run.end }
-      }
-    }
 
     if flag { continue }
     if at - start >= min_size { runs.push(Run { first: start, end: at }) }

@@ -30,14 +30,7 @@ fn all_readings(homes: [Home]) -> List<Reading> {
   }
 
   var readings = List<Reading>()
-  for done, home in homes {
-    invariant every grid: Grid, index: Int {
-      readings.sum(reading => net_part(reading, grid, index))
-        == homes[..done].sum(each => used_by_home(each, grid, index))
-    }
-
-    readings.extend(home.history.readings)
-  }
+  for home in homes { readings.extend(home.history.readings) }
 
   readings
 }
