@@ -70,7 +70,7 @@ The readings are held in memory. A year of quarter-hours from 1,000 meters (35 m
 ## What's proved, and what's tested
 Proved, about the calculation:
 - Aligning readings preserves their net energy exactly. An interval gets the part of a reading that
-  matches its share of the time, to within a milliwatt-hour.
+  matches its share of the time, to within a milliwatt-minute.
 - An interval's load is the sum of what the homes used in that same interval. The peak is the
   interval that's highest against its rating, and the homes' shares add up to it.
 - Given each interval's load and rating, and the number of intervals that counts as sustained, every

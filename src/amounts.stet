@@ -1,5 +1,6 @@
 // Converts the program's whole-number amounts to the units that planners use, rounded for showing.
 import ./findings { Severity }
+import ./reading { energy_per_kwh }
 import ./span { Step }
 
 pub type Kwh = Decimal(3)
@@ -12,11 +13,12 @@ fn ratio<D: Decimal>(numerator: Int, denominator: Int, rounding: Round) -> D {
   D.from_ratio(numerator, denominator, rounding) else panic("an amount fits its unit")
 }
 
-// `energy` is in milliwatt-hours, here and below.
-pub fn kwh(energy: Int) -> Kwh { ratio<Kwh>(energy, 1_000_000, :half_up) }
+pub fn kwh(energy: Int) -> Kwh { ratio<Kwh>(energy, energy_per_kwh, :half_up) }
 
 // The average power over one interval.
-pub fn kw(energy: Int, step: Step) -> Kw { ratio<Kw>(energy * (3600 / step), 1_000_000, :half_up) }
+pub fn kw(energy: Int, step: Step) -> Kw {
+  ratio<Kw>(energy * (3600 / step), energy_per_kwh, :half_up)
+}
 
 pub fn hours(seconds: Int) -> Hours { ratio<Hours>(seconds, 3600, :half_up) }
 
@@ -40,7 +42,7 @@ pub fn score(severity: Severity) -> Score {
 }
 
 test "amounts are converted, and a trace isn't rounded away" {
-  expect kwh(-1_234_500) == -1.235 and kw(1_250_000, 900) == 5 and kw(-1, 900).text() == "0.00"
+  expect kwh(-74_070_000) == -1.235 and kw(75_000_000, 900) == 5 and kw(-1, 900).text() == "0.00"
   expect share_percent(-1, -3) == 33.3 and share_percent(5, 0) is none
   expect hours(8100) == 2.25
   expect loading_percent(1_000_000) == 100 and loading_percent(1_000_001) == 100.1

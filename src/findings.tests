@@ -1,4 +1,4 @@
-import ./helpers { between, history_of, hourly }
+import ./helpers { between, history_of, hourly, wh }
 import ./home { Home }
 import ./span { Grid, all_time }
 
@@ -29,7 +29,7 @@ test "an episode has its own peak, and a severity of depth times duration" {
 test "shares are of the peak's own interval, and the largest in its direction comes first" {
   shares_of_peak = findings_of([[1, 8], [12, 0], [-2, 0]]).peak.shares
   expect shares_of_peak.map(share => (share.meter, share.energy))
-    == [("M1", 3_000_000), ("M0", 250_000), ("M2", -500_000)]
+    == [("M1", wh(3000)), ("M0", wh(250)), ("M2", wh(-500))]
   expect findings_of([[1], [-4], [-8]]).peak.shares.map(share => share.meter) == ["M2", "M1", "M0"]
 }
 
@@ -39,5 +39,5 @@ test "an overload isn't sustained until it has lasted the whole time" {
 
 test "flow is reversed only when exports exceed the neighbors' demand" {
   expect findings_of([[-3, -4, -6, -1], [3, 2, 1, 2]]).reverse_flow
-    == ReverseFlow { seconds: 7200, energy: 7_000_000, most_in_an_interval: 1_250_000 }
+    == ReverseFlow { seconds: 7200, energy: wh(7000), most_in_an_interval: wh(1250) }
 }

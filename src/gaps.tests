@@ -1,4 +1,4 @@
-import ./helpers { between, chicago, history_of, hourly }
+import ./helpers { between, chicago, history_of, hourly, wh }
 
 // July 15, 2026 is a Wednesday. The gap is from 18:00 to 20:00.
 fn around_gap(date: Str = "2026-07-15") -> List<Reading> {
@@ -17,7 +17,7 @@ fn estimates_for(take readings: List<Reading>, max_seconds: Int = 7200) -> List<
 }
 
 fn estimated_wh(take readings: List<Reading>) -> List<Int> {
-  estimates_for(readings).map(estimate => estimate.energy / 1000)
+  estimates_for(readings).map(estimate => estimate.energy / wh(1))
 }
 
 test "a gap gets the mean of similar days, hour by hour" {
@@ -62,12 +62,12 @@ test "a gap that's out of step with the grid is filled exactly" {
   expect estimates_for(readings + evening("2026-07-14", [2, 8])) == [
     Reading {
       span: between("2026-07-15 18:30", "2026-07-15 19:00"),
-      energy: 1_000_000,
+      energy: wh(1000),
       is_estimated: true,
     },
     Reading {
       span: between("2026-07-15 19:00", "2026-07-15 19:15"),
-      energy: 2_000_000,
+      energy: wh(2000),
       is_estimated: true,
     },
   ]

@@ -15,11 +15,14 @@ pub fn at(text: Str) -> Instant {
 
 pub fn between(start: Str, end: Str) -> Span { Span { start: at(start), end: at(end) } }
 
+// Returns so many watt-hours in the program's unit of energy.
+pub fn wh(watt_hours: Int) -> Int { watt_hours * 60_000 }
+
 // Returns consecutive hourly readings, each of so many kilowatt-hours.
 pub fn hourly(start: Str, kwh: [Int]) -> List<Reading> {
   List.filled_by(kwh.size, hour => Reading {
     span: Span { start: at(start) + hour * 3600, end: at(start) + (hour + 1) * 3600 },
-    energy: kwh[hour] * 1_000_000,
+    energy: wh(kwh[hour] * 1000),
   })
 }
 

@@ -1,4 +1,4 @@
-import ./helpers { between, history_of, hourly }
+import ./helpers { between, history_of, hourly, wh }
 
 test "a home counts only while it's connected, and so do its estimates and gaps" {
   var readings = hourly("2026-07-14 12:00", [2, 4, 6, 8])
@@ -8,7 +8,7 @@ test "a home counts only while it's connected, and so do its estimates and gaps"
     between("2026-07-14 15:00", "2026-07-14 18:00"),
   ]
   home = Home.of("A", stays, history_of(readings))
-  expect home.history.readings.map(part => part.energy) == [1_000_000, 4_000_000, 8_000_000]
+  expect home.history.readings.map(part => part.energy) == [wh(1000), wh(4000), wh(8000)]
   expect home.coverage(between("2026-07-14", "2026-07-15"))
     == Coverage { connected: 16_200, estimated: 3600, missing: 7200 }
 }

@@ -1,6 +1,6 @@
 import csv
 import ./connections
-import ./helpers { chicago, history_of, hourly }
+import ./helpers { chicago, history_of, hourly, wh }
 import ./ratings
 
 // Each meter has hourly kilowatt-hours from noon, and T1 to T5 are rated for 10 kVA.
@@ -36,10 +36,10 @@ test "long and deep overloads outrank a higher spike, and no data comes last" {
 test "a reading is split between the transformers that its meter was on, and none" {
   league = league_of([("A", [60]), ("B", [-2])], "A,T1,,2026-07-14 12:15\nA,T2,2026-07-14 12:50,")
   expect league.standings.map(standing => standing.findings?.peak.energy)
-    == [15_000_000, 10_000_000]
+    == [wh(15_000), wh(10_000)]
   expect league.strays
-    == [Stray { meter: "A", energy: 35_000_000 }, Stray { meter: "B", energy: -2_000_000 }]
-  expect (league.metered, league.supplied) == (58_000_000, 25_000_000)
+    == [Stray { meter: "A", energy: wh(35_000) }, Stray { meter: "B", energy: wh(-2000) }]
+  expect (league.metered, league.supplied) == (wh(58_000), wh(25_000))
 }
 
 test "a transformer that's in use needs a rating, and a retired one doesn't" {

@@ -169,6 +169,16 @@ test "the options change what counts as an overload" with scenarios {
   })
 }
 
+test "a load that's exactly at its rating isn't over it, whatever the interval" with scenarios {
+  interval = each("1m", "5m", "10m", "15m", "20m", "1h")
+  with_tool(() => {
+    write_file("readings", "meter,start,minutes,import_kwh\nA,2026-07-14,60,10\nC,2026-07-14,60,15")
+    league = sheet_rows("--csv league --interval {interval} --sustain 1m")
+    expect league[1].starts_with("1,T2,confirmed,50.0,") and league[1].contains(",150.0,")
+    expect league[2].starts_with(",T1,none,0.0,") and league[2].contains(",100.0,")
+  })
+}
+
 test "an overload that only a filled gap reveals is suspected" with scenarios {
   with_tool(() => {
     // A charges on Monday and B on Tuesday, when A's meter is silent.

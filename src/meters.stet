@@ -4,7 +4,7 @@ import zone { Zone }
 import ./calendar
 import ./history { History }
 import ./input { BadInput, Id }
-import ./reading { Reading }
+import ./reading { Reading, energy_per_kwh }
 import ./span { Span }
 
 // A unit of this type is a milliwatt-hour.
@@ -48,7 +48,7 @@ fn Row.reading(self, local: Zone) -> Reading? {
   imported = try @import_kwh
   Reading {
     span: Span { start, end: start + @minutes * 60 },
-    energy: imported.units - exported.units,
+    energy: (imported.units - exported.units) * (energy_per_kwh / 1_000_000),
     is_estimated: @quality == :estimated or @minutes > longest_measured_minutes,
   }
 }

@@ -1,4 +1,4 @@
-import ./helpers { at, chicago }
+import ./helpers { at, chicago, wh }
 
 fn meters_of(rows: Str) -> Meters {
   var inbox = Inbox()
@@ -13,7 +13,7 @@ fn history(rows: Str) -> List<Reading> { meters_of(rows).histories.get("A")?.rea
 
 test "exports are netted against imports" {
   readings = history("A,2026-07-14 12:00,60,0.25,1.5,\nA,2026-07-14 13:00,60,0.000001,,")
-  expect readings.map(reading => reading.energy) == [-1_250_000, 1]
+  expect readings.map(reading => reading.energy) == [wh(-1250), wh(1) / 1000]
 }
 
 test "rows may come in any order, and an exact repeat counts once" {
@@ -23,8 +23,7 @@ test "rows may come in any order, and an exact repeat counts once" {
     A,2026-07-14 12:00,60,1,,
     A,2026-07-14T18:00Z,30,2.0,0,actual
     """)
-  expect meters.histories.get("A")?.readings.map(reading => reading.energy)
-    == [1_000_000, 2_000_000]
+  expect meters.histories.get("A")?.readings.map(reading => reading.energy) == [wh(1000), wh(2000)]
   expect meters.repeats == 1
   expect meters.period() == Span { start: at("2026-07-14 12:00"), end: at("2026-07-14 14:00") }
 }

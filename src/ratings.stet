@@ -55,10 +55,8 @@ pub fn Ratings.add(edit self, row: Row) {
 
 // Returns the most energy that a transformer can carry in one interval within its rating.
 pub fn capacity(rating: Rating, power_factor: PowerFactor, step: Step) -> Capacity {
-  // Rounding never decides whether a load is over the rating. Both sides are in milliwatt-seconds.
-  claim every energy: Int {
-    (energy > result) == (energy * 3600 > rating.units * power_factor.units * step)
-  }
+  // Nothing is rounded. Both sides are in milliwatt-seconds.
+  claim result * 60 == rating.units * power_factor.units * step
 
-  rating.units * power_factor.units * step / 3600
+  rating.units * power_factor.units * (step / 60)
 }

@@ -1,3 +1,5 @@
+import ./helpers { wh }
+
 fn ratings_of(rows: Str) -> Ratings {
   var ratings = Ratings()
   for row in csv.decode<Row>("transformer,season_start,kva\n{rows}", ',') { ratings.add(row) }
@@ -24,5 +26,5 @@ test "a season needs a real day of its own, and a rating" {
 }
 
 test "25 kVA at a power factor of 0.8 is 5 kWh in a quarter of an hour" {
-  expect capacity(25, 0.8, 900) == 5_000_000
+  expect capacity(25, 0.8, 900) == wh(5000)
 }

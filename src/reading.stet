@@ -1,8 +1,12 @@
 // One meter reading, and how its energy is divided over time.
 import ./span { Span }
 
-// Energy is counted in milliwatt-hours, so that dividing a reading doesn't disturb its watt-hours.
-// It's net of solar: positive is drawn from the transformer, and negative is sent back to it.
+// Energy is counted in milliwatt-minutes, so that an hour's reading or rating divides into minutes
+// exactly. A coarser unit would round a load that's at its rating into an overload.
+pub const energy_per_kwh = 60_000_000
+
+// `energy` is net of solar: positive is drawn from the transformer, and negative is sent back to
+// it.
 pub data Reading { span: Span, energy: Int, is_estimated: Bool = false }
 
 // How much of a reading had been used by an instant, if it was used at an even rate.
@@ -31,7 +35,7 @@ pub fn Reading.energy_in(self, span: Span) -> Int {
   claim result == used_between(self, span.start, span.end)
 
   // No energy moves to a time when it wasn't used, and a part is in proportion to its time, to
-  // within a milliwatt-hour.
+  // within a milliwatt-minute.
   spec shared = max(min(span.end, @span.end) - max(span.start, @span.start), 0)
   spec whole = @span.end - @span.start
   claim -whole < result * whole - @energy * shared < whole

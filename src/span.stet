@@ -26,8 +26,8 @@ pub fn Span.joined(self, other: Span) -> Span {
   Span { start: min(@start, other.start), end: max(@end, other.end) }
 }
 
-// The length of a grid's intervals, in seconds. A whole number of them make an hour.
-pub type Step = Int where 60 <= it <= 3600 and 3600 % it == 0
+// The length of a grid's intervals, in seconds. It's whole minutes that divide an hour.
+pub type Step = Int where 60 <= it <= 3600 and it % 60 == 0 and 3600 % it == 0
 
 // `count` consecutive intervals, each `step` seconds long.
 pub data Grid { start: Instant, step: Step, count: Size }

@@ -1,4 +1,4 @@
-import ./helpers { at, history_of, hourly }
+import ./helpers { at, history_of, hourly, wh }
 import ./span { all_time }
 
 fn home_of(meter: Str, start: Str, kwh: [Int]) -> Home {
@@ -15,7 +15,7 @@ fn transformer_of(take homes: List<Home>) -> Transformer? {
 test "each interval has its homes' load, and the rating of its season" {
   homes = [home_of("A", "2026-05-31 23:00", [4, 1]), home_of("B", "2026-05-31 23:30", [6])]
   expect transformer_of(homes)?.slots.map(slot => (slot.load.net, slot.capacity))
-    == [(7_000_000, 10_000_000), (4_000_000, 8_000_000)]
+    == [(wh(7000), wh(10_000)), (wh(4000), wh(8000))]
 }
 
 test "there's no load to show without readings" {
