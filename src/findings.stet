@@ -3,7 +3,7 @@ import ./home { Share }
 import ./overload { Certainty, Overload, Slot, find_overloads, find_peak }
 import ./ratings { Rating }
 import ./runs { Run }
-import ./span { Span }
+import ./span { Span, Step }
 import ./transformer { Transformer }
 
 // Depth times duration: the excess in millionths of the rating, times the seconds that it lasts.
@@ -22,12 +22,25 @@ pub data Findings { peak: Peak, episodes: List<Episode>, reverse_flow: ReverseFl
 
 const full_loading = 1_000_000
 
-// This rounds up, so that the slightest overload still has some depth.
+// This rounds up, so that the slightest overload still shows.
 fn loading(slot: Slot) -> Int {
   claim (result > full_loading) == (slot.load.net.abs() > slot.capacity)
 
   slot.load.net.abs().mul_div(full_loading, slot.capacity, :ceiling)
     else panic("no load is trillions of times its rating")
+}
+
+// The millionths of its rating by which an interval is over, times its seconds, rounded up.
+spec fn depth_times_duration(slot: Slot, seconds: Int) -> Int {
+  ((slot.load.net.abs() - slot.capacity) * 1_000_000 * seconds).ceil_div(slot.capacity)
+}
+
+// This divides last, since a rounded depth would break a tie between equal scores.
+fn severity_of(slot: Slot, step: Step) -> Severity {
+  claim result == depth_times_duration(slot, step)
+
+  excess = i128(slot.load.net).abs() - slot.capacity
+  (excess * full_loading * step + slot.capacity - 1).floor_div(slot.capacity)
 }
 
 fn peak_of(transformer: Transformer, run: Run) -> Peak {
@@ -49,12 +62,16 @@ fn peak_of(transformer: Transformer, run: Run) -> Peak {
 }
 
 fn episode_of(transformer: Transformer, overload: Overload) -> Episode {
+  claim result.severity == transformer.slots[overload.run.first..overload.run.end].sum(
+    slot => depth_times_duration(slot, transformer.grid.step)
+  )
+
   run = overload.run
-  depth = transformer.slots[run.first..run.end].sum(slot => i128(loading(slot) - full_loading))
+  slots = transformer.slots[run.first..run.end]
   Episode {
     span: Span { start: transformer.grid.edge(run.first), end: transformer.grid.edge(run.end) },
     certainty: overload.certainty,
-    severity: depth * transformer.grid.step,
+    severity: slots.sum(slot => severity_of(slot, transformer.grid.step)),
     peak: peak_of(transformer, run),
   }
 }
