@@ -1,163 +1,309 @@
 // Compares the whole program with a slow model, which follows each home five minutes at a time and
 // shares no code with it.
 import csv
-import random
 import server/scenarios { run_command }
 import ./main
-
-// Thursday to Wednesday. The readings cover 18:00 to 20:00, and the rating falls on June 1.
-const dates = ["05-28", "05-29", "05-30", "05-31", "06-01", "06-02", "06-03"]
-const ticks_per_day = 24
-const ticks_per_interval = 3
-const max_gap_ticks = 6
-const sustain_intervals = 2
-
-fn is_weekend(day: Int) -> Bool { day == 2 or day == 3 }
-
-fn kva_on(day: Int) -> Int {
-  if day < 4 { 10 } else { 8 }
+import ./neighborhood {
+  House, Neighborhood, Thousandths, Tick, day_count, energy_per_kwh, is_weekend, tick_count,
+  ticks_per_day,
 }
 
-fn time_text(day: Int, tick: Int) -> Text {
-  "2026-{dates[day]} {18 + tick / 12}:{(tick % 12 * 5).zero_pad(2)}"
-}
+fn numbers(first: Int, end: Int) -> List<Int> { List.filled_by(end - first, k => first + k) }
 
-// Energy is in watt-hours, and is a multiple of 12 so that a mean of up to four days is exact.
-data Tick { wh: Int, is_measured: Bool }
-
-// `days[day][tick]` is none in a gap. The home leaves T0 for T1 at the interval `moves`.
-data House { days: List<List<Tick?>>, moves: (Int, Int) }
-
-fn random_day(edit rng: random.Rng, meter: Int, day: Int, edit rows: List<Text>) -> List<Tick?> {
-  var ticks = List<Tick?>()
-  while ticks.size < ticks_per_day {
-    length = min([1, 2, 3, 6, 12][rng.below(5)], ticks_per_day - ticks.size)
-    if rng.below(6) == 0 {
-      ticks.grow_by(length, none)
-      continue
+// What the house measured at the gap's clock time on the four nearest similar days.
+fn similar_days(area: Neighborhood, house: House, first: Int, end: Int) -> List<List<Int>> {
+  today = area.place.day(first)
+  days = numbers(0, day_count)
+    .filter(day => day != today and is_weekend(day) == is_weekend(today))
+    .sorted_by(day => ((day - today).abs(), day))
+  var samples = List<List<Int>>()
+  for day in days {
+    clock = area.place.clock(first) + (day - today) * ticks_per_day
+    start = area.place.ticks_showing(clock).first() else continue
+    if start + end - first > tick_count { continue }
+    ticks = house.recorded[start..start + end - first]
+    if ticks.all(tick => tick?.is_measured == true) {
+      samples.push(ticks.filter_map(tick => tick?.energy))
     }
+  }
 
-    imported = rng.below(6) * 120
-    exported = if rng.below(5) == 0 { rng.below(15) * 120 } else { 0 }
-    is_measured = rng.below(10) > 0
-    energy = "{imported * length}e-3,{exported * length}e-3"
-    quality = if is_measured { "actual" } else { "estimated" }
-    rows.push("M{meter},{time_text(day, ticks.size)},{length * 5},{energy},{quality}")
-    ticks.grow_by(length, Tick { wh: imported - exported, is_measured })
+  copy samples.first_items(4)
+}
+
+// The house's ticks with its short gaps filled. An estimate is even over its part of an interval.
+fn filled(area: Neighborhood, house: House) -> List<Tick?> {
+  var ticks = copy house.recorded
+  known = numbers(0, tick_count).filter(at => house.recorded[at] is not none)
+  for k in 1..known.size {
+    first = known[k - 1] + 1
+    if not 0 < known[k] - first <= area.max_gap_ticks { continue }
+    samples = similar_days(area, house, first, known[k])
+    if samples.is_empty() { continue }
+    for _, piece in numbers(first, known[k]).group_by(at => at / area.interval_ticks) {
+      mean = samples.sum(sample => piece.sum(at => sample[at - first])) / samples.size
+      for n, at in piece {
+        energy = (mean * (n + 1)).floor_div(piece.size) - (mean * n).floor_div(piece.size)
+        ticks[at] = Tick { energy, is_measured: false }
+      }
+    }
   }
 
   ticks
 }
 
-fn House.tick(self, day: Int, tick: Int) -> Tick? {
-  today = @days[day]
-  if today[tick] is not none { return today[tick] }
-  first = 1 + try today[..tick].find_last_where(other => other is not none)
-  end = tick + try today[tick..].find_where(other => other is not none)
-  if end - first > max_gap_ticks { return none }
-
-  similar = List
-    .filled_by(dates.size, other => other)
-    .filter(other => is_weekend(other) == is_weekend(day))
-    .filter(other => @days[other][first..end].all(known => known?.is_measured == true))
-    .sorted_by(other => ((other - day).abs(), other))
-  nearest = similar.first_items(4)
-  if nearest.is_empty() { return none }
-  total = nearest.sum(other => @days[other][tick]?.wh else panic("it was measured"))
-  Tick { wh: total / nearest.size, is_measured: false }
+// A sum over some of the ticks of some of the houses. The last three count ticks.
+data Tally {
+  net: Int = 0,
+  measured: Int = 0,
+  connected: Int = 0,
+  estimated: Int = 0,
+  missing: Int = 0,
 }
 
-// Powers are in watts.
-data Interval { net: Int, measured: Int, rating: Int }
+fn Tally.add(edit self, tick: Tick?) {
+  @connected += 1
+  some(known) = tick else {
+    @missing += 1
+    return
+  }
 
-fn intervals_of(houses: [House], transformer: Int, day: Int) -> List<Interval> {
-  List.filled_by(ticks_per_day / ticks_per_interval, index => {
-    var interval = Interval { net: 0, measured: 0, rating: kva_on(day) * 1000 }
-    for house in houses {
-      if ((day, index) >= house.moves) != (transformer == 1) { continue }
-      for offset in 0..ticks_per_interval {
-        tick = house.tick(day, index * ticks_per_interval + offset) else continue
-        interval.net += tick.wh * 4
-        if tick.is_measured { interval.measured += tick.wh * 4 }
-      }
+  @net += known.energy
+  if known.is_measured { @measured += known.energy } else { @estimated += 1 }
+}
+
+fn Tally.has_data(self) -> Bool { @missing < @connected }
+
+fn Tally.label(self) -> Str {
+  if not @has_data() { return "missing" }
+  if @missing > 0 { return "incomplete" }
+  if @estimated > 0 { "estimated" } else { "measured" }
+}
+
+// `ticks` has each house's, with the gaps filled. The readings run from `first` to `end`.
+data Model { area: Neighborhood, ticks: List<List<Tick?>>, first: Int, end: Int }
+
+fn Model.of(take area: Neighborhood) -> Model {
+  known = numbers(0, tick_count).filter(at => area.houses.any(it => it.recorded[at] is not none))
+  ticks = area.houses.map(house => filled(area, house))
+  Model { area, ticks, first: known[0], end: known[known.size - 1] + 1 }
+}
+
+fn Model.tally(self, transformer: Int, houses: [Int], first: Int, end: Int) -> Tally {
+  var tally = Tally {}
+  for house in houses {
+    for at in max(first, @first)..min(end, @end) {
+      if @area.houses[house].supply[at] == transformer { tally.add(@ticks[house][at]) }
     }
+  }
 
-    interval
+  tally
+}
+
+fn Model.houses(self) -> List<Int> { numbers(0, @ticks.size) }
+
+// `limit` is the energy that the rating allows.
+data Interval { first: Int, end: Int, load: Tally, kva: Thousandths, limit: Int }
+
+fn Model.intervals(self, transformer: Int) -> List<Interval> {
+  size = @area.interval_ticks
+  seasons = @area.transformers[transformer]
+  houses = @houses()
+  List.filled_by(tick_count / size, index => {
+    first = index * size
+    kva = if @area.place.day(first) < seasons.turn { seasons.first_kva } else { seasons.second_kva }
+    load = @tally(transformer, houses, first, first + size)
+    limit = kva.units * @area.power_factor.units * size * 5
+    Interval { first, end: first + size, load, kva, limit }
   })
+}
+
+fn Interval.millionths(self) -> Int { (@load.net.abs() * 1_000_000).ceil_div(@limit) }
+
+fn highest(intervals: [Interval]) -> Interval? {
+  var peak = try intervals.first_where(it => it.load.has_data())
+  for it in intervals {
+    if i128(it.load.net.abs()) * peak.limit > i128(peak.load.net.abs()) * it.limit { peak = it }
+  }
+
+  peak
+}
+
+fn minutes_of(run: [Interval]) -> Int { run.sum(it => (it.end - it.first) * 5) }
+
+// `severity` is in millionths of the rating times seconds.
+data Overload { intervals: List<Interval>, label: Text, severity: Int }
+
+fn Model.overloads(self, intervals: [Interval]) -> List<Overload> {
+  var overloads = List<Overload>()
+  for run in intervals.split_where(it => it.load.net.abs() <= it.limit) {
+    if minutes_of(run) < @area.sustain_minutes { continue }
+    is_confirmed = run
+      .split_where(it => it.load.measured * it.load.net.sign() <= it.limit)
+      .any(part => minutes_of(part) >= @area.sustain_minutes)
+    overloads.push(Overload {
+      intervals: copy run,
+      label: if is_confirmed { "confirmed" } else { "suspected" },
+      severity: run.sum(it => {
+        milliwatts = it.kva.units * @area.power_factor.units
+        ((it.load.net.abs() - it.limit) * 60 * 1_000_000).ceil_div(milliwatts)
+      }),
+    })
+  }
+
+  overloads
 }
 
 type Tenths = Decimal(1)
 type Hundredths = Decimal(2)
-type Thousandths = Decimal(3)
 
-data Result {
-  transformer: Text,
-  overload: Text = "none",
-  score: Tenths = 0,
-  overload_hours: Hundredths = 0,
-  suspected_hours: Hundredths = 0,
-  peak_loading_percent: Tenths = 0,
-  reverse_kwh: Thousandths = 0,
+fn nearest<D: Decimal>(a: Int, b: Int) -> D { D.from_ratio(a, b, :half_up) else panic("it fits") }
+fn tenths_up(a: Int, b: Int) -> Tenths { Tenths.units((a * 10).ceil_div(b)) }
+fn score(severity: Int) -> Tenths { tenths_up(severity, 10_000 * 3600) }
+fn hours(minutes: Int) -> Hundredths { nearest<Hundredths>(minutes, 60) }
+fn kwh(energy: Int) -> Thousandths { nearest<Thousandths>(energy, energy_per_kwh) }
+
+fn Model.kw(self, energy: Int) -> Hundredths {
+  nearest<Hundredths>(energy * 12, energy_per_kwh * @area.interval_ticks)
 }
 
-Result is csv.Csv
-
-fn is_confirmed(run: [Interval]) -> Bool {
-  run
-    .split_where(it => it.measured * it.net.sign() <= it.rating)
-    .any(part => part.size >= sustain_intervals)
+fn Model.peak_cells(self, peak: Interval) -> Text {
+  loading = tenths_up(peak.load.net.abs() * 100, peak.limit)
+  "{@area.place.exact_text(peak.first)},{@kw(peak.load.net)},{peak.kva},{loading}"
 }
 
-// Returns the result, and its exact score in ten-thousandths.
-fn modeled(houses: [House], transformer: Int) -> (Result, Int) {
-  var outcome = Result { transformer: "T{transformer}" }, score = 0
-  for day in 0..dates.size {
-    intervals = intervals_of(houses, transformer, day)
-    for interval in intervals {
-      loading = Tenths.units((interval.net.abs() * 1000).ceil_div(interval.rating))
-      outcome.peak_loading_percent = max(outcome.peak_loading_percent, loading)
-      outcome.reverse_kwh += Thousandths.units(max(-interval.net, 0) / 4)
+fn Model.peak_rows(self, transformer: Int, overload: Overload) -> List<Text> {
+  run = overload.intervals
+  start = @area.place.exact_text(run[0].first)
+  end = @area.place.exact_text(run[run.size - 1].end)
+  peak = highest(run) else panic("an overload has data")
+  common = "T{transformer},{overload.label},{start},{end},{score(overload.severity)}"
+  @houses()
+    .map(house => (house, @tally(transformer, [house], peak.first, peak.end)))
+    .filter(((_, own)) => own.connected > 0)
+    .sorted_by(((_, own)) => -own.net * peak.load.net.sign())
+    .map(((house, own)) => {
+      percent = nearest<Tenths>(own.net * 100, peak.load.net)
+      "{common},{@peak_cells(peak)},M{house},{@kw(own.net)},{percent},{own.label()}"
+    })
+}
+
+// `league_row` lacks its rank.
+data Entry { severity: Int, loading: Int, league_row: Text, peak_rows: List<Text> }
+
+fn Model.entry(self, transformer: Int) -> Entry? {
+  meters = @houses().count(house => @tally(transformer, [house], 0, tick_count).connected > 0)
+  if meters == 0 { return none }
+  whole = @tally(transformer, @houses(), 0, tick_count)
+  intervals = @intervals(transformer)
+  overloads = @overloads(intervals)
+  suspected = overloads.filter(it => it.label == "suspected")
+  severity = overloads.sum(it => it.severity)
+  peak = highest(intervals)
+  label = if overloads.size > suspected.size {
+    "confirmed"
+  } else if suspected.size > 0 {
+    "suspected"
+  } else if peak is none {
+    "no data"
+  } else {
+    "none"
+  }
+
+  var row = "T{transformer},{label},{score(severity)},{overloads.size}"
+  row.add(",{hours(overloads.sum(it => minutes_of(it.intervals)))}")
+  row.add(",{hours(suspected.sum(it => minutes_of(it.intervals)))}")
+  if peak is some(top) {
+    reversed = intervals.filter(it => it.load.net < 0)
+    sent = reversed.map(it => -it.load.net)
+    row.add(",{@peak_cells(top)},{@kw(sent.max() else 0)}")
+    row.add(",{hours(minutes_of(reversed))},{kwh(sent.sum())}")
+  } else {
+    row.add(",,,,,,,")
+  }
+
+  row.add(",{meters},{tenths_up(whole.estimated * 100, whole.connected)}")
+  row.add(",{tenths_up(whole.missing * 100, whole.connected)}")
+  Entry {
+    severity,
+    loading: peak?.millionths() else -1,
+    league_row: row,
+    peak_rows: overloads.flat_map(overload => @peak_rows(transformer, overload)),
+  }
+}
+
+// What the program should print. The warnings are sorted.
+data Expected { league: List<Text>, peaks: List<Text>, warnings: List<Text>, account: List<Text> }
+
+fn Model.expected(self) -> Expected {
+  entries = numbers(0, @area.transformers.size)
+    .filter_map(transformer => @entry(transformer))
+    .sorted_by(entry => (-entry.severity, -entry.loading))
+  var warnings = List<Text>(), metered = 0, filled_in = 0, stray = 0, supplied = 0
+  for number, house in @area.houses {
+    var unconnected = Tally {}
+    for at, tick in @ticks[number] {
+      energy = tick?.energy else continue
+      is_recorded = house.recorded[at] is not none
+      is_connected = house.supply[at] is not none
+      if is_recorded { metered += energy }
+      if is_connected { supplied += energy }
+      if is_connected and not is_recorded { filled_in += energy }
+      if is_recorded and not is_connected { unconnected.add(tick) }
     }
 
-    for run in intervals.split_where(it => it.net.abs() <= it.rating) {
-      if run.size < sustain_intervals { continue }
-      score += run.sum(it => (it.net.abs() - it.rating) * 250_000 / it.rating)
-      outcome.overload_hours += Hundredths.units(run.size * 25)
-      if is_confirmed(run) {
-        outcome.overload = "confirmed"
-      } else {
-        outcome.suspected_hours += Hundredths.units(run.size * 25)
-        if outcome.overload == "none" { outcome.overload = "suspected" }
-      }
+    stray += unconnected.net
+    if unconnected.has_data() {
+      amount = kwh(unconnected.net)
+      warnings.push("league: warning: meter {house.meter} has {amount} kWh with no transformer")
     }
   }
 
-  outcome.score = Tenths.units(score.ceil_div(1000))
-  (outcome, score)
+  Expected {
+    league: List.filled_by(entries.size, index => {
+      rank = if entries[index].peak_rows.is_empty() { "" } else { "{index + 1}" }
+      "{rank},{entries[index].league_row}"
+    }),
+    peaks: entries.flat_map(entry => entry.peak_rows),
+    warnings,
+    account: [metered, filled_in, stray, supplied].map(energy => "{kwh(energy)}"),
+  }
 }
 
-test "the league matches the model" (seed: u32) with scenarios {
-  var rng = random.new(seed), rows = List<Text>(), houses = List<House>()
-  var connections = "meter,transformer,from,until\n"
-  for meter in 0..2 + rng.below(4) {
-    days = List.filled_by(dates.size, day => random_day(edit rng, meter, day, edit rows))
-    moves = (1 + rng.below(5), rng.below(8))
-    moved_at = time_text(moves.0, moves.1 * ticks_per_interval)
-    connections.add("M{meter},T0,,{moved_at}\nM{meter},T1,{moved_at},\n")
-    houses.push(House { days, moves })
-  }
+fn rows_of(sheet: Str) -> List<Text> { csv.rows(sheet, ',')[1..].map(row => row.join(",")) }
 
-  rng.shuffle(edit rows)
-  readings = "meter,start,minutes,import_kwh,export_kwh,quality\n{rows.join("\n")}"
-  ratings = "transformer,season_start,kva\nT0,06-01,8\nT0,10-01,10\nT1,06-01,8\nT1,10-01,10"
-  expected = [modeled(houses, 0), modeled(houses, 1)]
-    .sorted_by(((outcome, score)) => (-score, -outcome.peak_loading_percent))
-    .map(((outcome, _)) => outcome)
+fn account_in(report: Str) -> List<Text> {
+  table = report.cut_text("Net energy").1 else panic("the report has an account")
+  table.lines()[1..5].map(line => "{line.words().last() else ""}")
+}
 
-  inputs = [("m", readings.bytes), ("c", connections.bytes), ("r", ratings.bytes)]
-  scenarios.run(main.main, autostart: false, files: inputs, () => {
-    output = run_command("m -c c -r r --sustain 30m --max-gap 30m --csv league -z Asia/Kathmandu")
-    expect output.stderr == ""
-    expect csv.decode<Result>(output.stdout, ',') == expected
+test "both sheets, the warnings and the energy account match the model" (seed: u32) with scenarios {
+  area = Neighborhood.random(seed)
+  expected = Model.of(area).expected()
+  scenarios.run(main.main, autostart: false, files: area.files().map(x => (x.0, x.1[..])), () => {
+    report = run_command(area.arguments())
+    expect report.stderr.lines().sorted().map(line => "{line}") == expected.warnings
+    expect account_in(report.stdout) == expected.account
+    expect rows_of(run_command("{area.arguments()} --csv league").stdout) == expected.league
+    expect rows_of(run_command("{area.arguments()} --csv peaks").stdout) == expected.peaks
   })
+}
+
+test "the made-up neighborhoods reach the cases that the model is for" {
+  outputs = numbers(0, 40).map(seed => Model.of(Neighborhood.random(u32(seed))).expected())
+  league = outputs.flat_map(output => output.league)
+  peaks = outputs.flat_map(output => output.peaks)
+  for label in ["confirmed", "suspected", "none", "no data"] {
+    expect league.any(row => row.contains(",{label},"))
+  }
+
+  for label in ["measured", "estimated", "incomplete", "missing"] {
+    expect peaks.any(row => row.ends_with(",{label}"))
+  }
+
+  // There are overloads on both sides of each change of the clocks.
+  for hour in ["03-08T01", "03-08T03", "11-01T01:00:00-05:00", "11-01T01:00:00-06:00"] {
+    expect peaks.any(row => row.contains(hour))
+  }
+
+  expect outputs.any(output => not output.warnings.is_empty())
 }

@@ -1,0 +1,193 @@
+// Makes up a neighborhood and its input files, for the model. Time is counted in five-minute ticks
+// from the local midnight that starts the first day. This shares no code with the program.
+import random { Rng }
+
+pub const ticks_per_day = 288
+pub const day_count = 10
+pub const tick_count = day_count * ticks_per_day
+
+// The days run from a Wednesday. On the Sunday, the clocks move by `shift` ticks at tick `change`.
+// `offsets` are those from UTC before and after.
+pub data Place { zone: Text, dates: List<Text>, change: Int, shift: Int, offsets: (Text, Text) }
+
+const sunday = 4
+
+fn place_of(zone: Str, dates: Str, hours: Int, take offsets: (Text, Text)) -> Place {
+  Place {
+    zone,
+    dates: dates.words().map(date => "{date}"),
+    change: sunday * ticks_per_day + 24,
+    shift: hours * 12,
+    offsets,
+  }
+}
+
+fn places() -> List<Place> {
+  spring = "03-04 03-05 03-06 03-07 03-08 03-09 03-10 03-11 03-12 03-13 03-14"
+  summer = "05-27 05-28 05-29 05-30 05-31 06-01 06-02 06-03 06-04 06-05 06-06"
+  autumn = "10-28 10-29 10-30 10-31 11-01 11-02 11-03 11-04 11-05 11-06 11-07"
+  [
+    place_of("America/Chicago", spring, 1, ("-06:00", "-05:00")),
+    place_of("Asia/Kathmandu", summer, 0, ("+05:45", "+05:45")),
+    place_of("America/Chicago", autumn, -1, ("-05:00", "-06:00")),
+  ]
+}
+
+pub fn is_weekend(day: Int) -> Bool { day == sunday - 1 or day == sunday }
+
+// What the clocks show at a tick, counted in ticks.
+pub fn Place.clock(self, tick: Int) -> Int {
+  if tick < @change { tick } else { tick + @shift }
+}
+
+pub fn Place.day(self, tick: Int) -> Int { @clock(tick) / ticks_per_day }
+
+// The ticks at which the clocks show `clock`, of which there may be none or two.
+pub fn Place.ticks_showing(self, clock: Int) -> List<Int> {
+  [clock - 12, clock, clock + 12].filter(tick => @clock(tick) == clock)
+}
+
+fn Place.local_text(self, tick: Int) -> Text {
+  minute = @clock(tick) % ticks_per_day * 5
+  "2026-{@dates[@day(tick)]}T{(minute / 60).zero_pad(2)}:{(minute % 60).zero_pad(2)}"
+}
+
+pub fn Place.exact_text(self, tick: Int) -> Text {
+  "{@local_text(tick)}:00{if tick < @change { @offsets.0 } else { @offsets.1 }}"
+}
+
+// An input file gives an offset only where it needs one.
+fn Place.input_text(self, tick: Int) -> Text {
+  if @ticks_showing(@clock(tick)).size == 1 { @local_text(tick) } else { @exact_text(tick) }
+}
+
+// Energy is in milliwatt-minutes. A recorded one is a multiple of 12, so that a mean of up to four
+// days is exact.
+pub data Tick { energy: Int, is_measured: Bool }
+
+pub const energy_per_kwh = 60_000_000
+
+// For each tick, what the meter recorded and the number of its transformer, if it had them.
+pub data House { meter: Text, recorded: List<Tick?>, supply: List<Int?> }
+
+pub type Thousandths = Decimal(3)
+
+// The second season starts on the day `turn`.
+pub data Seasons { first_kva: Thousandths, turn: Int, second_kva: Thousandths }
+
+pub data Neighborhood {
+  place: Place,
+  houses: List<House>,
+  transformers: List<Seasons>,
+  interval_ticks: Int,
+  sustain_minutes: Int,
+  max_gap_ticks: Int,
+  power_factor: Thousandths,
+  readings_csv: Text,
+  connections_csv: Text,
+}
+
+const transformer_count = 3
+
+fn one_of<T: Copy>(edit rng: Rng, choices: [T]) -> T { choices[rng.below(choices.size)] }
+
+// The meters are read each night from 23:00 to about 03:30, through midnight and any clock change.
+fn night_start(place: Place, day: Int) -> Int {
+  place.ticks_showing(day * ticks_per_day + 23 * 12)[0]
+}
+
+const night_ticks = 54
+
+fn random_readings(edit rng: Rng, meter: Str, place: Place, edit rows: List<Text>) -> List<Tick?> {
+  var ticks = List<Tick?>()
+  is_silent = rng.below(8) == 0 and meter != "M0"
+  for day in 0..if is_silent { 0 } else { day_count - 1 } {
+    start = night_start(place, day)
+    ticks.grow_to(start, none)
+    while ticks.size < start + night_ticks {
+      length = one_of(edit rng, [1, 2, 3, 3, 6, 6, 9, 12, 12, 13])
+      if rng.below(7) == 0 {
+        ticks.grow_by(length, none)
+        continue
+      }
+
+      imported_wh = rng.below(6) * 120
+      exported_wh = if rng.below(5) == 0 { rng.below(15) * 120 } else { 0 }
+      quality = if rng.below(10) > 0 { "actual" } else { "estimated" }
+      kwh = "{imported_wh * length}e-3,{exported_wh * length}e-3"
+      rows.push("{meter},{place.input_text(ticks.size)},{length * 5},{kwh},{quality}")
+      ticks.grow_by(length, Tick {
+        energy: (imported_wh - exported_wh) * (energy_per_kwh / 1000),
+        is_measured: quality == "actual" and length <= 12,
+      })
+    }
+  }
+
+  ticks.grow_to(tick_count, none)
+  ticks
+}
+
+// A meter moves, or is cut off, at any tick of a night. It may come back to a transformer.
+fn random_supply(edit rng: Rng, meter: Str, place: Place, edit rows: List<Text>) -> List<Int?> {
+  var ends: List<Int> = [tick_count], supply = List<Int?>()
+  for _ in 0..rng.below(5) {
+    ends.push_unique(night_start(place, rng.below(day_count - 1)) + rng.below(night_ticks))
+  }
+
+  for end in ends.sorted() {
+    transformer = one_of<Int?>(edit rng, [0, 0, 0, 1, 1, 2, none])
+    from = if supply.is_empty() { "" } else { place.input_text(supply.size) }
+    until = if end == tick_count { "" } else { place.input_text(end) }
+    if transformer is some(number) { rows.push("{meter},T{number},{from},{until}") }
+    supply.grow_to(end, transformer)
+  }
+
+  supply
+}
+
+pub fn Neighborhood.random(seed: u32) -> Neighborhood {
+  var rng = random.new(seed), readings = List<Text>(), connections = List<Text>()
+  place = one_of(edit rng, places())
+  houses = List.filled_by(2 + rng.below(4), number => {
+    meter = "M{number}"
+    recorded = random_readings(edit rng, meter, place, edit readings)
+    House { meter, recorded, supply: random_supply(edit rng, meter, place, edit connections) }
+  })
+
+  // The homes draw multiples of 1.44 kW, so they're often exactly at 7.2.
+  sizes: List<Thousandths> = [5, 7.2, 7.2, 8, 9, 10]
+  transformers = List.filled_by(transformer_count, _ => Seasons {
+    first_kva: one_of(edit rng, sizes),
+    turn: 1 + rng.below(day_count - 1),
+    second_kva: one_of(edit rng, sizes),
+  })
+
+  rng.shuffle(edit readings)
+  rng.shuffle(edit connections)
+  Neighborhood {
+    place,
+    houses,
+    transformers,
+    interval_ticks: one_of(edit rng, [1, 2, 3, 4, 6, 12]),
+    sustain_minutes: one_of(edit rng, [1, 25, 30, 60, 120]),
+    max_gap_ticks: one_of(edit rng, [0, 6, 6, 12, 48]),
+    power_factor: one_of<Thousandths>(edit rng, [1, 1, 0.95, 0.8, 0.625]),
+    readings_csv: "meter,start,minutes,import_kwh,export_kwh,quality\n{readings.join("\n")}",
+    connections_csv: "meter,transformer,from,until\n{connections.join("\n")}",
+  }
+}
+
+pub fn Neighborhood.files(self) -> List<(Text, List<u8>)> {
+  var ratings = "transformer,season_start,kva\n"
+  for number, seasons in @transformers {
+    ratings.add("T{number},{@place.dates[seasons.turn]},{seasons.second_kva}\n")
+    ratings.add("T{number},12-01,{seasons.first_kva}\n")
+  }
+
+  [("m", copy @readings_csv.bytes), ("c", copy @connections_csv.bytes), ("r", copy ratings.bytes)]
+}
+
+pub fn Neighborhood.arguments(self) -> Text {
+  "m -c c -r r -z {@place.zone} --interval {@interval_ticks * 5}m --sustain {@sustain_minutes}m"
+    + " --max-gap {@max_gap_ticks * 5}m --power-factor {@power_factor}"
+}
