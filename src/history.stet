@@ -1,6 +1,6 @@
 // One meter's readings in order of time, so that those of any span can be found quickly.
-import ./reading { Reading, used_between }
-import ./span { Instant, Span }
+import ./reading { Reading, is_cut_from, used_between }
+import ./span { Instant, Span, meets }
 
 pub type History { pub readonly readings: List<Reading> }
   // No moment of a meter's time is counted twice.
@@ -21,6 +21,13 @@ pub fn History.of(take readings: List<Reading>) -> History {
 
   claim if succeeds {
     every reading in result.readings { (old readings).has(reading) }
+  }
+
+  // Only readings that disagree about some moment are refused.
+  claim if fails {
+    any a in old readings {
+      any b in old readings { a != b and meets(a.span, b.span) }
+    }
   }
 
   readings.sort_by_int(reading => reading.span.start)
@@ -44,6 +51,17 @@ pub fn History.during(self, span: Span) -> List<Reading> {
   claim result.sum(part => part.energy)
     == @readings.sum(reading => used_between(reading, span.start, span.end))
   claim every part in result { span.start <= part.span.start and part.span.end <= span.end }
+
+  // No reading is invented or left out, and each keeps its mark.
+  claim every part in result {
+    any reading in @readings { is_cut_from(part, reading, span) }
+  }
+
+  claim every reading in @readings {
+    if meets(reading.span, span) {
+      any part in result { is_cut_from(part, reading, span) }
+    }
+  }
 
   var parts = List<Reading>()
   first = @readings.partition_point(reading => reading.span.end <= span.start)

@@ -1,7 +1,7 @@
 // What one meter contributes to one transformer.
 import ./history { History }
-import ./reading { Reading }
-import ./span { Span }
+import ./reading { Reading, is_cut_from }
+import ./span { Span, meets }
 
 // How the time that meters were connected is accounted for, in seconds. The rest was measured.
 pub data Coverage { connected: Int = 0, estimated: Int = 0, missing: Int = 0 }
@@ -26,7 +26,35 @@ pub data Share { meter: Text, energy: Int, coverage: Coverage }
 // `filled` is the energy in it that came from estimating gaps.
 pub data Home { meter: Text, stays: List<Span>, history: History, filled: Int }
 
+// `part` is what one of the readings has in one of the stays.
+pub spec fn comes_from(part: Reading, readings: [Reading], stays: [Span]) -> Bool {
+  any stay in stays {
+    any reading in readings { is_cut_from(part, reading, stay) }
+  }
+}
+
+// Whatever one of the readings has in one of the stays is among the parts.
+pub spec fn are_all_kept(readings: [Reading], stays: [Span], parts: [Reading]) -> Bool {
+  every stay in stays {
+    every reading in readings {
+      if meets(reading.span, stay) {
+        any part in parts { is_cut_from(part, reading, stay) }
+      }
+    }
+  }
+}
+
+fn parts_during(history: History, stays: [Span]) -> List<Reading> {
+  claim every part in result { comes_from(part, history.readings, stays) }
+  claim are_all_kept(history.readings, stays, result)
+
+  stays.flat_map(stay => history.during(stay))
+}
+
 fn merged(take readings: List<Reading>) -> History {
+  claim every reading in old readings { result.readings.has(reading) }
+  claim every reading in result.readings { (old readings).has(reading) }
+
   History.of(readings) catch _ {
     panic("a meter's stays, readings and estimates don't overlap")
   }
@@ -38,9 +66,19 @@ pub fn Home.of(
   recorded: History,
   take estimates: List<Reading> = [],
 ) -> Home {
-  estimated = merged(estimates)
-  fills = stays.flat_map(stay => estimated.during(stay))
-  history = merged(stays.flat_map(stay => recorded.during(stay)) + fills)
+  claim result.meter == meter and result.stays == old stays
+
+  // The home has just the readings and estimates of its stays, each with its own mark.
+  claim every part in result.history.readings {
+    comes_from(part, recorded.readings, result.stays)
+      or comes_from(part, old estimates, result.stays)
+  }
+
+  claim are_all_kept(recorded.readings, result.stays, result.history.readings)
+  claim are_all_kept(old estimates, result.stays, result.history.readings)
+
+  fills = parts_during(merged(estimates), stays)
+  history = merged(parts_during(recorded, stays) + fills)
   Home { meter, stays, history, filled: fills.sum(part => part.energy) }
 }
 

@@ -1,5 +1,5 @@
 // One meter reading, and how its energy is divided over time.
-import ./span { Span }
+import ./span { Span, meets }
 
 // Energy is counted in milliwatt-minutes, so that an hour's reading or rating divides into minutes
 // exactly. A coarser unit would round a load that's at its rating into an overload.
@@ -43,8 +43,19 @@ pub fn Reading.energy_in(self, span: Span) -> Int {
   @energy_by(span.end) - @energy_by(span.start)
 }
 
+// `part` is just what falls in `span` of the reading, and is marked as the reading is.
+pub spec fn is_cut_from(part: Reading, reading: Reading, span: Span) -> Bool {
+  part.span.start == max(reading.span.start, span.start)
+    and part.span.end == min(reading.span.end, span.end)
+    and part.energy == used_between(reading, span.start, span.end)
+    and part.is_estimated == reading.is_estimated
+}
+
 // Returns the part of the reading that falls in `span`, or none if no part does.
 pub fn Reading.clipped(self, span: Span) -> Reading? {
+  claim (result is not none) == meets(@span, span)
+  claim if result is some(part) { is_cut_from(part, self, span) }
+
   Reading { ..self, span: try @span.overlap(span), energy: @energy_in(span) }
 }
 

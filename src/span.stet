@@ -14,6 +14,8 @@ pub fn Span.shifted(self, seconds: Int) -> Span {
   Span { start: @start + seconds, end: @end + seconds }
 }
 
+pub spec fn meets(a: Span, b: Span) -> Bool { a.start < b.end and b.start < a.end }
+
 // Returns the time that both spans cover, or none if they don't meet.
 pub fn Span.overlap(self, other: Span) -> Span? {
   start = max(@start, other.start)
