@@ -1,5 +1,5 @@
 // One meter reading, and how its energy is divided over time.
-import ./span { Span, meets }
+import ./span { Span, is_within, meets }
 
 // Energy is counted in milliwatt-minutes, so that an hour's reading or rating divides into minutes
 // exactly. A coarser unit would round a load that's at its rating into an overload.
@@ -61,6 +61,11 @@ pub fn Reading.clipped(self, span: Span) -> Reading? {
 
 // Returns the shortest span that covers all the readings, or none if there are none.
 pub fn extent(readings: [Reading]) -> Span? {
+  claim (result is none) == readings.is_empty()
+  claim if result is some(covered) {
+    every reading in readings { is_within(reading.span, covered) }
+  }
+
   var covered = (try readings.first()).span
   for reading in readings { covered = covered.joined(reading.span) }
   covered

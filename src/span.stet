@@ -16,6 +16,10 @@ pub fn Span.shifted(self, seconds: Int) -> Span {
 
 pub spec fn meets(a: Span, b: Span) -> Bool { a.start < b.end and b.start < a.end }
 
+pub spec fn is_within(inner: Span, outer: Span) -> Bool {
+  outer.start <= inner.start and inner.end <= outer.end
+}
+
 // Returns the time that both spans cover, or none if they don't meet.
 pub fn Span.overlap(self, other: Span) -> Span? {
   start = max(@start, other.start)
@@ -47,6 +51,9 @@ pub fn Grid.span(self) -> Span { Span { start: @start, end: @edge(@count) } }
 
 // Returns the fewest intervals that cover `span` and line up with this grid's.
 pub fn Grid.aligned_over(self, span: Span) -> Grid {
+  claim result.step == @step and (result.start - @start) % @step == 0
+  claim result.start <= span.start and span.end <= result.start + result.count * result.step
+
   start = span.start - (span.start - @start).floor_mod(@step)
   Grid { start, step: @step, count: (span.end - start).ceil_div(@step) }
 }
