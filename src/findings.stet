@@ -1,10 +1,13 @@
 // What a planner needs to know about one transformer's load.
 import ./home { Share }
-import ./overload { Certainty, Overload, Slot, find_overloads, find_peak }
+import ./overload {
+  Certainty, Overload, Slot, find_overloads, find_peak, is_highest, shows_without_estimates,
+  stays_over,
+}
 import ./ratings { Rating }
 import ./runs { Run }
-import ./span { Span, Step }
-import ./transformer { Transformer }
+import ./span { Grid, Span, Step }
+import ./transformer { Transformer, are_shares_of }
 
 // Depth times duration: the excess in millionths of the rating, times the seconds that it lasts.
 pub type Severity = i128
@@ -25,6 +28,7 @@ const full_loading = 1_000_000
 // This rounds up, so that the slightest overload still shows.
 fn loading(slot: Slot) -> Int {
   claim (result > full_loading) == (slot.load.net.abs() > slot.capacity)
+  claim result == (slot.load.net.abs() * 1_000_000).ceil_div(slot.capacity)
 
   slot.load.net.abs().mul_div(full_loading, slot.capacity, :ceiling)
     else panic("no load is trillions of times its rating")
@@ -43,8 +47,31 @@ fn severity_of(slot: Slot, step: Step) -> Severity {
   (excess * full_loading * step + slot.capacity - 1).floor_div(slot.capacity)
 }
 
+spec fn is_span_of(span: Span, grid: Grid, first: Int, end: Int) -> Bool {
+  span.start == grid.start + first * grid.step and span.end == grid.start + end * grid.step
+}
+
+// All that the peak says is of one and the same interval.
+spec fn is_peak_at(peak: Peak, transformer: Transformer, index: Int) -> Bool {
+  slot = transformer.slots.get(index) else return false
+  is_span_of(peak.interval, transformer.grid, index, index + 1)
+    and peak.energy == slot.load.net
+    and peak.rating == transformer.ratings[index]
+    and peak.loading == (slot.load.net.abs() * 1_000_000).ceil_div(slot.capacity)
+    and are_shares_of(peak.shares, transformer.homes, transformer.grid, index)
+    and peak.shares.sum(share => share.energy) == peak.energy
+}
+
+spec fn is_peak_of(peak: Peak, transformer: Transformer, run: Run) -> Bool {
+  opaque
+  any index in run.first..run.end {
+    is_highest(transformer.slots, run, index) and is_peak_at(peak, transformer, index)
+  }
+}
+
 fn peak_of(transformer: Transformer, run: Run) -> Peak {
   claim result.shares.sum(share => share.energy) == result.energy
+  claim is_peak_of(result, transformer, run)
 
   index = find_peak(transformer.slots, run)
   energy = transformer.slots[index].load.net
@@ -61,10 +88,22 @@ fn peak_of(transformer: Transformer, run: Run) -> Peak {
   }
 }
 
+// The episode has the run's time, its peak, and the depth times the duration of all its intervals.
+spec fn is_episode_of(episode: Episode, transformer: Transformer, run: Run) -> Bool {
+  run.end <= transformer.slots.size
+    and is_span_of(episode.span, transformer.grid, run.first, run.end)
+    and is_peak_of(episode.peak, transformer, run)
+    and episode.severity == transformer.slots[run.first..run.end].sum(
+      slot => depth_times_duration(slot, transformer.grid.step)
+    )
+}
+
 fn episode_of(transformer: Transformer, overload: Overload) -> Episode {
-  claim result.severity == transformer.slots[overload.run.first..overload.run.end].sum(
-    slot => depth_times_duration(slot, transformer.grid.step)
-  )
+  claim is_episode_of(result, transformer, overload.run)
+  claim result.certainty == overload.certainty
+  claim if stays_over(transformer.slots, overload.run.first, overload.run.end) {
+    result.severity > 0
+  }
 
   run = overload.run
   slots = transformer.slots[run.first..run.end]
@@ -76,7 +115,18 @@ fn episode_of(transformer: Transformer, overload: Overload) -> Episode {
   }
 }
 
+spec fn is_reverse_flow_of(flow: ReverseFlow, slots: [Slot], step: Int) -> Bool {
+  flow.seconds == slots.sum(slot => if slot.load.net < 0 { step } else { 0 })
+    and flow.energy == slots.sum(slot => max(-slot.load.net, 0))
+    and (every slot in slots { -slot.load.net <= flow.most_in_an_interval })
+    and (flow.most_in_an_interval == 0 or any slot in slots {
+      0 < -slot.load.net and -slot.load.net == flow.most_in_an_interval
+    })
+}
+
 fn reverse_flow_of(transformer: Transformer) -> ReverseFlow {
+  claim is_reverse_flow_of(result, transformer.slots, transformer.grid.step)
+
   var flow = ReverseFlow {}
   for slot in transformer.slots {
     if slot.load.net >= 0 { continue }
@@ -88,12 +138,78 @@ fn reverse_flow_of(transformer: Transformer) -> ReverseFlow {
   flow
 }
 
+// The episode is over the rating for `min_slots` or more. It's confirmed just when the measured
+// load alone shows that.
+spec fn is_sustained(episode: Episode, transformer: Transformer, min_slots: Int) -> Bool {
+  any run: Run {
+    is_episode_of(episode, transformer, run)
+      and run.end - run.first >= min_slots
+      and stays_over(transformer.slots, run.first, run.end)
+      and (episode.certainty is :confirmed)
+        == shows_without_estimates(transformer.slots, run, min_slots)
+  }
+}
+
+// Every stretch of `min_slots` over the rating lies in one of the episodes.
+spec fn are_all_reported(episodes: [Episode], transformer: Transformer, min_slots: Int) -> Bool {
+  grid = transformer.grid
+  every first in 0..transformer.slots.size {
+    if stays_over(transformer.slots, first, first + min_slots) {
+      any episode in episodes {
+        episode.span.start <= grid.start + first * grid.step
+          and grid.start + (first + min_slots) * grid.step <= episode.span.end
+      }
+    }
+  }
+}
+
+pub spec fn are_findings_of(
+  findings: Findings,
+  transformer: Transformer,
+  sustain_seconds: Int,
+) -> Bool {
+  episodes = findings.episodes
+  min_slots = sustain_seconds.ceil_div(transformer.grid.step)
+  (every episode in episodes { is_sustained(episode, transformer, min_slots) })
+    and are_all_reported(episodes, transformer, min_slots)
+    and (every k in 1..episodes.size { episodes[k - 1].span.end < episodes[k].span.start })
+    and transformer.slots.size > 0
+    and is_peak_of(findings.peak, transformer, Run { first: 0, end: transformer.slots.size })
+    and is_reverse_flow_of(findings.reverse_flow, transformer.slots, transformer.grid.step)
+}
+
 // An overload is sustained if it lasts for at least `sustain_seconds`.
 pub fn Findings.of(transformer: Transformer, sustain_seconds: Int) -> Findings {
-  overloads = find_overloads(transformer.slots, sustain_seconds.ceil_div(transformer.grid.step))
+  claim are_findings_of(result, transformer, sustain_seconds)
+
+  // No spike is passed off as sustained, and no overload adds nothing to the score.
+  claim every episode in result.episodes {
+    episode.span.end - episode.span.start >= sustain_seconds and episode.severity > 0
+  }
+
+  min_slots = sustain_seconds.ceil_div(transformer.grid.step)
+  overloads = find_overloads(transformer.slots, min_slots)
+  episodes = overloads.map(overload => episode_of(transformer, overload))
+  prove every k in 0..episodes.size {
+    is_episode_of(episodes[k], transformer, overloads[k].run)
+      and episodes[k].certainty == overloads[k].certainty
+  }
+
+  prove every k in 0..episodes.size {
+    is_span_of(episodes[k].span, transformer.grid, overloads[k].run.first, overloads[k].run.end)
+  }
+
+  prove every k in 0..episodes.size { is_sustained(episodes[k], transformer, min_slots) }
+  prove every k in 1..episodes.size { episodes[k - 1].span.end < episodes[k].span.start }
+  prove are_all_reported(episodes, transformer, min_slots)
+  prove every k in 0..episodes.size { episodes[k].severity > 0 }
+  prove every k in 0..episodes.size {
+    episodes[k].span.end - episodes[k].span.start >= sustain_seconds
+  }
+
   Findings {
     peak: peak_of(transformer, Run { first: 0, end: transformer.slots.size }),
-    episodes: overloads.map(overload => episode_of(transformer, overload)),
+    episodes,
     reverse_flow: reverse_flow_of(transformer),
   }
 }

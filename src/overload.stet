@@ -18,7 +18,7 @@ fn Slot.is_measured_over(self) -> Bool {
   if @load.net > 0 { @load.measured > @capacity } else { @load.measured < -@capacity }
 }
 
-spec fn stays_over(slots: [Slot], first: Int, end: Int) -> Bool {
+pub spec fn stays_over(slots: [Slot], first: Int, end: Int) -> Bool {
   0 <= first
     and end <= slots.size
     and every i in first..end { slots[i].load.net.abs() > slots[i].capacity }
@@ -31,7 +31,7 @@ spec fn stays_over_as_measured(slots: [Slot], first: Int, end: Int) -> Bool {
   }
 }
 
-spec fn shows_without_estimates(slots: [Slot], run: Run, min_slots: Int) -> Bool {
+pub spec fn shows_without_estimates(slots: [Slot], run: Run, min_slots: Int) -> Bool {
   any first in run.first..run.end {
     first + min_slots <= run.end and stays_over_as_measured(slots, first, first + min_slots)
   }
@@ -87,14 +87,24 @@ fn Slot.is_more_loaded_than(self, other: Slot) -> Bool {
   i128(@load.net).abs() * other.capacity > i128(other.load.net).abs() * @capacity
 }
 
+// No interval of the run is a larger fraction of its rating than `peak`, or as large and earlier.
+pub spec fn is_highest(slots: [Slot], run: Run, peak: Int) -> Bool {
+  run.first <= peak < run.end
+    and run.end <= slots.size
+    and (every i in run.first..run.end {
+      slots[i].load.net.abs() * slots[peak].capacity
+        <= slots[peak].load.net.abs() * slots[i].capacity
+    })
+    and (every i in run.first..peak {
+      slots[i].load.net.abs() * slots[peak].capacity
+        < slots[peak].load.net.abs() * slots[i].capacity
+    })
+}
+
 // Returns the first of the run's intervals whose load is the largest fraction of its rating.
 pub fn find_peak(slots: [Slot], run: Run) -> Size {
   require run.end <= slots.size
-  claim run.first <= result < run.end
-  claim every i in run.first..run.end {
-    slots[i].load.net.abs() * slots[result].capacity
-      <= slots[result].load.net.abs() * slots[i].capacity
-  }
+  claim is_highest(slots, run, result)
 
   var peak = run.first
   for at in run.first..run.end {
