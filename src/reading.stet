@@ -1,5 +1,5 @@
 // One meter reading, and how its energy is divided over time.
-import ./span { Span, is_within, meets }
+import ./span { Span, is_overlap_of, is_within, meets }
 
 // Energy is counted in milliwatt-minutes, so that an hour's reading or rating divides into minutes
 // exactly. A coarser unit would round a load that's at its rating into an overload.
@@ -45,8 +45,7 @@ pub fn Reading.energy_in(self, span: Span) -> Int {
 
 // `part` is just what falls in `span` of the reading, and is marked as the reading is.
 pub spec fn is_cut_from(part: Reading, reading: Reading, span: Span) -> Bool {
-  part.span.start == max(reading.span.start, span.start)
-    and part.span.end == min(reading.span.end, span.end)
+  is_overlap_of(part.span, reading.span, span)
     and part.energy == used_between(reading, span.start, span.end)
     and part.is_estimated == reading.is_estimated
 }

@@ -14,10 +14,16 @@ pub fn Span.shifted(self, seconds: Int) -> Span {
   Span { start: @start + seconds, end: @end + seconds }
 }
 
+pub spec fn includes(span: Span, instant: Int) -> Bool { span.start <= instant < span.end }
+
 pub spec fn meets(a: Span, b: Span) -> Bool { a.start < b.end and b.start < a.end }
 
 pub spec fn is_within(inner: Span, outer: Span) -> Bool {
   outer.start <= inner.start and inner.end <= outer.end
+}
+
+pub spec fn is_overlap_of(part: Span, a: Span, b: Span) -> Bool {
+  part.start == max(a.start, b.start) and part.end == min(a.end, b.end)
 }
 
 // Returns the time that both spans cover, or none if they don't meet.
