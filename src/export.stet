@@ -1,8 +1,9 @@
 // The results as CSV, for a spreadsheet.
 import csv
 import ./amounts { Hours, Kw, Kwh, Percent, Score }
+import ./assessment { Settings }
 import ./calendar { exact_text }
-import ./league { League, Settings }
+import ./league { League }
 import ./ratings { Rating }
 import ./standing { Standing }
 

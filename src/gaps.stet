@@ -10,7 +10,7 @@ const max_days_away = 14
 const max_similar_days = 4
 
 // `span` lies in the space between two consecutive readings, which is no longer than `max_seconds`.
-spec fn is_in_short_gap(span: Span, history: History, max_seconds: Int) -> Bool {
+pub spec fn is_in_short_gap(span: Span, history: History, max_seconds: Int) -> Bool {
   any k in 1..history.readings.size {
     history.readings[k - 1].span.end <= span.start
       and span.end <= history.readings[k].span.start

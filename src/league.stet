@@ -1,25 +1,11 @@
 // Brings the readings, connections and ratings together, one transformer at a time.
-import zone { Zone }
-import ./calendar
-import ./connections { Connection, Network }
-import ./findings { Findings }
-import ./gaps { estimate_gaps }
-import ./history { History }
-import ./home { Coverage, Home }
+import ./assessment { Settings, assess, is_standing_of }
+import ./connections { Network }
 import ./input { BadInput }
 import ./meters { Meters }
-import ./ratings { PowerFactor, Ratings }
-import ./span { Grid, Span, Step }
-import ./standing { Standing, ranked }
-import ./transformer { Transformer }
-
-pub data Settings {
-  local: Zone,
-  step: Step,
-  sustain_seconds: Int,
-  max_gap_seconds: Int,
-  power_factor: PowerFactor,
-}
+import ./ratings { Ratings }
+import ./span { Span }
+import ./standing { Standing, is_ranked, ranked }
 
 // What a meter recorded while it had no transformer.
 pub data Stray { meter: Text, energy: Int }
@@ -37,20 +23,6 @@ pub data League {
 
 pub fn League.stray_energy(self) -> Int { @strays.sum(stray => stray.energy) }
 
-fn homes_of(
-  connections: [Connection],
-  meters: Meters,
-  grid: Grid,
-  settings: Settings,
-) -> List<Home> {
-  no_readings = History.empty()
-  connections.group_by(connection => connection.meter).map((meter, own) => {
-    recorded = meters.histories.get(meter) else no_readings
-    estimates = estimate_gaps(recorded, settings.max_gap_seconds, grid, settings.local)
-    Home.of(meter, own.map(connection => connection.span), recorded, estimates)
-  })
-}
-
 fn find_strays(meters: Meters, network: Network) -> List<Stray> {
   meters.histories.filter_map((meter, history) => {
     parts = network.unconnected_spans(meter).flat_map(span => history.during(span))
@@ -59,30 +31,38 @@ fn find_strays(meters: Meters, network: Network) -> List<Stray> {
 }
 
 pub fn League.of(meters: Meters, network: Network, ratings: Ratings, settings: Settings) -> League {
+  claim if succeeds {
+    meters.period() == result.period and is_ranked(result.standings)
+  }
+
+  // Each transformer that has meters in the period is listed once, with its own findings.
+  claim if succeeds {
+    groups = network.by_transformer(result.period)
+    result.standings.size == groups.size and every name, connections in groups {
+      ratings.by_transformer.get(name) is some(seasons) and any standing in result.standings {
+        standing.transformer == name
+          and is_standing_of(standing, connections, meters, seasons, settings)
+      }
+    }
+  }
+
+  // It's refused only for want of readings or of a rating.
+  claim if fails {
+    if meters.period() is some(period) {
+      any name, _ in network.by_transformer(period) { not ratings.by_transformer.has(name) }
+    }
+  }
+
   period = meters.period() else fail BadInput { message: "there are no readings" }
-  local = settings.local
-
-  // Counting from local midnight keeps hours whole in a zone that's half an hour from UTC.
-  midnight = calendar.start_of_day(calendar.date_at(period.start, local), local)
-  grid = Grid { start: midnight, step: settings.step, count: 0 }.aligned_over(period)
-
+  groups = network.by_transformer(period)
   var standings = List<Standing>(), filled = 0, supplied = 0
-  for name, connections in network.by_transformer(period) {
+  for name, connections in groups {
     seasons = ratings.by_transformer.get(name)
       else fail BadInput { message: "transformer {name} has meters but no rating" }
-    homes = homes_of(connections, meters, grid, settings)
-    filled += homes.sum(home => home.filled)
-    meter_count = homes.size
-    var coverage = Coverage {}
-    for home in homes { coverage.add(home.coverage(period)) }
-
-    transformer = Transformer.of(homes, grid, settings.power_factor, instant => {
-      seasons.rating_on(calendar.date_at(instant, local))
-    })
-
-    supplied += transformer?.energy() else 0
-    findings = transformer.map(loaded => Findings.of(loaded, settings.sustain_seconds))
-    standings.push(Standing { transformer: name, meters: meter_count, coverage, findings })
+    assessed = assess(name, connections, meters, seasons, period, settings)
+    filled += assessed.filled
+    supplied += assessed.supplied
+    standings.push(assessed.standing)
   }
 
   league = League {

@@ -4,10 +4,11 @@ import io
 import system
 import tzdata
 import ./amounts
+import ./assessment { Settings }
 import ./export
 import ./files
 import ./input { BadInput }
-import ./league { League, Settings }
+import ./league { League }
 import ./meters { Meters }
 import ./ratings { PowerFactor }
 import ./report

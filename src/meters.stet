@@ -5,7 +5,7 @@ import ./calendar
 import ./history { History }
 import ./input { BadInput, Id }
 import ./reading { Reading, energy_per_kwh }
-import ./span { Span }
+import ./span { Span, is_within }
 
 // A unit of this type is a milliwatt-hour.
 pub type Kwh = Decimal(6)
@@ -85,6 +85,10 @@ pub fn Inbox.finish(take self, local: Zone) -> Meters {
 
 // Returns the time from the first reading to the last, or none if there are no readings.
 pub fn Meters.period(self) -> Span? {
+  claim every _, history in @histories {
+    every reading in history.readings { result is some(period) and is_within(reading.span, period) }
+  }
+
   var period: Span? = none
   for _, history in @histories {
     covered = history.extent() else continue

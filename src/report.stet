@@ -2,9 +2,10 @@
 import printf
 import unicode
 import ./amounts
+import ./assessment { Settings }
 import ./calendar { clock_text }
 import ./findings { Episode, Peak }
-import ./league { League, Settings }
+import ./league { League }
 import ./standing { Standing }
 
 // Lines up a table whose `words` columns are on the left, and whose others are numbers.

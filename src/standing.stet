@@ -24,7 +24,11 @@ pub fn Standing.status(self) -> Status {
   if @episodes().any(episode => episode.certainty is :confirmed) { :confirmed } else { :suspected }
 }
 
-pub fn Standing.severity(self) -> Severity { @episodes().sum(episode => episode.severity) }
+pub fn Standing.severity(self) -> Severity {
+  claim result == total_severity(self)
+
+  @episodes().sum(episode => episode.severity)
+}
 
 pub fn Standing.overload_seconds(self) -> Int { @episodes().sum(episode => episode.span.seconds()) }
 
@@ -38,10 +42,23 @@ fn Standing.order(self) -> (Severity, Int, Text) {
   (-@severity(), -(@findings?.peak.loading else -1), @transformer)
 }
 
+spec fn total_severity(standing: Standing) -> Int {
+  if standing.findings is some(found) { found.episodes.sum(episode => episode.severity) } else { 0 }
+}
+
+// None is above one whose overloads come to more in depth and duration.
+pub spec fn is_ranked(standings: [Standing]) -> Bool {
+  every lower in 0..standings.size {
+    every higher in 0..lower {
+      total_severity(standings[higher]) >= total_severity(standings[lower])
+    }
+  }
+}
+
 // Puts the worst first, and breaks ties by the peak's loading and then by name.
 pub fn ranked(standings: [Standing]) -> List<Standing> {
   claim is_permutation(result, standings)
-  claim every k in 1..result.size { result[k - 1].severity() >= result[k].severity() }
+  claim is_ranked(result)
 
   standings.sorted_by(standing => standing.order())
 }
