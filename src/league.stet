@@ -30,6 +30,21 @@ fn find_strays(meters: Meters, network: Network) -> List<Stray> {
   })
 }
 
+// Returns what each transformer's meters recorded while they were on it. This goes meter by meter,
+// and uses neither the groups nor the intervals, so that it can check them.
+fn metered_by_transformer(meters: Meters, network: Network) -> Map<Text, Int> {
+  var totals = Map<Text, Int>()
+  for meter, supply in network.supplies {
+    history = meters.histories.get(meter) else continue
+    for connection in supply.connections {
+      totals.get_or_insert(connection.transformer, 0) += history.during(connection.span)
+        .sum(part => part.energy)
+    }
+  }
+
+  totals
+}
+
 pub fn League.of(meters: Meters, network: Network, ratings: Ratings, settings: Settings) -> League {
   claim if succeeds {
     meters.period() == result.period and is_ranked(result.standings)
@@ -55,11 +70,16 @@ pub fn League.of(meters: Meters, network: Network, ratings: Ratings, settings: S
 
   period = meters.period() else fail BadInput { message: "there are no readings" }
   groups = network.by_transformer(period)
+  metered = metered_by_transformer(meters, network)
   var standings = List<Standing>(), filled = 0, supplied = 0
   for name, connections in groups {
     seasons = ratings.by_transformer.get(name)
       else fail BadInput { message: "transformer {name} has meters but no rating" }
     assessed = assess(name, connections, meters, seasons, period, settings)
+    if assessed.supplied != (metered.get(name) else 0) + assessed.filled {
+      panic("a transformer has its own meters' energy, and no other's")
+    }
+
     filled += assessed.filled
     supplied += assessed.supplied
     standings.push(assessed.standing)

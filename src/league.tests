@@ -3,11 +3,19 @@ import ./connections
 import ./helpers { chicago, history_of, hourly, wh }
 import ./ratings
 
-// Each meter has hourly kilowatt-hours from noon, and T1 to T5 are rated for 10 kVA.
-fn league_of(usage: [(Text, List<Int>)], links: Str) -> League {
+// Each meter has hourly kilowatt-hours from noon.
+fn meters_of(usage: [(Text, List<Int>)]) -> Meters {
   histories = Map.of(usage, ((meter, kwh)) => (meter, history_of(hourly("2026-07-14 12:00", kwh))))
+  Meters { histories, repeats: 0 }
+}
+
+fn network_of(links: Str) -> Network {
   rows = csv.decode<connections.Row>("meter,transformer,from,until\n{links}", ',')
-  network = Network.of(rows.map(row => row.connection(chicago())), chicago())
+  Network.of(rows.map(row => row.connection(chicago())), chicago())
+}
+
+// T1 to T5 are rated for 10 kVA.
+fn league_of(usage: [(Text, List<Int>)], links: Str) -> League {
   var rated = Ratings()
   for n in 1..=5 {
     rated.add(ratings.Row { transformer: "T{n}", season_start: "01-01", kva: 10 })
@@ -21,7 +29,7 @@ fn league_of(usage: [(Text, List<Int>)], links: Str) -> League {
     power_factor: 1,
   }
 
-  League.of(Meters { histories, repeats: 0 }, network, rated, settings)
+  League.of(meters_of(usage), network_of(links), rated, settings)
 }
 
 test "long and deep overloads outrank a higher spike, and no data comes last" {
@@ -48,4 +56,17 @@ test "a transformer that's in use needs a rating, and a retired one doesn't" {
   }
 
   expect league_of([("A", [1])], "A,T9,,2020-01-01\nA,T1,2020-01-01,").standings.size == 1
+}
+
+test "the check of each transformer's energy follows a meter there, away and back" {
+  meters = meters_of([("A", [1, 2, 4, 8]), ("B", [16])])
+  network = network_of("""
+    A,T1,,2026-07-14 13:00
+    A,T2,2026-07-14 13:00,2026-07-14 14:30
+    A,T1,2026-07-14 15:00,
+    B,T2,,
+    C,T3,,
+    """)
+  expect metered_by_transformer(meters, network)
+    == Map.of_pairs([("T1", wh(9000)), ("T2", wh(20_000))])
 }
