@@ -2,7 +2,7 @@
 import zone { Zone }
 import ./calendar
 import ./history { History }
-import ./reading { Reading }
+import ./reading { Reading, is_cut_from }
 import ./span { Grid, Span }
 
 // Days further off than this are likely to have had other weather.
@@ -21,11 +21,27 @@ pub spec fn is_in_short_gap(span: Span, history: History, max_seconds: Int) -> B
 // What a meter measured on a similar day, `shift` seconds after the gap.
 data Sample { shift: Int, readings: List<Reading> }
 
+// The sample is what the meter measured, and never estimated, for the whole of the gap's time.
+spec fn is_measured_sample(sample: Sample, history: History, gap: Span) -> Bool {
+  sample.readings.sum(part => part.span.end - part.span.start) >= gap.end - gap.start
+    and every part in sample.readings {
+      any reading in history.readings {
+        not reading.is_estimated and any span: Span {
+          span.start == gap.start + sample.shift
+            and span.end == gap.end + sample.shift
+            and is_cut_from(part, reading, span)
+        }
+      }
+    }
+}
+
 // Returns none unless the meter measured the whole of the gap's time on that day.
 fn sample_of(history: History, gap: Span, days: Int, local: Zone) -> Sample? {
   claim if result is some(sample) {
     every part in sample.readings { not part.is_estimated }
   }
+
+  claim if result is some(sample) { is_measured_sample(sample, history, gap) }
 
   shift = (try calendar.on_similar_day(gap.start, days, local)) - gap.start
   readings = history.during(gap.shifted(shift))
@@ -36,6 +52,8 @@ fn sample_of(history: History, gap: Span, days: Int, local: Zone) -> Sample? {
 
 // Takes the nearest days first, and the earlier of two that are equally near.
 fn similar_days(history: History, gap: Span, local: Zone) -> List<Sample> {
+  claim every sample in result { is_measured_sample(sample, history, gap) }
+
   var samples = List<Sample>()
   for distance in 1..=max_days_away {
     for days in [-distance, distance] {

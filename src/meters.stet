@@ -33,8 +33,22 @@ pub data Row {
 pub Row is csv.Csv
 pub const optional_columns = ["export_kwh", "quality"]
 
+// The reading has the row's length and net energy. It counts as measured unless the row says that
+// it's estimated, or it's for more than an hour.
+spec fn is_reading_of(reading: Reading, row: Row) -> Bool {
+  imported = row.import_kwh else return false
+  exported = if row.export_kwh is some(kwh) { kwh.units } else { 0 }
+  reading.span.end - reading.span.start == row.minutes * 60
+    and reading.energy == (imported.units - exported) * 60
+    and reading.is_estimated == (row.quality is some(:estimated) or row.minutes > 60)
+}
+
 // Returns none for a row that only marks a missing reading.
 fn Row.reading(self, local: Zone) -> Reading? {
+  claim if succeeds {
+    if result is some(reading) { is_reading_of(reading, self) } else { @import_kwh is none }
+  }
+
   start = input.read_time("start", @start, local)
   if not first_year <= calendar.date_at(start, local).year <= last_year {
     fail BadInput { message: "start: the year must be from {first_year} to {last_year}" }
@@ -56,9 +70,26 @@ fn Row.reading(self, local: Zone) -> Reading? {
 // Each meter's readings, as they arrived.
 pub type Inbox { by_meter: Map<Text, List<Reading>> = Map() }
 
+spec fn arrived(inbox: Inbox, meter: Str) -> [Reading] {
+  if inbox.by_meter.get(meter) is some(readings) { readings } else { [] }
+}
+
 pub fn Inbox.new() -> Inbox { Inbox {} }
 
 pub fn Inbox.add(edit self, row: Row, local: Zone) {
+  // A row's reading goes to its own meter, and nothing else changes.
+  claim if succeeds and row.import_kwh is not none {
+    own = arrived(self, row.meter)
+    own.last() is some(added)
+      and is_reading_of(added, row)
+      and own == arrived(old self, row.meter) + [added]
+  }
+
+  claim every meter: Text {
+    (meter == row.meter and row.import_kwh is not none)
+      or arrived(self, meter) == arrived(old self, meter)
+  }
+
   reading = row.reading(local) else return
   @by_meter.get_or_insert(row.meter, []).push(reading)
 }
@@ -67,16 +98,30 @@ pub fn Inbox.add(edit self, row: Row, local: Zone) {
 pub data Meters { histories: Map<Text, History>, repeats: Int }
 
 pub fn Inbox.finish(take self, local: Zone) -> Meters {
+  // Each meter's history has just the readings that arrived for it.
+  claim if succeeds {
+    every meter, readings in (old self).by_meter {
+      result.histories.get(meter) is some(history)
+        and every reading in readings { history.readings.has(reading) }
+    }
+  }
+
+  claim if succeeds {
+    every meter, history in result.histories {
+      every reading in history.readings { arrived(old self, meter).has(reading) }
+    }
+  }
+
   var histories = Map<Text, History>(), repeats = 0
   for meter, readings in take @by_meter {
-    arrived = readings.size
+    rows = readings.size
     history = History.of(readings) catch overlap {
       first = calendar.exact_text(overlap.first, local)
       second = calendar.exact_text(overlap.second, local)
       fail BadInput { message: "meter {meter} has readings that overlap, at {first} and {second}" }
     }
 
-    repeats += arrived - history.readings.size
+    repeats += rows - history.readings.size
     histories[meter] = history
   }
 

@@ -24,10 +24,28 @@ fn day_of_year(date: Date) -> DayOfYear { (date.month, date.day) }
 
 data Season { start: DayOfYear, rating: Rating }
 
-// The seasons are in the order of the calendar.
 pub type Seasons { seasons: List<Season> } where not seasons.is_empty()
+  // The seasons are in the order of the calendar, and no two start together.
+  claim every later in 0..@seasons.size {
+    every earlier in 0..later { @seasons[earlier].start < @seasons[later].start }
+  }
+
+// No season starts after this one has and by `day`, going round the new year if need be.
+spec fn is_in_force(season: Season, seasons: [Season], day: DayOfYear) -> Bool {
+  every other in seasons {
+    if season.start <= day {
+      other.start <= season.start or day < other.start
+    } else {
+      other.start <= season.start and day < other.start
+    }
+  }
+}
 
 pub fn Seasons.rating_on(self, date: Date) -> Rating {
+  claim any season in @seasons {
+    season.rating == result and is_in_force(season, @seasons, (date.month, date.day))
+  }
+
   today = day_of_year(date)
 
   // Until the year's first season starts, the last one of the year before carries on.
@@ -38,7 +56,24 @@ pub type Ratings { pub readonly by_transformer: Map<Text, Seasons> = Map() }
 
 pub fn Ratings.new() -> Ratings { Ratings {} }
 
+spec fn seasons_of(ratings: Ratings, transformer: Str) -> [Season] {
+  if ratings.by_transformer.get(transformer) is some(own) { own.seasons } else { [] }
+}
+
 pub fn Ratings.add(edit self, row: Row) {
+  // The row's transformer gains a season with its rating, and nothing else changes.
+  claim if succeeds {
+    own = seasons_of(self, row.transformer)
+    any added in own {
+      added.rating == row.kva
+        and is_permutation(own, seasons_of(old self, row.transformer) + [added])
+    }
+  }
+
+  claim every other: Text {
+    other == row.transformer or seasons_of(self, other) == seasons_of(old self, other)
+  }
+
   // 2000 is a leap year, so it has every day.
   date = Date.parse("2000-{row.season_start}")
     else fail BadInput { message: "season_start: must be a month and a day, such as 06-01" }
