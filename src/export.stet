@@ -5,7 +5,7 @@ import ./assessment { Settings }
 import ./calendar { exact_text }
 import ./league { League }
 import ./ratings { Rating }
-import ./standing { Standing }
+import ./standing { Standing, is_label_of }
 
 // `league` has a row for each transformer, and `peaks` one for each meter in each overload's peak.
 pub type Sheet = league | peaks
@@ -34,6 +34,8 @@ data LeagueRow {
 LeagueRow is csv.Csv
 
 fn league_row(rank: Int, standing: Standing, settings: Settings) -> LeagueRow {
+  claim result.transformer == standing.transformer and is_label_of(result.overload, standing)
+
   peak = standing.findings?.peak
   flow = standing.findings?.reverse_flow
   coverage = standing.coverage

@@ -288,6 +288,60 @@ test "both sheets, the warnings and the energy account match the model" (seed: u
   })
 }
 
+// Returns the report's table, with each row's cells joined by commas.
+fn table_in(report: Str) -> List<Text> {
+  report.split_text("\n\n")[1].lines()[2..].map(line => line.words().list().join(","))
+}
+
+fn as_in_table(league_row: Str) -> Text {
+  cells = league_row.split(',').map(cell => if cell.is_empty() { "-" } else { "{cell}" })
+  overloads = if cells[0] == "-" { "-,-,-" } else { "{cells[3]},{cells[5]},{cells[6]}" }
+  peak = if cells[10] == "-" { "-,-,-" } else { "{cells[10]}%,{cells[11]},{cells[12]}" }
+  "{cells[0]},{cells[1]},{cells[2].replace(" ", ",")},{overloads},{peak},{cells[15]}%,{cells[16]}%"
+}
+
+// Returns each overload that's printed, with its lines joined and its spaces collapsed.
+fn overloads_in(report: Str) -> List<Text> {
+  report.split_text("\n\n")
+    .filter(section => section.contains(" overload from "))
+    .map(section => section.words().list().join(" "))
+}
+
+fn Model.section(self, transformer: Int, overload: Overload) -> Text {
+  rows = @peak_rows(transformer, overload).map(row => row.split(',').map(cell => "{cell}"))
+  cells = rows[0]
+  start = cells[2][..16].replace("T", " ")
+  when = cells[5][..16].replace("T", " ")
+  direction = if cells[6].starts_with("-") { " (reverse flow)" } else { "" }
+  "{cells[0]}: {cells[1]} overload from {start} for {hours(minutes_of(overload.intervals))} hours,"
+    + " score {cells[4]} Peak of {cells[6]} kW{direction} at {when},"
+    + " {cells[8]}% of {cells[7].without_trailing_zeros()} kVA Meter kW Share Data "
+    + rows.map(row => "{row[9]} {row[10]} {row[11]}% {row[12]}").join(" ")
+}
+
+test "the report and each transformer's detail match the model" (seed: u32) with scenarios {
+  area = Neighborhood.random(seed)
+  model = Model.of(area)
+  table = model.expected().league.map(row => as_in_table(row))
+  scenarios.run(main.main, autostart: false, files: area.files().map(x => (x.0, x.1[..])), () => {
+    var worst = List<Text>()
+    for row in table {
+      number = row.cut('T').1?.first_bytes(1).to_int() else panic("a row names its transformer")
+      overloads = model.overloads(model.intervals(number))
+      detail = run_command("{area.arguments()} -t T{number}").stdout
+      expect table_in(detail) == [row]
+      expect overloads_in(detail) == overloads.map(it => model.section(number, it))
+      if overloads.min_by(it => -it.severity) is some(top) {
+        worst.push(model.section(number, top))
+      }
+    }
+
+    report = run_command(area.arguments()).stdout
+    expect table_in(report) == table
+    expect overloads_in(report) == worst
+  })
+}
+
 test "the made-up neighborhoods reach the cases that the model is for" {
   outputs = numbers(0, 40).map(seed => Model.of(Neighborhood.random(u32(seed))).expected())
   league = outputs.flat_map(output => output.league)

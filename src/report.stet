@@ -6,7 +6,7 @@ import ./assessment { Settings }
 import ./calendar { clock_text }
 import ./findings { Episode, Peak }
 import ./league { League }
-import ./standing { Standing }
+import ./standing { Standing, is_label_of }
 
 // Lines up a table whose `words` columns are on the left, and whose others are numbers.
 fn aligned(rows: [List<Text>], words: [Int]) -> Text {
@@ -33,6 +33,8 @@ fn cell<T: Shown>(amount: T?, unit: Str = "") -> Text {
 }
 
 fn league_row(rank: Int, standing: Standing, settings: Settings) -> List<Text> {
+  claim result[1] == standing.transformer and is_label_of(result[2], standing)
+
   is_ranked = not standing.episodes().is_empty()
   flow = standing.findings?.reverse_flow
   coverage = standing.coverage

@@ -24,6 +24,17 @@ pub fn Standing.status(self) -> Status {
   if @episodes().any(episode => episode.certainty is :confirmed) { :confirmed } else { :suspected }
 }
 
+// What a planner has to be told of the transformer.
+pub spec fn is_label_of(label: Str, standing: Standing) -> Bool {
+  found = standing.findings else return label == "no data"
+  if found.episodes.size == 0 { return label == "none" }
+  if every episode in found.episodes { episode.certainty is :suspected } {
+    return label == "suspected"
+  }
+
+  label == "confirmed"
+}
+
 pub fn Standing.severity(self) -> Severity {
   claim result == total_severity(self)
 
