@@ -253,6 +253,10 @@ test "a mistake in a file is named with its line" with scenarios {
       "A,2026-07-15,60,1,,guess",
       "readings:10: quality: must be one of the allowed values (actual, estimated)",
     ),
+    (
+      "A,7/15/2026,60,1,,",
+      "readings:10: start: \"7/15/2026\" isn't a date or a time, such as 2026-07-14 or 2026-07-14T18:30-05:00",
+    ),
     ("A,2026-07-15,60", "readings:10: a row has a different number of cells than the header"),
     ("\"A,2026-07-15,60,1,,", "readings:10: a quote isn't closed"),
     (

@@ -1,0 +1,72 @@
+// Tries the spec's promises on the whole program, with no model that could share its mistakes.
+import csv
+import random
+import time
+import server/scenarios { run_command, write_file }
+import ./main
+import ./neighborhood { Neighborhood, Thousandths }
+
+data Overload { transformer: Text, overload: Text, start: Text, end: Text }
+
+Overload is csv.Csv
+
+fn overloads(arguments: Str) -> List<Overload> {
+  csv.decode<Overload>(run_command("{arguments} --csv peaks").stdout, ',')
+}
+
+fn moment(text: Str) -> Moment {
+  time.parse(text) else panic("the sheet's times have offsets")
+}
+
+fn Overload.meets(self, other: Overload) -> Bool {
+  @transformer == other.transformer
+    and moment(@start) < moment(other.end)
+    and moment(other.start) < moment(@end)
+}
+
+test "a confirmed overload is still there when every estimate is deleted" (seed: u32)
+    with scenarios {
+  area = Neighborhood.random(seed)
+  measured = area.readings_csv.lines()
+    .filter(row => not row.ends_with("estimated") and not row.contains(",65,"))
+  scenarios.run(main.main, autostart: false, files: area.files().map(x => (x.0, x.1[..])), () => {
+    with_estimates = overloads(area.arguments())
+    write_file("m", measured.join("\n"))
+    without = overloads(Neighborhood { ..area, max_gap_ticks: 0 }.arguments())
+    expect without.all(it => it.overload == "confirmed")
+    for found in with_estimates {
+      expect found.overload == "suspected" or without.any(it => it.meets(found))
+    }
+  })
+}
+
+test "no watt-hour is lost from readings that fit no interval" (seed: u32) with scenarios {
+  var rng = random.new(seed), total_wh = 0
+  var readings = "meter,start,minutes,import_kwh,export_kwh\n"
+  var connections = "meter,transformer,from,until\n"
+  start = moment("2026-04-04T12:00:00Z")
+  for meter in 0..3 {
+    var at = start + 1s * rng.below(3600)
+    for _ in 0..10 {
+      minutes = 1 + rng.below(97)
+      imported = rng.below(9999)
+      exported = rng.below(9999)
+      readings.add("M{meter},{at},{minutes},{imported}e-3,{exported}e-3\n")
+      total_wh += imported - exported
+      at += 1m * minutes + 1s * rng.below(2)
+    }
+
+    moves = start + 1s * rng.below(30_000)
+    connections.add("M{meter},T0,,{moves}\nM{meter},T1,{moves},\n")
+  }
+
+  ratings = "transformer,season_start,kva\nT0,01-01,7\nT1,01-01,7"
+  minutes = [1, 2, 3, 4, 5, 6, 10, 12, 15, 20, 30, 60][rng.below(12)]
+  inputs = [("m", readings.bytes), ("c", connections.bytes), ("r", ratings.bytes)]
+  scenarios.run(main.main, autostart: false, files: inputs, () => {
+    // On this night, Lord Howe Island's clocks go back by half an hour.
+    report = run_command("m -c c -r r -z Australia/Lord_Howe --max-gap 0s --interval {minutes}m")
+    supplied = report.stdout.lines().first_where(line => line.starts_with("On the transformers"))
+    expect supplied?.words().last() == Thousandths.units(total_wh).text()
+  })
+}
