@@ -33,6 +33,8 @@
   or of its connections, stops the run.
 - A local time that happens twice or never, as the clocks change, is refused unless it has an offset.
 - A reading that spans a change of transformer is split in proportion to time.
+- Energy is divided to the milliwatt-minute, which is exact for the usual lengths, such as 15, 30 and
+  60 minutes. With others, a load that's exactly at the rating may be rounded to just over it.
 - A meter's energy while it has no transformer, and an unknown column, each get a warning.
 - A transformer with meters in the period needs a rating. One with no meters then isn't listed.
 - One interval at or under the rating ends an overload, even if that's for lack of data.

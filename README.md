@@ -68,22 +68,44 @@ The readings are held in memory. A year of quarter-hours from 1,000 meters (35 m
 30 seconds and 1.2 GB.
 
 ## What's proved, and what's tested
-Proved, about the calculation:
-- Aligning readings preserves their net energy exactly. An interval gets the part of a reading that
-  matches its share of the time, to within a milliwatt-minute.
-- An interval's load is the sum of what the homes used in that same interval. The peak is the
-  interval that's highest against its rating, and the homes' shares add up to it.
-- Given each interval's load and rating, and the number of intervals that counts as sustained, every
-  sustained overload is found once, and nothing shorter or milder is. It's confirmed just when the
-  measured load alone shows it.
-- An accepted meter is never on two transformers at once, and never has two readings for one moment.
-- A gap's estimate is marked as estimated, lies in a short gap, and overlaps no reading.
-- The ranking loses no transformer, and puts none above one with a higher score.
+The proofs start from the rows once they're parsed, and end at the ranked results, before they're
+rounded and printed. They're about runs that finish, and don't rule out a crash.
 
-Checked on every run: the transformers' energy equals the readings', plus the filled gaps, less what
-had no transformer.
+Proved:
+- **Readings.** A row's net energy goes to its own meter, and counts as measured unless it's marked
+  as estimated or is for over an hour. No meter has two readings for one moment.
+- **Connections.** None is lost or invented, and a meter is never on two transformers at once. A
+  transformer gets just the parts of its meters' readings from when they were on it, each once and
+  with its mark. Anything else that it gets is marked as estimated, lies in a short gap, and
+  overlaps no reading.
+- **Aligning** a transformer's readings preserves their net energy exactly. A reading is cut in
+  proportion to time, to within a milliwatt-minute at each cut.
+- **Peaks.** An interval's load is the sum of what the homes used in that same interval. A peak is
+  the first interval that's highest against its rating, in its overload or overall. Each share is
+  what that home used then, and the shares add up to the peak.
+- **Overloads.** Every stretch of intervals that's above the rating times the power factor for
+  `--sustain` is reported once, and nothing shorter or milder is. It's confirmed just when the
+  measured readings alone show it. A transformer's row in the league table and the league sheet says
+  "suspected" just when it has overloads and all of them are.
+- **Ranking.** An overload's score is its depth times its duration, rounded up as NOTES.md says. Each
+  transformer with meters is listed once, and never above one with a higher total.
+- A date gets the rating of the season that's in force. A similar day was measured for the whole of
+  the gap. Reverse flow's time, energy and maximum are those of the intervals with a net export.
 
-Only tested: reading the files, time zones, choosing a reading's transformer and a day's rating,
-which gaps get filled and with what, the scores, reverse flow, the shares of estimated and missing
-data, the code that joins the proved steps, and all that's printed. Besides examples, the whole
-program is compared with a slow model on generated neighborhoods, and is run on a year of readings.
+Checked on every run: each transformer's energy equals what its own meters recorded while they were
+on it, plus its filled gaps. All of it, with what had no transformer, accounts for all the readings.
+
+Only tested:
+- Parsing the files and options, and passing them on to the calculation.
+- Time zones, which day an interval is in, and where the intervals start.
+- Which short gaps get filled, from which days, and with how much.
+- The shares of estimated and missing data, each home's Data label, and the count of meters.
+- The order of ties and of a peak's shares, and the warnings.
+- Totaling the hours, rounding and printing, including the label that's printed for each overload.
+
+Besides examples, the report, `-t` and both sheets are compared with a slow model on generated
+neighborhoods. Those vary the interval, power factor, `--sustain` and `--max-gap`, run through both
+changes of the clocks, and move or cut off meters in the middle of a reading. The model works in
+steps of five minutes, so other times are only tested by examples and for keeping their energy.
+Another test deletes every estimate and expects each confirmed overload to remain, and a script runs
+a year of readings.
