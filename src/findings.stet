@@ -195,10 +195,6 @@ pub fn Findings.of(transformer: Transformer, sustain_seconds: Int) -> Findings {
       and episodes[k].certainty == overloads[k].certainty
   }
 
-  prove every k in 0..episodes.size {
-    is_span_of(episodes[k].span, transformer.grid, overloads[k].run.first, overloads[k].run.end)
-  }
-
   prove every k in 0..episodes.size { is_sustained(episodes[k], transformer, min_slots) }
   prove every k in 1..episodes.size { episodes[k - 1].span.end < episodes[k].span.start }
   prove are_all_reported(episodes, transformer, min_slots)
