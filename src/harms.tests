@@ -27,6 +27,8 @@ fn Overload.meets(self, other: Overload) -> Bool {
 test "a confirmed overload is still there when every estimate is deleted" (seed: u32)
     with scenarios {
   area = Neighborhood.random(seed)
+
+  // A reading of 65 minutes counts as estimated too.
   measured = area.readings_csv.lines()
     .filter(row => not row.ends_with("estimated") and not row.contains(",65,"))
   scenarios.run(main.main, autostart: false, files: area.files().map(x => (x.0, x.1[..])), () => {
