@@ -224,6 +224,29 @@ test "an overload that only a filled gap reveals is suspected" with scenarios {
   })
 }
 
+test "a gap that spans a change of the clocks is filled by the clock" with scenarios {
+  with_tool(() => {
+    // A charges from 03:00 on Saturday. On Sunday, which has no 02:00, B does and A is silent.
+    write_file("connections", "meter,transformer,from\nA,T1,\nB,T1,")
+    write_file(
+      "readings",
+      """
+        meter,start,minutes,import_kwh
+        A,2026-03-07 01:00,60,0
+        A,2026-03-07 02:00,60,0
+        A,2026-03-07 03:00,60,6
+        A,2026-03-07 04:00,60,6
+        A,2026-03-08 00:00,60,0
+        A,2026-03-08 05:00,60,0
+        B,2026-03-08 03:00,60,10
+        B,2026-03-08 04:00,60,10
+        """,
+    )
+    expect run_command("{usual} -z America/Chicago").stdout
+      .contains("T1: suspected overload from 2026-03-08 03:00 for 2.00 hours")
+  })
+}
+
 test "what's left out is warned of, and optional columns may be absent" with scenarios {
   with_tool(() => {
     write_file(
