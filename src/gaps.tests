@@ -1,4 +1,5 @@
-import ./helpers { between, chicago, history_of, hourly, wh }
+import tzdata
+import ./helpers { at, between, chicago, history_of, hourly, wh }
 
 // July 15, 2026 is a Wednesday. The gap is from 18:00 to 20:00.
 fn around_gap(date: Str = "2026-07-15") -> List<Reading> {
@@ -71,4 +72,40 @@ test "a gap that's out of step with the grid is filled exactly" {
       is_estimated: true,
     },
   ]
+}
+
+// Each is a zone and a moment at which its clocks change.
+const clock_changes: List<(Text, Text)> = [
+  ("America/Chicago", "2026-03-08T08:00Z"),
+  ("America/Chicago", "2026-11-01T07:00Z"),
+  ("America/Santiago", "2026-04-05T03:00Z"),
+  ("America/Santiago", "2026-09-06T04:00Z"),
+  ("Australia/Lord_Howe", "2026-04-04T15:00Z"),
+  ("Australia/Lord_Howe", "2026-10-03T15:30Z"),
+]
+
+type Change = Int where 0 <= it < 6
+type HalfHours = Int where 1 <= it <= 8
+type Days = Int where -1 <= it <= 1
+
+test "a home that does the same every day is estimated exactly, as the clocks change" (
+  which: Change,
+  length: HalfHours,
+  lead: HalfHours,
+  days: Days,
+) {
+  (name, change) = clock_changes[which]
+  local = tzdata.load(name) else panic("that's a zone")
+  usual = List.filled_by(18 * 48, index => {
+    start = at(change) + (index - 9 * 48) * 1800
+    clock = local.to_local(Moment.from_seconds(start)).time
+    Reading { span: Span { start, end: start + 1800 }, energy: wh(clock.hour * 60 + clock.minute) }
+  })
+
+  // The gap is on the night of the change, or on one that it could stand in for.
+  first = (9 + days) * 48 - lead
+  history = history_of(usual[..first] + usual[first + length..])
+  grid = Grid { start: 0, step: 1800, count: 0 }
+  expect estimate_gaps(history, 4 * 3600, grid, local)
+    == usual[first..first + length].map(lost => Reading { ..lost, is_estimated: true })
 }

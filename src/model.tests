@@ -18,13 +18,13 @@ fn similar_days(area: Neighborhood, house: House, first: Int, end: Int) -> List<
     .sorted_by(day => ((day - today).abs(), day))
   var samples = List<List<Int>>()
   for day in days {
-    clock = area.place.clock(first) + (day - today) * ticks_per_day
-    start = area.place.ticks_showing(clock).first() else continue
-    if start + end - first > tick_count { continue }
-    ticks = house.recorded[start..start + end - first]
-    if ticks.all(tick => tick?.is_measured == true) {
-      samples.push(ticks.filter_map(tick => tick?.energy))
-    }
+    sample = numbers(first, end).filter_map(at => {
+      clock = area.place.clock(at) + (day - today) * ticks_per_day
+      tick = try try house.recorded.get(try area.place.ticks_showing(clock).first())
+      if tick.is_measured { tick.energy } else { none }
+    })
+
+    if sample.size == end - first { samples.push(sample) }
   }
 
   copy samples.first_items(4)
