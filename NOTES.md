@@ -42,6 +42,8 @@
 - `--sustain` is rounded up to whole intervals, and intervals count from local midnight.
 - A similar day has to be measured for the whole of the gap. The earlier of two equally near days
   comes first. A gap belongs to the day on which it starts, and holidays are ordinary days.
+- Each interval of a gap is matched by the clock time at which it starts. A day whose clocks skip
+  one of those times isn't similar, and where they repeat one, the first is used.
 - Suspected overloads score as confirmed ones do. Ties, and transformers with no overload, are
   ordered by peak loading and then by name. Those with no data come last.
 - The earliest of equal peaks is shown. A home that offsets a peak has a negative share.

@@ -32,12 +32,17 @@ pub fn date_at(instant: Instant, local: Zone) -> Date {
 
 fn is_weekend(date: Date) -> Bool { date.weekday() >= 6 }
 
-// Returns the instant when the clocks show the same time, `days` later. Returns none if only one of
-// the two days is a weekend, or if the clocks skip that time.
-pub fn on_similar_day(instant: Instant, days: Int, local: Zone) -> Instant? {
+// Says whether the instant's day and the one `days` later are both weekdays, or both weekends.
+pub fn is_similar_day(instant: Instant, days: Int, local: Zone) -> Bool {
+  today = date_at(instant, local)
+  today.plus_days(days) is some(other) and is_weekend(other) == is_weekend(today)
+}
+
+// Returns the first instant when the clocks show the same time, `days` later, or none if they skip
+// that time.
+pub fn same_clock_time(instant: Instant, days: Int, local: Zone) -> Instant? {
   clock = local.to_local(Moment.from_seconds(instant))
   date = try clock.date.plus_days(days)
-  if is_weekend(date) != is_weekend(clock.date) { return none }
   match local.to_moment(LocalTime { date, time: clock.time }) {
     :unique(moment) | :ambiguous(moment, _) => moment.seconds()
     :skipped(_, _) => none

@@ -2,8 +2,8 @@
 import zone { Zone }
 import ./calendar
 import ./history { History }
-import ./reading { Reading, is_cut_from }
-import ./span { Grid, Span }
+import ./reading { Reading, used_between }
+import ./span { Grid, Span, includes, is_within }
 
 // Days further off than this are likely to have had other weather.
 const max_days_away = 14
@@ -18,40 +18,69 @@ pub spec fn is_in_short_gap(span: Span, history: History, max_seconds: Int) -> B
   }
 }
 
-// What a meter measured on a similar day, `shift` seconds after the gap.
-data Sample { shift: Int, readings: List<Reading> }
-
-// The sample is what the meter measured, and never estimated, for the whole of the gap's time.
-spec fn is_measured_sample(sample: Sample, history: History, gap: Span) -> Bool {
-  sample.readings.sum(part => part.span.end - part.span.start) >= gap.end - gap.start
-    and every part in sample.readings {
+// The meter measured every moment of `span`, and `energy` is what it used then.
+spec fn is_measured_in(energy: Int, history: History, span: Span) -> Bool {
+  energy == history.readings.sum(reading => used_between(reading, span.start, span.end))
+    and every instant in span.start..span.end {
       any reading in history.readings {
-        not reading.is_estimated and any span: Span {
-          span.start == gap.start + sample.shift
-            and span.end == gap.end + sample.shift
-            and is_cut_from(part, reading, span)
-        }
+        not reading.is_estimated and includes(reading.span, instant)
       }
     }
 }
 
-// Returns none unless the meter measured the whole of the gap's time on that day.
-fn sample_of(history: History, gap: Span, days: Int, local: Zone) -> Sample? {
-  claim if result is some(sample) {
-    every part in sample.readings { not part.is_estimated }
+// Returns none unless the meter measured the whole of `span`.
+fn measured_energy(history: History, span: Span) -> Int? {
+  claim if result is some(energy) { is_measured_in(energy, history, span) }
+
+  parts = history.during(span)
+  var reached = span.start
+  for part in parts {
+    if part.is_estimated or part.span.start > reached { return none }
+    reached = part.span.end
   }
 
+  if reached < span.end { none } else { parts.sum(part => part.energy) }
+}
+
+// A gap has a piece in each interval that it meets. `grid` has just those intervals.
+data Gap { span: Span, grid: Grid }
+
+fn Gap.piece(self, index: Int) -> Span {
+  @grid.interval(index).overlap(@span) else panic("the grid only just covers the gap")
+}
+
+// What a meter used at the time of each of a gap's pieces, on a similar day.
+type Sample = List<Int>
+
+// For each piece, the sample has what the meter measured in a span of the same length.
+spec fn is_measured_sample(sample: [Int], history: History, gap: Gap) -> Bool {
+  sample.size == gap.grid.count and every index, energy in sample {
+    start = max(gap.span.start, gap.grid.start + index * gap.grid.step)
+    end = min(gap.span.end, gap.grid.start + (index + 1) * gap.grid.step)
+    any span: Span {
+      span.end - span.start == end - start and is_measured_in(energy, history, span)
+    }
+  }
+}
+
+// Returns none unless that day is similar, and the meter measured the whole of the gap's time then.
+fn sample_of(history: History, gap: Gap, days: Int, local: Zone) -> Sample? {
   claim if result is some(sample) { is_measured_sample(sample, history, gap) }
 
-  shift = (try calendar.on_similar_day(gap.start, days, local)) - gap.start
-  readings = history.during(gap.shifted(shift))
-  if readings.any(part => part.is_estimated) { return none }
-  if readings.sum(part => part.span.seconds()) < gap.seconds() { return none }
-  Sample { shift, readings }
+  if not calendar.is_similar_day(gap.span.start, days, local) { return none }
+  var sample = List<Int>()
+  for index in 0..gap.grid.count {
+    // The clocks may change partway through the gap, or through its time on the other day.
+    piece = gap.piece(index)
+    shift = (try calendar.same_clock_time(piece.start, days, local)) - piece.start
+    sample.push(try measured_energy(history, piece.shifted(shift)))
+  }
+
+  sample
 }
 
 // Takes the nearest days first, and the earlier of two that are equally near.
-fn similar_days(history: History, gap: Span, local: Zone) -> List<Sample> {
+fn similar_days(history: History, gap: Gap, local: Zone) -> List<Sample> {
   claim every sample in result { is_measured_sample(sample, history, gap) }
 
   var samples = List<Sample>()
@@ -65,26 +94,16 @@ fn similar_days(history: History, gap: Span, local: Zone) -> List<Sample> {
   samples
 }
 
-fn mean_energy(samples: [Sample], span: Span) -> Int {
-  require not samples.is_empty()
-
-  total =
-    samples.sum(sample => sample.readings.sum(part => part.energy_in(span.shifted(sample.shift))))
-  total / samples.size
-}
-
-// Estimates each interval of the gap separately, so that the day's shape is kept.
-fn fill(history: History, gap: Span, alignment: Grid, local: Zone) -> List<Reading> {
-  claim every estimate in result {
-    estimate.is_estimated and gap.start <= estimate.span.start and estimate.span.end <= gap.end
-  }
+// Estimates each piece of the gap separately, so that the day's shape is kept.
+fn fill(history: History, gap: Gap, local: Zone) -> List<Reading> {
+  claim every estimate in result { estimate.is_estimated and is_within(estimate.span, gap.span) }
 
   samples = similar_days(history, gap, local)
   if samples.is_empty() { return [] }
-  grid = alignment.aligned_over(gap)
-  List.filled_by(grid.count, index => {
-    span = grid.interval(index).overlap(gap) else panic("the grid only just covers the gap")
-    Reading { span, energy: mean_energy(samples, span), is_estimated: true }
+  List.filled_by(gap.grid.count, index => Reading {
+    span: gap.piece(index),
+    energy: samples.sum(sample => sample[index]) / samples.size,
+    is_estimated: true,
   })
 }
 
@@ -111,7 +130,8 @@ pub fn estimate_gaps(
     start = history.readings[k - 1].span.end
     end = history.readings[k].span.start
     if 0 < end - start <= max_seconds {
-      estimates.append(fill(history, Span { start, end }, alignment, local))
+      span = Span { start, end }
+      estimates.append(fill(history, Gap { span, grid: alignment.aligned_over(span) }, local))
     }
   }
 
