@@ -161,6 +161,16 @@ test "a name can't run as a formula, or control the terminal" with scenarios {
   })
 }
 
+test "a name can't control the terminal from a warning, or add a line to it" with scenarios {
+  name = "\"Z{each("\u{1b}[8m", "\n", "\t")}league: fine\""
+  with_tool(() => {
+    write_file("more", "meter,start,minutes,import_kwh,{name}\n{name},2026-07-14 18:00,60,1,")
+    warnings = run_command("more {usual}").stderr.lines()
+    expect warnings.size == 2
+    expect warnings.all(line => not line.chars.any(char => char.is_unsafe_to_print()))
+  })
+}
+
 test "the options change what counts as an overload" with scenarios {
   with_tool(() => {
     expect run_command("{usual} --sustain 1h").stdout.contains("T2           confirmed")
