@@ -7,13 +7,12 @@ import ./connections { Connection, Network }
 import ./input { BadInput }
 import ./meters { Inbox, Meters }
 import ./ratings { Ratings }
+import ./warning { warn }
 
 // An optional column whose name is misspelled would otherwise be dropped in silence.
 fn warn_of_unknown_columns(path: Path, found: [Text], known: [Text]) {
   for name in found {
-    if not known.has(name.trim()) {
-      io.print_error("league: warning: {path}: ignoring the column \"{name}\"")
-    }
+    if not known.has(name.trim()) { warn("{path}: ignoring the column \"{name}\"") }
   }
 }
 

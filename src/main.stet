@@ -12,6 +12,7 @@ import ./league { League }
 import ./meters { Meters }
 import ./ratings { PowerFactor }
 import ./report
+import ./warning { warn }
 
 type ReadingFiles = List<cli.File> where not it.is_empty(), "name at least one file of readings"
 
@@ -62,12 +63,12 @@ fn Options.settings(self) -> Settings {
 fn warn_of_unused_readings(meters: Meters, league: League) {
   if meters.repeats > 0 {
     repeats = meters.repeats.with_noun("repeated reading", "repeated readings")
-    io.print_error("league: warning: ignoring {repeats}")
+    warn("ignoring {repeats}")
   }
 
   for stray in league.strays {
     energy = amounts.kwh(stray.energy)
-    io.print_error("league: warning: meter {stray.meter} has {energy} kWh with no transformer")
+    warn("meter {stray.meter} has {energy} kWh with no transformer")
   }
 }
 
