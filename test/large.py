@@ -77,5 +77,15 @@ def the_ends_of_every_range():
     assert (row["overload"], row["peak_kw"]) == ("confirmed", "6000000.00"), row
 
 
+def register_totals_in_place_of_usage():
+    start = datetime.datetime(2026, 1, 1)
+    times = [str(start + datetime.timedelta(minutes=15 * n)) for n in range(365 * 96)]
+    write("readings", [HEADER] + [f"M{m},{time},15,99000,\n" for m in range(45) for time in times])
+    write("connections", ["meter,transformer,from\n"] + [f"M{m},T{m % 2},\n" for m in range(45)])
+    write("ratings", ["transformer,season_start,kva\n", "T0,01-01,25\n", "T1,01-01,25\n"])
+    assert account_wh(league(), "On the transformers") == 45 * len(times) * 99_000_000
+
+
 a_year_of_readings(int(sys.argv[1]) if len(sys.argv) > 1 else 30)
 the_ends_of_every_range()
+register_totals_in_place_of_usage()
