@@ -1,6 +1,6 @@
 // Converts the program's whole-number amounts to the units that planners use, rounded for showing.
 import ./findings { Severity }
-import ./reading { energy_per_kwh }
+import ./reading { Total, energy_per_kwh }
 import ./span { Step }
 
 pub type Kwh = Decimal(3)
@@ -9,21 +9,22 @@ pub type Hours = Decimal(2)
 pub type Percent = Decimal(1)
 pub type Score = Decimal(1)
 
-fn ratio<D: Decimal>(numerator: Int, denominator: Int, rounding: Round) -> D {
-  D.from_ratio(numerator, denominator, rounding) else panic("an amount fits its unit")
+fn ratio<D: Decimal>(numerator: i128, denominator: i128, rounding: Round) -> D {
+  units = numerator.mul_div(10.pow(D.places), denominator, rounding)
+  D.units(Int(units else panic("an amount fits its unit")))
 }
 
-pub fn kwh(energy: Int) -> Kwh { ratio<Kwh>(energy, energy_per_kwh, :half_up) }
+pub fn kwh(energy: Total) -> Kwh { ratio<Kwh>(energy, energy_per_kwh, :half_up) }
 
 // The average power over one interval.
-pub fn kw(energy: Int, step: Step) -> Kw {
+pub fn kw(energy: Total, step: Step) -> Kw {
   ratio<Kw>(energy * (3600 / step), energy_per_kwh, :half_up)
 }
 
 pub fn hours(seconds: Int) -> Hours { ratio<Hours>(seconds, 3600, :half_up) }
 
 // This rounds up, so that a load that's over its rating never shows as 100.0.
-pub fn loading_percent(millionths: Int) -> Percent { ratio<Percent>(millionths, 10_000, :up) }
+pub fn loading_percent(millionths: i128) -> Percent { ratio<Percent>(millionths, 10_000, :up) }
 
 // This rounds up, so that 0.0 means that there's none at all.
 pub fn time_percent(seconds: Int, whole: Int) -> Percent {
@@ -31,15 +32,12 @@ pub fn time_percent(seconds: Int, whole: Int) -> Percent {
 }
 
 // A home that offsets the others has a negative share, and theirs can then be over 100.
-pub fn share_percent(energy: Int, total: Int) -> Percent? {
+pub fn share_percent(energy: Int, total: Total) -> Percent? {
   if total == 0 { none } else { ratio<Percent>(energy * 100, total, :half_up) }
 }
 
 // Percent above the rating times hours, rounded up so that every overload scores.
-pub fn score(severity: Severity) -> Score {
-  per_tenth = 1000 * 3600
-  Score.units(Int((severity + per_tenth - 1) / per_tenth))
-}
+pub fn score(severity: Severity) -> Score { ratio<Score>(severity, 10_000 * 3600, :up) }
 
 test "amounts are converted, and a trace isn't rounded away" {
   expect kwh(-74_070_000) == -1.235 and kw(75_000_000, 900) == 5 and kw(-1, 900).text() == "0.00"

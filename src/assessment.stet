@@ -8,6 +8,7 @@ import ./history { History }
 import ./home { Coverage, Home, are_all_kept, comes_from }
 import ./meters { Meters }
 import ./ratings { PowerFactor, Rating, Seasons }
+import ./reading { Total }
 import ./span { Grid, Instant, Span, Step, is_within, meets }
 import ./standing { Standing }
 import ./transformer { Transformer }
@@ -127,7 +128,7 @@ pub spec fn is_standing_of(
 
 // `supplied` is the transformer's energy, and `filled` is the part of it that was estimated for
 // gaps.
-pub data Assessment { standing: Standing, supplied: Int, filled: Int }
+pub data Assessment { standing: Standing, supplied: Total, filled: Total }
 
 pub fn assess(
   name: Str,

@@ -1,10 +1,11 @@
 // What a planner needs to know about one transformer's load.
 import ./home { Share }
 import ./overload {
-  Certainty, Overload, Slot, find_overloads, find_peak, is_highest, shows_without_estimates,
-  stays_over,
+  Certainty, Overload, Slot, find_overloads, find_peak, is_highest, magnitude,
+  shows_without_estimates, stays_over,
 }
 import ./ratings { Rating }
+import ./reading { Total }
 import ./runs { Run }
 import ./span { Grid, Span, Step }
 import ./transformer { Transformer, are_shares_of }
@@ -14,36 +15,35 @@ pub type Severity = i128
 
 // `loading` is in millionths of the rating, whichever way the energy flows. The shares that add
 // most to the peak come first.
-pub data Peak { interval: Span, energy: Int, rating: Rating, loading: Int, shares: List<Share> }
+pub data Peak { interval: Span, energy: Total, rating: Rating, loading: i128, shares: List<Share> }
 
 pub data Episode { span: Span, certainty: Certainty, severity: Severity, peak: Peak }
 
 // The intervals in which the homes together sent energy back. The amounts are positive.
-pub data ReverseFlow { seconds: Int = 0, energy: Int = 0, most_in_an_interval: Int = 0 }
+pub data ReverseFlow { seconds: Int = 0, energy: Total = 0, most_in_an_interval: Total = 0 }
 
 pub data Findings { peak: Peak, episodes: List<Episode>, reverse_flow: ReverseFlow }
 
 const full_loading = 1_000_000
 
 // This rounds up, so that the slightest overload still shows.
-fn loading(slot: Slot) -> Int {
-  claim (result > full_loading) == (slot.load.net.abs() > slot.capacity)
-  claim result == (slot.load.net.abs() * 1_000_000).ceil_div(slot.capacity)
+fn loading(slot: Slot) -> i128 {
+  claim (result > full_loading) == (magnitude(slot.load.net) > slot.capacity)
+  claim result == (magnitude(slot.load.net) * 1_000_000).ceil_div(slot.capacity)
 
-  slot.load.net.abs().mul_div(full_loading, slot.capacity, :ceiling)
-    else panic("no load is trillions of times its rating")
+  (slot.load.net.abs() * full_loading + slot.capacity - 1).floor_div(slot.capacity)
 }
 
 // The millionths of its rating by which an interval is over, times its seconds, rounded up.
 spec fn depth_times_duration(slot: Slot, seconds: Int) -> Int {
-  ((slot.load.net.abs() - slot.capacity) * 1_000_000 * seconds).ceil_div(slot.capacity)
+  ((magnitude(slot.load.net) - slot.capacity) * 1_000_000 * seconds).ceil_div(slot.capacity)
 }
 
 // This divides last, since a rounded depth would break a tie between equal scores.
 fn severity_of(slot: Slot, step: Step) -> Severity {
   claim result == depth_times_duration(slot, step)
 
-  excess = i128(slot.load.net).abs() - slot.capacity
+  excess = slot.load.net.abs() - slot.capacity
   (excess * full_loading * step + slot.capacity - 1).floor_div(slot.capacity)
 }
 
@@ -57,7 +57,7 @@ spec fn is_peak_at(peak: Peak, transformer: Transformer, index: Int) -> Bool {
   is_span_of(peak.interval, transformer.grid, index, index + 1)
     and peak.energy == slot.load.net
     and peak.rating == transformer.ratings[index]
-    and peak.loading == (slot.load.net.abs() * 1_000_000).ceil_div(slot.capacity)
+    and peak.loading == (magnitude(slot.load.net) * 1_000_000).ceil_div(slot.capacity)
     and are_shares_of(peak.shares, transformer.homes, transformer.grid, index)
     and peak.shares.sum(share => share.energy) == peak.energy
 }

@@ -1,6 +1,6 @@
 // What one meter contributes to one transformer.
 import ./history { History }
-import ./reading { Reading, is_cut_from }
+import ./reading { Reading, Total, is_cut_from, total_energy }
 import ./span { Span, meets }
 
 // How the time that meters were connected is accounted for, in seconds. The rest was measured.
@@ -24,7 +24,7 @@ pub data Share { meter: Text, energy: Int, coverage: Coverage }
 
 // `history` has only what the meter recorded during `stays`, when it was on this transformer.
 // `filled` is the energy in it that came from estimating gaps.
-pub data Home { meter: Text, stays: List<Span>, history: History, filled: Int }
+pub data Home { meter: Text, stays: List<Span>, history: History, filled: Total }
 
 // `part` is what one of the readings has in one of the stays.
 pub spec fn comes_from(part: Reading, readings: [Reading], stays: [Span]) -> Bool {
@@ -79,7 +79,7 @@ pub fn Home.of(
 
   fills = parts_during(merged(estimates), stays)
   history = merged(parts_during(recorded, stays) + fills)
-  Home { meter, stays, history, filled: fills.sum(part => part.energy) }
+  Home { meter, stays, history, filled: total_energy(fills) }
 }
 
 pub fn Home.coverage(self, span: Span) -> Coverage {

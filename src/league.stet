@@ -4,11 +4,12 @@ import ./connections { Network }
 import ./input { BadInput }
 import ./meters { Meters }
 import ./ratings { Ratings }
+import ./reading { Total, total_energy }
 import ./span { Span }
 import ./standing { Standing, is_ranked, ranked }
 
 // What a meter recorded while it had no transformer.
-pub data Stray { meter: Text, energy: Int }
+pub data Stray { meter: Text, energy: Total }
 
 // `metered` is the net energy of all the readings, `filled` is what was estimated for their gaps,
 // and `supplied` is that of all the transformers.
@@ -16,29 +17,29 @@ pub data League {
   period: Span,
   standings: List<Standing>,
   strays: List<Stray>,
-  metered: Int,
-  filled: Int,
-  supplied: Int,
+  metered: Total,
+  filled: Total,
+  supplied: Total,
 }
 
-pub fn League.stray_energy(self) -> Int { @strays.sum(stray => stray.energy) }
+pub fn League.stray_energy(self) -> Total { @strays.sum(stray => stray.energy) }
 
 fn find_strays(meters: Meters, network: Network) -> List<Stray> {
   meters.histories.filter_map((meter, history) => {
     parts = network.unconnected_spans(meter).flat_map(span => history.during(span))
-    if parts.is_empty() { none } else { Stray { meter, energy: parts.sum(part => part.energy) } }
+    if parts.is_empty() { none } else { Stray { meter, energy: total_energy(parts) } }
   })
 }
 
 // Returns what each transformer's meters recorded while they were on it. This goes meter by meter,
 // and uses neither the groups nor the intervals, so that it can check them.
-fn metered_by_transformer(meters: Meters, network: Network) -> Map<Text, Int> {
-  var totals = Map<Text, Int>()
+fn metered_by_transformer(meters: Meters, network: Network) -> Map<Text, Total> {
+  var totals = Map<Text, Total>()
   for meter, supply in network.supplies {
     history = meters.histories.get(meter) else continue
     for connection in supply.connections {
-      totals.get_or_insert(connection.transformer, 0) += history.during(connection.span)
-        .sum(part => part.energy)
+      parts = history.during(connection.span)
+      totals.get_or_insert(connection.transformer, 0) += total_energy(parts)
     }
   }
 
@@ -71,7 +72,7 @@ pub fn League.of(meters: Meters, network: Network, ratings: Ratings, settings: S
   period = meters.period() else fail BadInput { message: "there are no readings" }
   groups = network.by_transformer(period)
   metered = metered_by_transformer(meters, network)
-  var standings = List<Standing>(), filled = 0, supplied = 0
+  var standings = List<Standing>(), filled: Total = 0, supplied: Total = 0
   for name, connections in groups {
     seasons = ratings.by_transformer.get(name)
       else fail BadInput { message: "transformer {name} has meters but no rating" }

@@ -1,11 +1,11 @@
 // Aligns readings to a grid, and adds up what was used in the same interval.
-import ./reading { Reading, used_between, used_by }
+import ./reading { Reading, Total, used_between, used_by }
 import ./span { Grid }
 
 // The energy that passed through a transformer in one interval.
 pub data Load {
-  net: Int = 0,       // from all readings
-  measured: Int = 0,  // leaving out the estimated ones
+  net: Total = 0,       // from all readings
+  measured: Total = 0,  // leaving out the estimated ones
 }
 
 // What one reading adds to one interval.

@@ -6,7 +6,7 @@ fn reading_of(start_minute: Int, minutes: Int, energy: Int) -> Reading {
 
 const one_hour = Grid { start: 0, step: 900, count: 4 }
 
-fn nets(readings: [Reading]) -> List<Int> { add_up(readings, one_hour).map(load => load.net) }
+fn nets(readings: [Reading]) -> List<Total> { add_up(readings, one_hour).map(load => load.net) }
 
 test "longer, shorter and offset readings land on the same grid" {
   expect nets([reading_of(0, 60, 400)]) == [100, 100, 100, 100]

@@ -4,7 +4,7 @@ import zone { Zone }
 import ./calendar
 import ./history { History }
 import ./input { BadInput, Id }
-import ./reading { Reading, energy_per_kwh }
+import ./reading { Reading, Total, energy_per_kwh, total_energy }
 import ./span { Span, is_within }
 
 // A unit of this type is a milliwatt-hour.
@@ -143,8 +143,8 @@ pub fn Meters.period(self) -> Span? {
   period
 }
 
-pub fn Meters.energy(self) -> Int {
-  var total = 0
-  for _, history in @histories { total += history.readings.sum(reading => reading.energy) }
+pub fn Meters.energy(self) -> Total {
+  var total: Total = 0
+  for _, history in @histories { total += total_energy(history.readings) }
   total
 }

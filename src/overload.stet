@@ -1,5 +1,6 @@
 // Compares a transformer's load with its rating, to find its peak and its sustained overloads.
 import ./load { Load }
+import ./reading { Total }
 import ./runs { Run, long_runs }
 
 pub type Capacity = Int where it > 0
@@ -18,15 +19,18 @@ fn Slot.is_measured_over(self) -> Bool {
   if @load.net > 0 { @load.measured > @capacity } else { @load.measured < -@capacity }
 }
 
+// Unlike `abs`, this has an answer for every Total.
+pub spec fn magnitude(energy: Total) -> Int { max(energy, -energy) }
+
 pub spec fn stays_over(slots: [Slot], first: Int, end: Int) -> Bool {
   0 <= first
     and end <= slots.size
-    and every i in first..end { slots[i].load.net.abs() > slots[i].capacity }
+    and every i in first..end { magnitude(slots[i].load.net) > slots[i].capacity }
 }
 
 spec fn stays_over_as_measured(slots: [Slot], first: Int, end: Int) -> Bool {
   0 <= first and end <= slots.size and every i in first..end {
-    slots[i].load.measured.abs() > slots[i].capacity
+    magnitude(slots[i].load.measured) > slots[i].capacity
       and (slots[i].load.measured > 0) == (slots[i].load.net > 0)
   }
 }
@@ -84,7 +88,7 @@ pub fn find_overloads(slots: [Slot], min_slots: Int) -> List<Overload> {
 }
 
 fn Slot.is_more_loaded_than(self, other: Slot) -> Bool {
-  i128(@load.net).abs() * other.capacity > i128(other.load.net).abs() * @capacity
+  @load.net.abs() * other.capacity > other.load.net.abs() * @capacity
 }
 
 // No interval of the run is a larger fraction of its rating than `peak`, or as large and earlier.
@@ -92,12 +96,12 @@ pub spec fn is_highest(slots: [Slot], run: Run, peak: Int) -> Bool {
   run.first <= peak < run.end
     and run.end <= slots.size
     and (every i in run.first..run.end {
-      slots[i].load.net.abs() * slots[peak].capacity
-        <= slots[peak].load.net.abs() * slots[i].capacity
+      magnitude(slots[i].load.net) * slots[peak].capacity
+        <= magnitude(slots[peak].load.net) * slots[i].capacity
     })
     and (every i in run.first..peak {
-      slots[i].load.net.abs() * slots[peak].capacity
-        < slots[peak].load.net.abs() * slots[i].capacity
+      magnitude(slots[i].load.net) * slots[peak].capacity
+        < magnitude(slots[peak].load.net) * slots[i].capacity
     })
 }
 

@@ -9,6 +9,15 @@ pub const energy_per_kwh = 60_000_000
 // it.
 pub data Reading { span: Span, energy: Int, is_estimated: Bool = false }
 
+// A sum of any number of readings. An Int would only hold 1.5 million of the largest.
+pub type Total = i128
+
+pub fn total_energy(readings: [Reading]) -> Total {
+  claim result == readings.sum(reading => reading.energy)
+
+  readings.sum(reading => i128(reading.energy))
+}
+
 // How much of a reading had been used by an instant, if it was used at an even rate.
 pub spec fn used_by(reading: Reading, instant: Int) -> Int {
   if instant <= reading.span.start { return 0 }

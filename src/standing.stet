@@ -49,7 +49,7 @@ pub fn Standing.suspected_seconds(self) -> Int {
 }
 
 // Lower keys come first. A transformer with no data follows even one with no load.
-fn Standing.order(self) -> (Severity, Int, Text) {
+fn Standing.order(self) -> (Severity, i128, Text) {
   (-@severity(), -(@findings?.peak.loading else -1), @transformer)
 }
 

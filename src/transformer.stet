@@ -3,7 +3,7 @@ import ./home { Home, Share }
 import ./load { add_up, measured_part, net_part }
 import ./overload { Slot }
 import ./ratings { PowerFactor, Rating, capacity }
-import ./reading { Reading, extent }
+import ./reading { Reading, Total, extent }
 import ./span { Grid, Instant }
 
 pub type Transformer {
@@ -144,4 +144,4 @@ pub fn Transformer.shares(self, index: Size) -> List<Share> {
   shares
 }
 
-pub fn Transformer.energy(self) -> Int { @slots.sum(slot => slot.load.net) }
+pub fn Transformer.energy(self) -> Total { @slots.sum(slot => slot.load.net) }
