@@ -210,6 +210,25 @@ test "equal scores tie, though one's depth is a third, and the higher peak goes 
   })
 }
 
+test "equal scores tie, though one's rating doesn't divide its excess" with scenarios {
+  with_tool(() => {
+    write_file("ratings", ratings_csv.replace("T1,05-01,10", "T1,05-01,7"))
+    write_file(
+      "readings",
+      """
+        meter,start,minutes,import_kwh
+        A,2026-07-14 18:00,60,8
+        A,2026-07-14 19:00,60,13
+        C,2026-07-14 18:00,60,10.1
+        C,2026-07-14 19:00,60,19.9
+        """,
+    )
+    league = sheet_rows("--csv league")
+    expect league[1].starts_with("1,T2,confirmed,100.0,")
+    expect league[2].starts_with("2,T1,confirmed,100.0,")
+  })
+}
+
 test "an overload that only a filled gap reveals is suspected" with scenarios {
   with_tool(() => {
     // A charges on Monday and B on Tuesday, when A's meter is silent.
