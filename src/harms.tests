@@ -72,3 +72,42 @@ test "no watt-hour is lost from readings that fit no interval" (seed: u32) with 
     expect supplied?.words().last() == Thousandths.units(total_wh).text()
   })
 }
+
+type Tenths = Decimal(1)
+
+data Ranked { score: Tenths, peak_loading_percent: Tenths }
+
+Ranked is csv.Csv
+
+test "overloads that come to the same get the same score, however they're spread" (seed: u32)
+    with scenarios {
+  var rng = random.new(seed)
+  power_factor = Thousandths.units(100 + rng.below(901))
+  tenths = 1 + rng.below(5000)
+  var readings = "meter,start,minutes,import_kwh\n"
+  var connections = "meter,transformer,from\n", ratings = "transformer,season_start,kva\n"
+  for number in 0..4 {
+    kva = 1 + rng.below(200)
+    connections.add("M{number},T{number},\n")
+    ratings.add("T{number},01-01,{kva}\n")
+
+    // A tenth of a point is a thousandth of the rating for an hour. These are in milliwatt-hours.
+    per_tenth = kva * power_factor.units
+    var left = tenths * per_tenth, at = moment("2026-07-14T00:00:00Z")
+    while left > 0 {
+      excess = 1 + rng.below(left)
+      readings.add("M{number},{at},60,{per_tenth * 1000 + excess}e-6\n")
+      left -= excess
+      at += 1h * (1 + rng.below(2))
+    }
+  }
+
+  minutes = [1, 5, 15, 20, 60][rng.below(5)]
+  options = "--power-factor {power_factor} --interval {minutes}m --sustain 1h --max-gap 0s"
+  inputs = [("m", readings.bytes), ("c", connections.bytes), ("r", ratings.bytes)]
+  scenarios.run(main.main, autostart: false, files: inputs, () => {
+    league = csv.decode<Ranked>(run_command("m -c c -r r --csv league {options}").stdout, ',')
+    expect league.map(row => row.score) == List.filled(4, Tenths.units(tenths))
+    expect league.map(row => row.peak_loading_percent).reversed().is_sorted()
+  })
+}

@@ -130,7 +130,11 @@ fn highest(intervals: [Interval]) -> Interval? {
 
 fn minutes_of(run: [Interval]) -> Int { run.sum(it => (it.end - it.first) * 5) }
 
-// `severity` is in millionths of the rating times seconds.
+// Every rating divides this many volt-amperes.
+const common_rating = 360_000
+
+// `severity` is exact. It's the energy by which `common_rating` would be exceeded, at the same
+// loading.
 data Overload { intervals: List<Interval>, label: Text, severity: Int }
 
 fn Model.overloads(self, intervals: [Interval]) -> List<Overload> {
@@ -143,10 +147,7 @@ fn Model.overloads(self, intervals: [Interval]) -> List<Overload> {
     overloads.push(Overload {
       intervals: copy run,
       label: if is_confirmed { "confirmed" } else { "suspected" },
-      severity: run.sum(it => {
-        milliwatts = it.kva.units * @area.power_factor.units
-        ((it.load.net.abs() - it.limit) * 60 * 1_000_000).ceil_div(milliwatts)
-      }),
+      severity: run.sum(it => (it.load.net.abs() - it.limit) * (common_rating / it.kva.units)),
     })
   }
 
@@ -158,9 +159,12 @@ type Hundredths = Decimal(2)
 
 fn nearest<D: Decimal>(a: Int, b: Int) -> D { D.from_ratio(a, b, :half_up) else panic("it fits") }
 fn tenths_up(a: Int, b: Int) -> Tenths { Tenths.units((a * 10).ceil_div(b)) }
-fn score(severity: Int) -> Tenths { tenths_up(severity, 10_000 * 3600) }
 fn hours(minutes: Int) -> Hundredths { nearest<Hundredths>(minutes, 60) }
 fn kwh(energy: Int) -> Thousandths { nearest<Thousandths>(energy, energy_per_kwh) }
+
+fn Model.score(self, severity: Int) -> Tenths {
+  tenths_up(severity * 100, common_rating * @area.power_factor.units * 60)
+}
 
 fn Model.kw(self, energy: Int) -> Hundredths {
   nearest<Hundredths>(energy * 12, energy_per_kwh * @area.interval_ticks)
@@ -176,7 +180,7 @@ fn Model.peak_rows(self, transformer: Int, overload: Overload) -> List<Text> {
   start = @area.place.exact_text(run[0].first)
   end = @area.place.exact_text(run[run.size - 1].end)
   peak = highest(run) else panic("an overload has data")
-  common = "T{transformer},{overload.label},{start},{end},{score(overload.severity)}"
+  common = "T{transformer},{overload.label},{start},{end},{@score(overload.severity)}"
   @houses()
     .map(house => (house, @tally(transformer, [house], peak.first, peak.end)))
     .filter(((_, own)) => own.connected > 0)
@@ -209,7 +213,7 @@ fn Model.entry(self, transformer: Int) -> Entry? {
     "none"
   }
 
-  var row = "T{transformer},{label},{score(severity)},{overloads.size}"
+  var row = "T{transformer},{label},{@score(severity)},{overloads.size}"
   row.add(",{hours(overloads.sum(it => minutes_of(it.intervals)))}")
   row.add(",{hours(suspected.sum(it => minutes_of(it.intervals)))}")
   if peak is some(top) {
