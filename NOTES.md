@@ -48,6 +48,6 @@
   ordered by peak loading and then by name. Those with no data come last.
 - The earliest of equal peaks is shown. A home that offsets a peak has a negative share.
 - Scores, loadings and the shares of estimated and missing data are rounded up, so a trace shows.
-- Each interval's part of a score is rounded up to a millionth of the rating for one second. Where
-  that isn't exact, it can break a tie or add 0.1 to the score that's shown.
+- Scores are compared before they're rounded for showing, to a millionth of the rating for one
+  second. Each interval's part is rounded down to a billionth of that.
 - In CSV output, a name that a spreadsheet would run as a formula gets a leading `'`.

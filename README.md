@@ -87,8 +87,8 @@ Proved:
   `--sustain` is reported once, and nothing shorter or milder is. It's confirmed just when the
   measured readings alone show it. A transformer's row in the league table and the league sheet says
   "suspected" just when it has overloads and all of them are.
-- **Ranking.** An overload's score is its depth times its duration, rounded up as NOTES.md says. Each
-  transformer with meters is listed once, and never above one with a higher total.
+- **Ranking.** An overload's score is its depth times its duration. Each transformer with meters is
+  listed once, and never above one with a higher total. NOTES.md says how finely both are rounded.
 - A date gets the rating of the season that's in force. A similar day was measured for the whole of
   the gap. Reverse flow's time, energy and maximum are those of the intervals with a net export.
 

@@ -1,5 +1,5 @@
 // Converts the program's whole-number amounts to the units that planners use, rounded for showing.
-import ./findings { Severity }
+import ./findings { Severity, severity_per_second }
 import ./reading { Total, energy_per_kwh }
 import ./span { Step }
 
@@ -37,7 +37,9 @@ pub fn share_percent(energy: Int, total: Total) -> Percent? {
 }
 
 // Percent above the rating times hours, rounded up so that every overload scores.
-pub fn score(severity: Severity) -> Score { ratio<Score>(severity, 10_000 * 3600, :up) }
+pub fn score(severity: Severity) -> Score {
+  ratio<Score>(severity, severity_per_second / 100 * 3600, :up)
+}
 
 test "amounts are converted, and a trace isn't rounded away" {
   expect kwh(-74_070_000) == -1.235 and kw(75_000_000, 900) == 5 and kw(-1, 900).text() == "0.00"
@@ -45,5 +47,5 @@ test "amounts are converted, and a trace isn't rounded away" {
   expect hours(8100) == 2.25
   expect loading_percent(1_000_000) == 100 and loading_percent(1_000_001) == 100.1
   expect time_percent(0, 9999) == 0 and time_percent(1, 9999) == 0.1
-  expect score(500_000 * 7200) == 100 and score(1) == 0.1 and score(0) == 0
+  expect score(severity_per_second / 2 * 7200) == 100 and score(1) == 0.1 and score(0) == 0
 }

@@ -10,8 +10,19 @@ import ./runs { Run }
 import ./span { Grid, Span, Step }
 import ./transformer { Transformer, are_shares_of }
 
-// Depth times duration: the excess in millionths of the rating, times the seconds that it lasts.
+// Depth times duration. Each interval's part is rounded down, so a sum may be a trace too low.
 pub type Severity = i128
+
+// The severity of exceeding a rating by as much again, for one second.
+pub const severity_per_second = 1_000_000_000_000_000
+
+// Rounds up to a millionth of the rating for one second. That's far more than the trace, which
+// would otherwise break a tie between overloads that are spread differently over the intervals.
+pub fn comparable(severity: Severity) -> i128 {
+  claim (result - 1) * 1_000_000_000 < severity <= result * 1_000_000_000
+
+  severity.div_round(severity_per_second / 1_000_000, :ceiling) else never
+}
 
 // `loading` is in millionths of the rating, whichever way the energy flows. The shares that add
 // most to the peak come first.
@@ -34,17 +45,19 @@ fn loading(slot: Slot) -> i128 {
   (slot.load.net.abs() * full_loading + slot.capacity - 1).floor_div(slot.capacity)
 }
 
-// The millionths of its rating by which an interval is over, times its seconds, rounded up.
+// The fraction of its rating by which an interval is over, times its seconds, to 15 places.
 spec fn depth_times_duration(slot: Slot, seconds: Int) -> Int {
-  ((magnitude(slot.load.net) - slot.capacity) * 1_000_000 * seconds).ceil_div(slot.capacity)
+  ((magnitude(slot.load.net) - slot.capacity) * 1_000_000_000_000_000 * seconds).floor_div(
+    slot.capacity
+  )
 }
 
-// This divides last, since a rounded depth would break a tie between equal scores.
 fn severity_of(slot: Slot, step: Step) -> Severity {
   claim result == depth_times_duration(slot, step)
 
   excess = slot.load.net.abs() - slot.capacity
-  (excess * full_loading * step + slot.capacity - 1).floor_div(slot.capacity)
+  excess.mul_div(severity_per_second * step, slot.capacity, :floor)
+    else panic("a severity fits in 128 bits")
 }
 
 spec fn is_span_of(span: Span, grid: Grid, first: Int, end: Int) -> Bool {

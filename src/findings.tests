@@ -22,8 +22,9 @@ test "the peak is of simultaneous demand" {
 test "an episode has its own peak, and a severity of depth times duration" {
   findings = findings_of([[30, 5, 11, 15, 5]])
   expect findings.peak.loading == 3_000_000
+  severity: Severity = severity_per_second / 10 * 6 * 3600
   expect findings.episodes.map(episode => (episode.span, episode.severity, episode.peak.loading))
-    == [(between("2026-07-14 14:00", "2026-07-14 16:00"), i128(600_000 * 3600), 1_500_000)]
+    == [(between("2026-07-14 14:00", "2026-07-14 16:00"), severity, 1_500_000)]
 }
 
 test "shares are of the peak's own interval, and the largest in its direction comes first" {

@@ -4,7 +4,7 @@ import unicode
 import ./amounts
 import ./assessment { Settings }
 import ./calendar { clock_text }
-import ./findings { Episode, Peak }
+import ./findings { Episode, Peak, comparable }
 import ./league { League }
 import ./standing { Standing, is_label_of }
 
@@ -113,7 +113,7 @@ pub fn summary(league: League, settings: Settings) -> Text {
   )
   var sections: List<Text> = [heading(league, settings), league_table(rows), energy_account(league)]
   for standing in league.standings {
-    worst = standing.episodes().min_by(episode => -episode.severity) else continue
+    worst = standing.episodes().min_by(episode => -comparable(episode.severity)) else continue
     sections.push(episode_section(standing.transformer, worst, settings))
   }
 

@@ -1,5 +1,5 @@
 // A transformer's place in the league.
-import ./findings { Episode, Findings, Severity }
+import ./findings { Episode, Findings, Severity, comparable }
 import ./home { Coverage }
 
 // `findings` is none if none of the transformer's meters has a reading.
@@ -49,19 +49,21 @@ pub fn Standing.suspected_seconds(self) -> Int {
 }
 
 // Lower keys come first. A transformer with no data follows even one with no load.
-fn Standing.order(self) -> (Severity, i128, Text) {
-  (-@severity(), -(@findings?.peak.loading else -1), @transformer)
+fn Standing.order(self) -> (i128, i128, Text) {
+  (-comparable(@severity()), -(@findings?.peak.loading else -1), @transformer)
 }
 
 spec fn total_severity(standing: Standing) -> Int {
   if standing.findings is some(found) { found.episodes.sum(episode => episode.severity) } else { 0 }
 }
 
-// None is above one whose overloads come to more in depth and duration.
+// None is above one whose overloads come to more in depth and duration, when that's rounded up to a
+// millionth of the rating for one second.
 pub spec fn is_ranked(standings: [Standing]) -> Bool {
   every lower in 0..standings.size {
     every higher in 0..lower {
-      total_severity(standings[higher]) >= total_severity(standings[lower])
+      total_severity(standings[higher]).ceil_div(1_000_000_000)
+        >= total_severity(standings[lower]).ceil_div(1_000_000_000)
     }
   }
 }
