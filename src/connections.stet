@@ -2,7 +2,7 @@
 import csv
 import zone { Zone }
 import ./calendar
-import ./input { BadInput, Id }
+import ./input { BadInput, Id, is_time_in }
 import ./span { Span, all_time, includes, is_overlap_of, meets }
 
 // A blank `from` means that the meter always was connected, and a blank `until` that it still is.
@@ -13,7 +13,18 @@ pub const optional_columns = ["until"]
 
 pub data Connection { meter: Text, transformer: Text, span: Span }
 
+spec fn is_limit(instant: Int, cell: Text?, if_blank: Int, local: Zone) -> Bool {
+  if cell is some(text) { is_time_in(text, instant, local) } else { instant == if_blank }
+}
+
 pub fn Row.connection(self, local: Zone) -> Connection {
+  claim if succeeds {
+    result.meter == @meter
+      and result.transformer == @transformer
+      and is_limit(result.span.start, @from, all_time.start, local)
+      and is_limit(result.span.end, @until, all_time.end, local)
+  }
+
   start = if @from is some(cell) { input.read_time("from", cell, local) } else { all_time.start }
   end = if @until is some(cell) { input.read_time("until", cell, local) } else { all_time.end }
   if end <= start { fail BadInput { message: "until: must be later than from" } }

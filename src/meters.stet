@@ -3,7 +3,7 @@ import csv
 import zone { Zone }
 import ./calendar
 import ./history { History }
-import ./input { BadInput, Id }
+import ./input { BadInput, Id, is_time_in }
 import ./reading { Reading, Total, energy_per_kwh, total_energy }
 import ./span { Span, is_within }
 
@@ -33,12 +33,13 @@ pub data Row {
 pub Row is csv.Csv
 pub const optional_columns = ["export_kwh", "quality"]
 
-// The reading has the row's length and net energy. It counts as measured unless the row says that
+// The reading has the row's time and net energy. It counts as measured unless the row says that
 // it's estimated, or it's for more than an hour.
-spec fn is_reading_of(reading: Reading, row: Row) -> Bool {
+spec fn is_reading_of(reading: Reading, row: Row, local: Zone) -> Bool {
   imported = row.import_kwh else return false
   exported = if row.export_kwh is some(kwh) { kwh.units } else { 0 }
-  reading.span.end - reading.span.start == row.minutes * 60
+  is_time_in(row.start, reading.span.start, local)
+    and reading.span.end - reading.span.start == row.minutes * 60
     and reading.energy == (imported.units - exported) * 60
     and reading.is_estimated == (row.quality is some(:estimated) or row.minutes > 60)
 }
@@ -46,7 +47,7 @@ spec fn is_reading_of(reading: Reading, row: Row) -> Bool {
 // Returns none for a row that only marks a missing reading.
 fn Row.reading(self, local: Zone) -> Reading? {
   claim if succeeds {
-    if result is some(reading) { is_reading_of(reading, self) } else { @import_kwh is none }
+    if result is some(reading) { is_reading_of(reading, self, local) } else { @import_kwh is none }
   }
 
   start = input.read_time("start", @start, local)
@@ -81,7 +82,7 @@ pub fn Inbox.add(edit self, row: Row, local: Zone) {
   claim if succeeds and row.import_kwh is not none {
     own = arrived(self, row.meter)
     own.last() is some(added)
-      and is_reading_of(added, row)
+      and is_reading_of(added, row, local)
       and own == arrived(old self, row.meter) + [added]
   }
 

@@ -60,12 +60,17 @@ spec fn seasons_of(ratings: Ratings, transformer: Str) -> [Season] {
   if ratings.by_transformer.get(transformer) is some(own) { own.seasons } else { [] }
 }
 
+// 2000 is a leap year, so it has every day.
+fn date_of(row: Row) -> Date? { Date.parse("2000-{row.season_start}") }
+
 pub fn Ratings.add(edit self, row: Row) {
-  // The row's transformer gains a season with its rating, and nothing else changes.
+  // The row's transformer gains a season with its start and rating, and nothing else changes.
   claim if succeeds {
     own = seasons_of(self, row.transformer)
     any added in own {
       added.rating == row.kva
+        and date_of(row) is some(date)
+        and added.start == (date.month, date.day)
         and is_permutation(own, seasons_of(old self, row.transformer) + [added])
     }
   }
@@ -74,8 +79,7 @@ pub fn Ratings.add(edit self, row: Row) {
     other == row.transformer or seasons_of(self, other) == seasons_of(old self, other)
   }
 
-  // 2000 is a leap year, so it has every day.
-  date = Date.parse("2000-{row.season_start}")
+  date = date_of(row)
     else fail BadInput { message: "season_start: must be a month and a day, such as 06-01" }
   season = Season { start: day_of_year(date), rating: row.kva }
   var seasons = copy @by_transformer.get(row.transformer)?.seasons else []
