@@ -6,7 +6,17 @@
 - **How do depth and duration combine?** They're multiplied: percent above the rating, times hours.
   That isn't a thermal model, and it ranks 10% for ten hours level with 50% for two.
 - **May an estimate clear an overload?** It may. If the measured homes exceed the rating while a
-  home with a gap was probably exporting enough to offset them, no overload is reported.
+  home with a gap was probably exporting enough to offset them, no overload is reported. A solar
+  home that's read once a day does that too, even at night, since its export is spread over the day.
+  The alternative is to report such an overload as suspected.
+- **What is the share of estimated data a share of?** Taken as the time that the meters were
+  connected, from the first reading of any meter to the last. So one stray reading dated 1970 turns
+  every transformer's 100% estimated into 0.1% estimated and 100% missing. The alternatives are a
+  share of the data that there is, or options that set the period.
+- **Should a load have to exceed its rating by some margin?** There's none. Energy is divided to the
+  milliwatt-minute, which is exact for the usual lengths, such as 15, 30 and 60 minutes. With others,
+  a load that's exactly at the rating may be rounded into an overload, or one of exactly zero into
+  reverse flow. A margin of a watt would stop that, and would hide any excess that small.
 - **Does reverse flow overload a transformer?** Taken as yes, at the same rating.
 - **Meters give kWh, and ratings are in kVA.** The power factor is taken as 1, which is the least
   that the loading can be. `--power-factor` changes it.
@@ -33,13 +43,11 @@
   or of its connections, stops the run.
 - A local time that happens twice or never, as the clocks change, is refused unless it has an offset.
 - A reading that spans a change of transformer is split in proportion to time.
-- Energy is divided to the milliwatt-minute, which is exact for the usual lengths, such as 15, 30 and
-  60 minutes. With others, a load that's exactly at the rating may be rounded to just over it.
 - A meter's energy while it has no transformer, and an unknown column, each get a warning.
 - A transformer with meters in the period needs a rating. One with no meters then isn't listed.
 - One interval at or under the rating ends an overload, even if that's for lack of data.
 - Missing data doesn't change an overload's label, though a silent home might have offset it.
-- `--sustain` is rounded up to whole intervals, and intervals count from local midnight.
+- `--sustain` is rounded up to whole intervals, and intervals count from the first day's midnight.
 - A similar day has to be measured for the whole of the gap. The earlier of two equally near days
   comes first. A gap belongs to the day on which it starts, and holidays are ordinary days.
 - Each interval of a gap is matched by the clock time at which it starts. A day whose clocks skip
@@ -50,4 +58,6 @@
 - Scores, loadings and the shares of estimated and missing data are rounded up, so a trace shows.
 - Scores are compared before they're rounded for showing, to a millionth of the rating for one
   second. Each interval's part is rounded down to a billionth of that.
-- In CSV output, a name that a spreadsheet would run as a formula gets a leading `'`.
+- In CSV output, a name gets a leading `'` if a spreadsheet would run it as a formula or change it as
+  a number, as it would 007, 3-4 or a number of twelve digits.
+- Control characters in a name are replaced in the report and in warnings, and kept in CSV output.

@@ -44,7 +44,8 @@ transformer's worst overload. Here's part of it:
 | `--csv league` | | Prints a row for each transformer |
 | `--csv peaks` | | Prints a row for each meter in each overload's peak |
 
-It exits with 0 whether or not there are overloads, and with 2 for a mistake in the input.
+It exits with 0 whether or not there are overloads, with 2 for a mistake in the input, and with 3 if
+its output couldn't be written.
 
 ## The input
 Each file is CSV with a header, and its rows may be in any order. Times are ISO 8601, such as
@@ -72,8 +73,8 @@ The proofs start from the rows once they're parsed, and end at the ranked result
 rounded and printed. They're about runs that finish, and don't rule out a crash.
 
 Proved:
-- **Readings.** A row's net energy goes to its own meter, and counts as measured unless it's marked
-  as estimated or is for over an hour. No meter has two readings for one moment.
+- **Readings.** A row's net energy goes to its own meter and time, and counts as measured unless
+  it's marked as estimated or is for over an hour. No meter has two readings for one moment.
 - **Connections.** None is lost or invented, and a meter is never on two transformers at once. A
   transformer gets just the parts of its meters' readings from when they were on it, each once and
   with its mark. Anything else that it gets is marked as estimated, lies in a short gap, and
@@ -96,7 +97,8 @@ Checked on every run: each transformer's energy equals what its own meters recor
 on it, plus its filled gaps. All of it, with what had no transformer, accounts for all the readings.
 
 Only tested:
-- Parsing the files and options, and passing them on to the calculation.
+- Parsing the files and options, that valid rows aren't refused, and passing them on to the
+  calculation.
 - Time zones, which day an interval is in, and where the intervals start.
 - Which short gaps get filled, from which days, and with how much.
 - The shares of estimated and missing data, each home's Data label, and the count of meters.
@@ -107,5 +109,6 @@ Besides examples, the report, `-t` and both sheets are compared with a slow mode
 neighborhoods. Those vary the interval, power factor, `--sustain` and `--max-gap`, run through both
 changes of the clocks, and move or cut off meters in the middle of a reading. The model works in
 steps of five minutes, so other times are only tested by examples and for keeping their energy.
-Another test deletes every estimate and expects each confirmed overload to remain, and a script runs
-a year of readings.
+Other tests delete every estimate and expect each confirmed overload to remain, expect a home with
+fixed habits to be estimated exactly as the clocks change, and expect equal overloads to tie. Scripts
+run a year of readings, and take each sum past 64 bits.

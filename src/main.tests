@@ -161,6 +161,15 @@ test "a name can't run as a formula, or control the terminal" with scenarios {
   })
 }
 
+test "a name that a spreadsheet would change as a number is marked in CSV" with scenarios {
+  (name, shown) = each(("007", "'007"), ("123456789012", "'123456789012"), ("1207", "1207"))
+  with_tool(() => {
+    write_file("connections", connections_csv.replace("T1", name))
+    write_file("ratings", ratings_csv.replace("T1", name))
+    expect sheet_rows("--csv league")[1].starts_with("1,{shown},")
+  })
+}
+
 test "a name can't control the terminal from a warning, or add a line to it" with scenarios {
   name = "\"Z{each("\u{1b}[8m", "\n", "\t")}league: fine\""
   with_tool(() => {
