@@ -262,6 +262,102 @@ test "an overload that only a filled gap reveals is suspected" with scenarios {
   })
 }
 
+// Replaces the rows of both files.
+fn write_rows(readings: Str, connections: Str) {
+  write_file("readings", "meter,start,minutes,import_kwh,export_kwh,quality\n{readings}")
+  write_file("connections", "meter,transformer,from,until\n{connections}")
+}
+
+// The solar home is read once a day, so its export is spread into the night.
+const night_charging = """
+  car,2026-07-14T01:00,60,11,,
+  car,2026-07-14T02:00,60,11,,
+  sun,2026-07-14T00:00,1440,2,50,
+  """
+
+test "an estimated export doesn't clear a measured overload" with scenarios {
+  with_tool(() => {
+    write_rows(night_charging, "car,T1,,\nsun,T1,,")
+    overload = "T1,suspected,2026-07-14T01:00:00+00:00,2026-07-14T03:00:00+00:00,20.0"
+    peak = "2026-07-14T01:00:00+00:00,11.00,10.000,110.0"
+    expect sheet_rows("--csv peaks")[1..] == [
+      "{overload},{peak},car,11.00,100.0,measured",
+      "{overload},{peak},sun,0.00,0.0,estimate left out",
+    ]
+    expect run_command(usual).stdout.ends_with("""
+      T1: suspected overload from 2026-07-14 01:00 for 2.00 hours, score 20.0
+      Peak of 11.00 kW at 2026-07-14 01:00, 110.0% of 10 kVA
+        Meter     kW   Share  Data
+        car    11.00  100.0%  measured
+        sun     0.00    0.0%  estimate left out
+
+      """)
+  })
+}
+
+test "an estimate doesn't break a measured overload in two" with scenarios {
+  with_tool(() => {
+    write_rows(
+      """
+        a,2026-07-14T15:00,60,12,,
+        a,2026-07-14T16:00,60,12,,
+        a,2026-07-14T17:00,60,12,,
+        b,2026-07-14T15:00,60,0,,
+        b,2026-07-14T16:00,60,0,3,estimated
+        b,2026-07-14T17:00,60,1,,
+        """,
+      "a,T1,,\nb,T1,,",
+    )
+    overload = "T1,suspected,2026-07-14T15:00:00+00:00,2026-07-14T18:00:00+00:00,70.0"
+    peak = "2026-07-14T17:00:00+00:00,13.00,10.000,130.0"
+    expect sheet_rows("--csv peaks")[1..]
+      == ["{overload},{peak},a,12.00,92.3,measured", "{overload},{peak},b,1.00,7.7,measured"]
+  })
+}
+
+test "an estimate may raise a measured overload's score, but doesn't lower it" with scenarios {
+  with_tool(() => {
+    write_rows(
+      """
+        a,2026-07-14T15:00,60,15,,
+        a,2026-07-14T16:00,60,15,,
+        a,2026-07-14T17:00,60,12,,
+        b,2026-07-14T15:00,60,0,4,estimated
+        b,2026-07-14T16:00,60,0,4,estimated
+        b,2026-07-14T17:00,60,4,,estimated
+        """,
+      "a,T1,,\nb,T1,,",
+    )
+    overload = "T1,confirmed,2026-07-14T15:00:00+00:00,2026-07-14T18:00:00+00:00,160.0"
+    peak = "2026-07-14T17:00:00+00:00,16.00,10.000,160.0"
+    expect sheet_rows("--csv peaks")[1..]
+      == ["{overload},{peak},a,12.00,75.0,measured", "{overload},{peak},b,4.00,25.0,estimated"]
+  })
+}
+
+test "an estimate doesn't clear a reverse overload, but still offsets a load under the rating"
+    with scenarios {
+  with_tool(() => {
+    write_rows(
+      """
+        a,2026-07-14T11:00,60,0,12,
+        a,2026-07-14T12:00,60,0,12,
+        b,2026-07-14T11:00,60,3,,estimated
+        b,2026-07-14T12:00,60,3,,estimated
+        c,2026-07-14T11:00,60,9,,
+        c,2026-07-14T12:00,60,9,,
+        d,2026-07-14T11:00,60,0,4,estimated
+        d,2026-07-14T12:00,60,0,4,estimated
+        """,
+      "a,T1,,\nb,T1,,\nc,T2,,\nd,T2,,",
+    )
+    expect sheet_rows("--csv league")[1..] == [
+      "1,T1,suspected,40.0,1,2.00,2.00,2026-07-14T11:00:00+00:00,-12.00,10.000,120.0,9.00,2.00,18.000,2,50.0,0.0",
+      ",T2,none,0.0,0,0.00,0.00,2026-07-14T11:00:00+00:00,5.00,10.000,50.0,0.00,0.00,0.000,2,50.0,0.0",
+    ]
+  })
+}
+
 test "a gap that spans a change of the clocks is filled by the clock" with scenarios {
   with_tool(() => {
     // A charges from 03:00 on Saturday. On Sunday, which has no 02:00, B does and A is silent.
