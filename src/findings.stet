@@ -2,7 +2,7 @@
 import ./home { Share }
 import ./overload {
   Certainty, Overload, Slot, find_overloads, find_peak, is_highest, magnitude,
-  shows_without_estimates, stays_over,
+  shows_without_estimates, stays_over, stays_over_as_measured,
 }
 import ./ratings { Rating }
 import ./reading { Total }
@@ -163,11 +163,13 @@ spec fn is_sustained(episode: Episode, transformer: Transformer, min_slots: Int)
   }
 }
 
-// Every stretch of `min_slots` over the rating lies in one of the episodes.
+// Every stretch of `min_slots` over the rating lies in one of the episodes. So does every one that
+// the measured readings alone show, whatever the estimates say.
 spec fn are_all_reported(episodes: [Episode], transformer: Transformer, min_slots: Int) -> Bool {
   grid = transformer.grid
   every first in 0..transformer.slots.size {
-    if stays_over(transformer.slots, first, first + min_slots) {
+    if stays_over(transformer.slots, first, first + min_slots)
+      or stays_over_as_measured(transformer.slots, first, first + min_slots) {
       any episode in episodes {
         episode.span.start <= grid.start + first * grid.step
           and grid.start + (first + min_slots) * grid.step <= episode.span.end

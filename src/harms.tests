@@ -6,7 +6,16 @@ import server/scenarios { run_command, write_file }
 import ./main
 import ./neighborhood { Neighborhood, Thousandths }
 
-data Overload { transformer: Text, overload: Text, start: Text, end: Text }
+type Tenths = Decimal(1)
+
+data Overload {
+  transformer: Text,
+  overload: Text,
+  start: Text,
+  end: Text,
+  score: Tenths,
+  loading_percent: Tenths,
+}
 
 Overload is csv.Csv
 
@@ -24,20 +33,44 @@ fn Overload.meets(self, other: Overload) -> Bool {
     and moment(other.start) < moment(@end)
 }
 
-test "a confirmed overload is still there when every estimate is deleted" (seed: u32)
-    with scenarios {
-  area = Neighborhood.random(seed)
+fn Overload.covers(self, other: Overload) -> Bool {
+  @transformer == other.transformer
+    and moment(@start) <= moment(other.start)
+    and moment(other.end) <= moment(@end)
+}
 
+// Deletes the estimates from the file of readings, and fills no gaps.
+fn overloads_without_estimates(area: Neighborhood) -> List<Overload> {
   // A reading of 65 minutes counts as estimated too.
   measured = area.readings_csv.lines()
     .filter(row => not row.ends_with("estimated") and not row.contains(",65,"))
+  write_file("m", measured.join("\n"))
+  overloads(Neighborhood { ..area, max_gap_ticks: 0 }.arguments())
+}
+
+test "a confirmed overload is still there when every estimate is deleted" (seed: u32)
+    with scenarios {
+  area = Neighborhood.random(seed)
   scenarios.run(main.main, autostart: false, files: area.files().map(x => (x.0, x.1[..])), () => {
     with_estimates = overloads(area.arguments())
-    write_file("m", measured.join("\n"))
-    without = overloads(Neighborhood { ..area, max_gap_ticks: 0 }.arguments())
+    without = overloads_without_estimates(area)
     expect without.all(it => it.overload == "confirmed")
     for found in with_estimates {
       expect found.overload == "suspected" or without.any(it => it.meets(found))
+    }
+  })
+}
+
+test "no estimate makes a measured overload shorter or milder" (seed: u32) with scenarios {
+  area = Neighborhood.random(seed)
+  scenarios.run(main.main, autostart: false, files: area.files().map(x => (x.0, x.1[..])), () => {
+    with_estimates = overloads(area.arguments())
+    for measured in overloads_without_estimates(area) {
+      expect with_estimates.any(it => {
+        it.covers(measured)
+          and it.score >= measured.score
+          and it.loading_percent >= measured.loading_percent
+      })
     }
   })
 }
@@ -72,8 +105,6 @@ test "no watt-hour is lost from readings that fit no interval" (seed: u32) with 
     expect supplied?.words().last() == Thousandths.units(total_wh).text()
   })
 }
-
-type Tenths = Decimal(1)
 
 data Ranked { score: Tenths, peak_loading_percent: Tenths }
 

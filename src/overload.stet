@@ -28,7 +28,14 @@ pub spec fn stays_over(slots: [Slot], first: Int, end: Int) -> Bool {
     and every i in first..end { magnitude(slots[i].load.net) > slots[i].capacity }
 }
 
-spec fn stays_over_as_measured(slots: [Slot], first: Int, end: Int) -> Bool {
+// This doesn't look at the estimates at all.
+pub spec fn stays_over_as_measured(slots: [Slot], first: Int, end: Int) -> Bool {
+  0 <= first
+    and end <= slots.size
+    and every i in first..end { magnitude(slots[i].load.measured) > slots[i].capacity }
+}
+
+spec fn stays_over_with_and_without(slots: [Slot], first: Int, end: Int) -> Bool {
   0 <= first and end <= slots.size and every i in first..end {
     magnitude(slots[i].load.measured) > slots[i].capacity
       and (slots[i].load.measured > 0) == (slots[i].load.net > 0)
@@ -37,7 +44,7 @@ spec fn stays_over_as_measured(slots: [Slot], first: Int, end: Int) -> Bool {
 
 pub spec fn shows_without_estimates(slots: [Slot], run: Run, min_slots: Int) -> Bool {
   any first in run.first..run.end {
-    first + min_slots <= run.end and stays_over_as_measured(slots, first, first + min_slots)
+    first + min_slots <= run.end and stays_over_with_and_without(slots, first, first + min_slots)
   }
 }
 
@@ -48,7 +55,7 @@ fn certainty_of(slots: [Slot], run: Run, min_slots: Int) -> Certainty {
   var start = run.first
   for at in run.first..run.end {
     invariant run.first <= start <= at and at - start < min_slots
-    invariant stays_over_as_measured(slots, start, at)
+    invariant stays_over_with_and_without(slots, start, at)
 
     if not slots[at].is_measured_over() { start = at + 1 }
     if at + 1 - start >= min_slots { return :confirmed }
@@ -69,9 +76,10 @@ pub fn find_overloads(slots: [Slot], min_slots: Int) -> List<Overload> {
 
   claim every k in 1..result.size { result[k - 1].run.end < result[k].run.first }
 
-  // Every sustained overload is reported.
+  // Every sustained overload is reported, and no estimate hides one that was measured.
   claim every first in 0..slots.size {
-    if stays_over(slots, first, first + min_slots) {
+    if stays_over(slots, first, first + min_slots)
+      or stays_over_as_measured(slots, first, first + min_slots) {
       any overload in result {
         overload.run.first <= first and first + min_slots <= overload.run.end
       }
