@@ -5,10 +5,6 @@
 - **What is a "short" gap?** Taken as four hours or less. `--max-gap` changes it.
 - **How do depth and duration combine?** They're multiplied: percent above the rating, times hours.
   That isn't a thermal model, and it ranks 10% for ten hours level with 50% for two.
-- **May an estimate clear an overload?** It may. If the measured homes exceed the rating while a
-  home with a gap was probably exporting enough to offset them, no overload is reported. A solar
-  home that's read once a day does that too, even at night, since its export is spread over the day.
-  The alternative is to report such an overload as suspected.
 - **What is the share of estimated data a share of?** Taken as the time that the meters were
   connected, from the first reading of any meter to the last. So one stray reading dated 1970 turns
   every transformer's 100% estimated into 0.1% estimated and 100% missing. The alternatives are a
@@ -22,13 +18,15 @@
   that the loading can be. `--power-factor` changes it.
 
 ## Rules that must always hold
-1. A peak is what the homes drew at the same time, never the sum of their separate maximums, and
-   the homes' shares add up to it.
+1. A peak is what the homes drew at the same time, never the sum of their separate maximums. Its
+   shares come from one interval, and add up to it.
 2. Realigning intervals neither loses nor invents a watt-hour.
 3. A reading counts once, toward the transformer that its meter was connected to at the time.
    Energy that has no transformer is reported.
-4. An overload that appears only with estimated readings is labeled as suspected.
-5. Every sustained overload is reported, and nothing shorter or milder is.
+4. An overload is confirmed only if it's there both with the estimates and without them. Any other
+   is labeled as suspected.
+5. Every sustained overload is reported, and nothing shorter or milder is. One that the measured
+   readings alone show is always reported, whatever the estimates say.
 6. An estimate fills only a short gap, comes only from measured readings, and never replaces one.
 7. A transformer never ranks below one whose overloads come to less in depth and duration.
 
@@ -46,6 +44,10 @@
 - A meter's energy while it has no transformer, and an unknown column, each get a warning.
 - A transformer with meters in the period needs a rating. One with no meters then isn't listed.
 - One interval at or under the rating ends an overload, even if that's for lack of data.
+- An overload may join intervals that are over only with estimates to ones that are over only
+  without them. The flow may change direction from one interval to the next, even in a confirmed one.
+- If the measured load and the load with estimates are equally far from zero, the latter is judged.
+- `estimate left out` takes the place of `incomplete`, for a home that has missing time as well.
 - Missing data doesn't change an overload's label, though a silent home might have offset it.
 - `--sustain` is rounded up to whole intervals, and intervals count from the first day's midnight.
 - A similar day has to be measured for the whole of the gap. The earlier of two equally near days

@@ -24,8 +24,15 @@ transformer's worst overload. Here's part of it:
 
 ## Reading the league
 - An **overload** is an unbroken stretch above the season's rating, in either direction, that lasts
-  for `--sustain` or longer. It's **confirmed** if the measured readings alone stay above the rating
-  for that long, and otherwise **suspected**. A transformer is confirmed if any of its overloads is.
+  for `--sustain` or longer. It's **confirmed** if, for that long without a break, the measured load
+  and the load with estimates are both above the rating in the same direction. Any other is
+  **suspected**. A transformer is confirmed if any of its overloads is.
+- **Estimates** may raise a load that was measured above the rating, but never lower it. Such an
+  interval is judged on its measured load if that's further from zero, and every other on its load
+  with estimates. Overloads, scores, peaks and loadings all follow the load that's judged.
+- At a peak that's judged on its measured load, each home's share is just what it measured, and one
+  with any estimate in that interval is labeled **estimate left out**. The account of the energy and
+  the reverse flow figures include every estimate.
 - **Score** is percent above the rating times hours, over all the overloads: 20% over for 3 hours
   scores 60. **Total hours** is how long they lasted, and includes the **suspected hours**.
 - **Peak loading** is the highest interval against its rating, whether or not it was sustained.

@@ -92,7 +92,7 @@ fn share_rows(standing: Standing, settings: Settings) -> List<ShareRow> {
     meter: share.meter,
     meter_kw: amounts.kw(share.energy, settings.step),
     share_percent: amounts.share_percent(share.energy, episode.peak.energy),
-    meter_data: share.coverage.label(),
+    meter_data: share.label(),
   }))
 }
 

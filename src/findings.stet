@@ -1,8 +1,8 @@
 // What a planner needs to know about one transformer's load.
 import ./home { Share }
 import ./overload {
-  Certainty, Overload, Slot, find_overloads, find_peak, is_highest, magnitude,
-  shows_without_estimates, stays_over, stays_over_as_measured,
+  Certainty, Overload, Slot, find_overloads, find_peak, is_highest, is_judged_as_measured,
+  judged_load, magnitude, shows_with_and_without_estimates, stays_over, stays_over_as_measured,
 }
 import ./ratings { Rating }
 import ./reading { Total }
@@ -30,7 +30,8 @@ pub data Peak { interval: Span, energy: Total, rating: Rating, loading: i128, sh
 
 pub data Episode { span: Span, certainty: Certainty, severity: Severity, peak: Peak }
 
-// The intervals in which the homes together sent energy back. The amounts are positive.
+// The intervals in which the homes together sent energy back, counting every estimate. The amounts
+// are positive.
 pub data ReverseFlow { seconds: Int = 0, energy: Total = 0, most_in_an_interval: Total = 0 }
 
 pub data Findings { peak: Peak, episodes: List<Episode>, reverse_flow: ReverseFlow }
@@ -39,15 +40,15 @@ const full_loading = 1_000_000
 
 // This rounds up, so that the slightest overload still shows.
 fn loading(slot: Slot) -> i128 {
-  claim (result > full_loading) == (magnitude(slot.load.net) > slot.capacity)
-  claim result == (magnitude(slot.load.net) * 1_000_000).ceil_div(slot.capacity)
+  claim (result > full_loading) == (magnitude(judged_load(slot)) > slot.capacity)
+  claim result == (magnitude(judged_load(slot)) * 1_000_000).ceil_div(slot.capacity)
 
-  (slot.load.net.abs() * full_loading + slot.capacity - 1).floor_div(slot.capacity)
+  (slot.judged().abs() * full_loading + slot.capacity - 1).floor_div(slot.capacity)
 }
 
 // The fraction of its rating by which an interval is over, times its seconds, to 15 places.
 spec fn depth_times_duration(slot: Slot, seconds: Int) -> Int {
-  ((magnitude(slot.load.net) - slot.capacity) * 1_000_000_000_000_000 * seconds).floor_div(
+  ((magnitude(judged_load(slot)) - slot.capacity) * 1_000_000_000_000_000 * seconds).floor_div(
     slot.capacity
   )
 }
@@ -55,7 +56,7 @@ spec fn depth_times_duration(slot: Slot, seconds: Int) -> Int {
 fn severity_of(slot: Slot, step: Step) -> Severity {
   claim result == depth_times_duration(slot, step)
 
-  excess = slot.load.net.abs() - slot.capacity
+  excess = slot.judged().abs() - slot.capacity
   excess.mul_div(severity_per_second * step, slot.capacity, :floor)
     else panic("a severity fits in 128 bits")
 }
@@ -68,10 +69,16 @@ spec fn is_span_of(span: Span, grid: Grid, first: Int, end: Int) -> Bool {
 spec fn is_peak_at(peak: Peak, transformer: Transformer, index: Int) -> Bool {
   slot = transformer.slots.get(index) else return false
   is_span_of(peak.interval, transformer.grid, index, index + 1)
-    and peak.energy == slot.load.net
+    and peak.energy == judged_load(slot)
     and peak.rating == transformer.ratings[index]
-    and peak.loading == (magnitude(slot.load.net) * 1_000_000).ceil_div(slot.capacity)
-    and are_shares_of(peak.shares, transformer.homes, transformer.grid, index)
+    and peak.loading == (magnitude(judged_load(slot)) * 1_000_000).ceil_div(slot.capacity)
+    and are_shares_of(
+      peak.shares,
+      transformer.homes,
+      transformer.grid,
+      index,
+      is_judged_as_measured(slot),
+    )
     and peak.shares.sum(share => share.energy) == peak.energy
 }
 
@@ -87,7 +94,7 @@ fn peak_of(transformer: Transformer, run: Run) -> Peak {
   claim is_peak_of(result, transformer, run)
 
   index = find_peak(transformer.slots, run)
-  energy = transformer.slots[index].load.net
+  energy = transformer.slots[index].judged()
   shares = transformer.shares(index).sorted_by(share => {
     (if energy < 0 { share.energy } else { -share.energy }, share.meter[..])
   })
@@ -151,15 +158,15 @@ fn reverse_flow_of(transformer: Transformer) -> ReverseFlow {
   flow
 }
 
-// The episode is over the rating for `min_slots` or more. It's confirmed just when the measured
-// load alone shows that.
+// The episode is over the rating for `min_slots` or more. It's confirmed just when that's so
+// both with the estimates and without them.
 spec fn is_sustained(episode: Episode, transformer: Transformer, min_slots: Int) -> Bool {
   any run: Run {
     is_episode_of(episode, transformer, run)
       and run.end - run.first >= min_slots
       and stays_over(transformer.slots, run.first, run.end)
       and (episode.certainty is :confirmed)
-        == shows_without_estimates(transformer.slots, run, min_slots)
+        == shows_with_and_without_estimates(transformer.slots, run, min_slots)
   }
 }
 
@@ -169,7 +176,7 @@ spec fn are_all_reported(episodes: [Episode], transformer: Transformer, min_slot
   grid = transformer.grid
   every first in 0..transformer.slots.size {
     if stays_over(transformer.slots, first, first + min_slots)
-      or stays_over_as_measured(transformer.slots, first, first + min_slots) {
+        or stays_over_as_measured(transformer.slots, first, first + min_slots) {
       any episode in episodes {
         episode.span.start <= grid.start + first * grid.step
           and grid.start + (first + min_slots) * grid.step <= episode.span.end

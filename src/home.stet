@@ -12,15 +12,16 @@ pub fn Coverage.add(edit self, other: Coverage) {
   @missing += other.missing
 }
 
-// Says in a word how far a share can be trusted.
-pub fn Coverage.label(self) -> Str {
-  if @missing == @connected { return "missing" }
-  if @missing > 0 { return "incomplete" }
-  if @estimated > 0 { "estimated" } else { "measured" }
-}
+// A meter's part in one interval's load. If `is_measured_only`, `energy` has no estimates in it.
+pub data Share { meter: Text, energy: Int, coverage: Coverage, is_measured_only: Bool }
 
-// A meter's part in one interval's load.
-pub data Share { meter: Text, energy: Int, coverage: Coverage }
+// Says how far the share can be trusted.
+pub fn Share.label(self) -> Str {
+  if @is_measured_only and @coverage.estimated > 0 { return "estimate left out" }
+  if @coverage.missing == @coverage.connected { return "missing" }
+  if @coverage.missing > 0 { return "incomplete" }
+  if @coverage.estimated > 0 { "estimated" } else { "measured" }
+}
 
 // `history` has only what the meter recorded during `stays`, when it was on this transformer.
 // `filled` is the energy in it that came from estimating gaps.

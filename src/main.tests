@@ -295,6 +295,24 @@ test "an estimated export doesn't clear a measured overload" with scenarios {
   })
 }
 
+test "a home keeps what it measured of a peak's interval, when its estimate is left out"
+    with scenarios {
+  with_tool(() => {
+    // b's last quarter of an hour is missing.
+    write_rows(
+      """
+        a,2026-07-14T15:00,60,10,,
+        b,2026-07-14T15:00,30,2,,
+        b,2026-07-14T15:30,15,0,5,estimated
+        """,
+      "a,T1,,\nb,T1,,",
+    )
+    peaks = sheet_rows("--csv peaks --interval 1h --sustain 1h")
+    expect peaks[1..].map(row => row.cut_text(",120.0,").1)
+      == ["a,10.00,83.3,measured", "b,2.00,16.7,estimate left out"]
+  })
+}
+
 test "an estimate doesn't break a measured overload in two" with scenarios {
   with_tool(() => {
     write_rows(

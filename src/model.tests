@@ -117,12 +117,29 @@ fn Model.intervals(self, transformer: Int) -> List<Interval> {
   })
 }
 
-fn Interval.millionths(self) -> Int { (@load.net.abs() * 1_000_000).ceil_div(@limit) }
+fn Interval.is_above(self, energy: Int) -> Bool { energy > @limit }
+
+fn Interval.is_as_measured(self) -> Bool {
+  @is_above(@load.measured.abs()) and @load.measured.abs() > @load.net.abs()
+}
+
+// What counts of a tally that's in this interval.
+fn Interval.counted(self, tally: Tally) -> Int {
+  if @is_as_measured() { tally.measured } else { tally.net }
+}
+
+fn Interval.judged(self) -> Int { @counted(@load) }
+
+fn Interval.confirms(self) -> Bool {
+  [1, -1].any(sign => @is_above(@load.measured * sign) and @is_above(@load.net * sign))
+}
+
+fn Interval.millionths(self) -> Int { (@judged().abs() * 1_000_000).ceil_div(@limit) }
 
 fn highest(intervals: [Interval]) -> Interval? {
   var peak = try intervals.first_where(it => it.load.has_data())
   for it in intervals {
-    if i128(it.load.net.abs()) * peak.limit > i128(peak.load.net.abs()) * it.limit { peak = it }
+    if i128(it.judged().abs()) * peak.limit > i128(peak.judged().abs()) * it.limit { peak = it }
   }
 
   peak
@@ -139,15 +156,15 @@ data Overload { intervals: List<Interval>, label: Text, severity: Int }
 
 fn Model.overloads(self, intervals: [Interval]) -> List<Overload> {
   var overloads = List<Overload>()
-  for run in intervals.split_where(it => it.load.net.abs() <= it.limit) {
+  for run in intervals.split_where(it => not it.is_above(it.judged().abs())) {
     if minutes_of(run) < @area.sustain_minutes { continue }
     is_confirmed = run
-      .split_where(it => it.load.measured * it.load.net.sign() <= it.limit)
+      .split_where(it => not it.confirms())
       .any(part => minutes_of(part) >= @area.sustain_minutes)
     overloads.push(Overload {
       intervals: copy run,
       label: if is_confirmed { "confirmed" } else { "suspected" },
-      severity: run.sum(it => (it.load.net.abs() - it.limit) * (common_rating / it.kva.units)),
+      severity: run.sum(it => (it.judged().abs() - it.limit) * (common_rating / it.kva.units)),
     })
   }
 
@@ -171,8 +188,8 @@ fn Model.kw(self, energy: Int) -> Hundredths {
 }
 
 fn Model.peak_cells(self, peak: Interval) -> Text {
-  loading = tenths_up(peak.load.net.abs() * 100, peak.limit)
-  "{@area.place.exact_text(peak.first)},{@kw(peak.load.net)},{peak.kva},{loading}"
+  loading = tenths_up(peak.judged().abs() * 100, peak.limit)
+  "{@area.place.exact_text(peak.first)},{@kw(peak.judged())},{peak.kva},{loading}"
 }
 
 fn Model.peak_rows(self, transformer: Int, overload: Overload) -> List<Text> {
@@ -184,10 +201,12 @@ fn Model.peak_rows(self, transformer: Int, overload: Overload) -> List<Text> {
   @houses()
     .map(house => (house, @tally(transformer, [house], peak.first, peak.end)))
     .filter(((_, own)) => own.connected > 0)
-    .sorted_by(((_, own)) => -own.net * peak.load.net.sign())
+    .sorted_by(((_, own)) => -peak.counted(own) * peak.judged().sign())
     .map(((house, own)) => {
-      percent = nearest<Tenths>(own.net * 100, peak.load.net)
-      "{common},{@peak_cells(peak)},M{house},{@kw(own.net)},{percent},{own.label()}"
+      percent = nearest<Tenths>(peak.counted(own) * 100, peak.judged())
+      is_left_out = peak.is_as_measured() and own.estimated > 0
+      label = if is_left_out { "estimate left out" } else { own.label() }
+      "{common},{@peak_cells(peak)},M{house},{@kw(peak.counted(own))},{percent},{label}"
     })
 }
 
@@ -354,7 +373,7 @@ test "the made-up neighborhoods reach the cases that the model is for" {
     expect league.any(row => row.contains(",{label},"))
   }
 
-  for label in ["measured", "estimated", "incomplete", "missing"] {
+  for label in ["measured", "estimated", "estimate left out", "incomplete", "missing"] {
     expect peaks.any(row => row.ends_with(",{label}"))
   }
 

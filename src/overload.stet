@@ -11,38 +11,66 @@ pub data Slot { load: Load, capacity: Capacity }
 pub type Certainty = confirmed | suspected
 pub data Overload { run: Run, certainty: Certainty }
 
-// Current heats a transformer whichever way it flows.
-fn Slot.is_over(self) -> Bool { @load.net > @capacity or @load.net < -@capacity }
-
-// An excess among the measured homes only bears out an overload that flows the same way.
-fn Slot.is_measured_over(self) -> Bool {
-  if @load.net > 0 { @load.measured > @capacity } else { @load.measured < -@capacity }
-}
-
 // Unlike `abs`, this has an answer for every Total.
 pub spec fn magnitude(energy: Total) -> Int { max(energy, -energy) }
+
+spec fn is_above_rating(energy: Total, slot: Slot) -> Bool { magnitude(energy) > slot.capacity }
+
+pub spec fn is_judged_as_measured(slot: Slot) -> Bool {
+  is_above_rating(slot.load.measured, slot)
+    and magnitude(slot.load.measured) > magnitude(slot.load.net)
+}
+
+pub spec fn judged_load(slot: Slot) -> Total {
+  if is_judged_as_measured(slot) { slot.load.measured } else { slot.load.net }
+}
+
+// Current heats a transformer whichever way it flows.
+fn Slot.is_exceeded_by(self, energy: Total) -> Bool { energy > @capacity or energy < -@capacity }
+
+// Estimates may raise a load that was measured above the rating, but never lower it.
+pub fn Slot.leaves_out_estimates(self) -> Bool {
+  claim result == is_judged_as_measured(self)
+
+  @is_exceeded_by(@load.measured) and @load.measured.abs() > @load.net.abs()
+}
+
+// The load that overloads, scores and peaks follow.
+pub fn Slot.judged(self) -> Total {
+  claim result == judged_load(self)
+
+  if @leaves_out_estimates() { @load.measured } else { @load.net }
+}
+
+// An excess among the measured homes only bears out an overload that flows the same way.
+fn Slot.is_surely_over(self) -> Bool {
+  @is_exceeded_by(@load.measured)
+    and @is_exceeded_by(@load.net)
+    and (@load.measured > 0) == (@load.net > 0)
+}
 
 pub spec fn stays_over(slots: [Slot], first: Int, end: Int) -> Bool {
   0 <= first
     and end <= slots.size
-    and every i in first..end { magnitude(slots[i].load.net) > slots[i].capacity }
+    and every i in first..end { is_above_rating(judged_load(slots[i]), slots[i]) }
 }
 
 // This doesn't look at the estimates at all.
 pub spec fn stays_over_as_measured(slots: [Slot], first: Int, end: Int) -> Bool {
   0 <= first
     and end <= slots.size
-    and every i in first..end { magnitude(slots[i].load.measured) > slots[i].capacity }
+    and every i in first..end { is_above_rating(slots[i].load.measured, slots[i]) }
 }
 
 spec fn stays_over_with_and_without(slots: [Slot], first: Int, end: Int) -> Bool {
   0 <= first and end <= slots.size and every i in first..end {
-    magnitude(slots[i].load.measured) > slots[i].capacity
+    is_above_rating(slots[i].load.measured, slots[i])
+      and is_above_rating(slots[i].load.net, slots[i])
       and (slots[i].load.measured > 0) == (slots[i].load.net > 0)
   }
 }
 
-pub spec fn shows_without_estimates(slots: [Slot], run: Run, min_slots: Int) -> Bool {
+pub spec fn shows_with_and_without_estimates(slots: [Slot], run: Run, min_slots: Int) -> Bool {
   any first in run.first..run.end {
     first + min_slots <= run.end and stays_over_with_and_without(slots, first, first + min_slots)
   }
@@ -50,14 +78,14 @@ pub spec fn shows_without_estimates(slots: [Slot], run: Run, min_slots: Int) -> 
 
 fn certainty_of(slots: [Slot], run: Run, min_slots: Int) -> Certainty {
   require min_slots >= 1, run.end <= slots.size
-  claim (result is :confirmed) == shows_without_estimates(slots, run, min_slots)
+  claim (result is :confirmed) == shows_with_and_without_estimates(slots, run, min_slots)
 
   var start = run.first
   for at in run.first..run.end {
     invariant run.first <= start <= at and at - start < min_slots
     invariant stays_over_with_and_without(slots, start, at)
 
-    if not slots[at].is_measured_over() { start = at + 1 }
+    if not slots[at].is_surely_over() { start = at + 1 }
     if at + 1 - start >= min_slots { return :confirmed }
   }
 
@@ -79,24 +107,25 @@ pub fn find_overloads(slots: [Slot], min_slots: Int) -> List<Overload> {
   // Every sustained overload is reported, and no estimate hides one that was measured.
   claim every first in 0..slots.size {
     if stays_over(slots, first, first + min_slots)
-      or stays_over_as_measured(slots, first, first + min_slots) {
+        or stays_over_as_measured(slots, first, first + min_slots) {
       any overload in result {
         overload.run.first <= first and first + min_slots <= overload.run.end
       }
     }
   }
 
-  // An overload is confirmed just when it would also be found with no estimated readings.
+  // An overload is confirmed just when it's there both with the estimates and without them.
   claim every overload in result {
-    (overload.certainty is :confirmed) == shows_without_estimates(slots, overload.run, min_slots)
+    (overload.certainty is :confirmed)
+      == shows_with_and_without_estimates(slots, overload.run, min_slots)
   }
 
-  long_runs(slots.map(slot => slot.is_over()), min_slots)
+  long_runs(slots.map(slot => slot.is_exceeded_by(slot.judged())), min_slots)
     .map(run => Overload { run, certainty: certainty_of(slots, run, min_slots) })
 }
 
 fn Slot.is_more_loaded_than(self, other: Slot) -> Bool {
-  @load.net.abs() * other.capacity > other.load.net.abs() * @capacity
+  @judged().abs() * other.capacity > other.judged().abs() * @capacity
 }
 
 // No interval of the run is a larger fraction of its rating than `peak`, or as large and earlier.
@@ -104,12 +133,12 @@ pub spec fn is_highest(slots: [Slot], run: Run, peak: Int) -> Bool {
   run.first <= peak < run.end
     and run.end <= slots.size
     and (every i in run.first..run.end {
-      magnitude(slots[i].load.net) * slots[peak].capacity
-        <= magnitude(slots[peak].load.net) * slots[i].capacity
+      magnitude(judged_load(slots[i])) * slots[peak].capacity
+        <= magnitude(judged_load(slots[peak])) * slots[i].capacity
     })
     and (every i in run.first..peak {
-      magnitude(slots[i].load.net) * slots[peak].capacity
-        < magnitude(slots[peak].load.net) * slots[i].capacity
+      magnitude(judged_load(slots[i])) * slots[peak].capacity
+        < magnitude(judged_load(slots[peak])) * slots[i].capacity
     })
 }
 

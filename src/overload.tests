@@ -32,6 +32,18 @@ test "measured exports don't confirm an estimated demand" {
   expect labels([(120, -120), (120, -120)]) == [:suspected]
 }
 
+test "an overload that needs the estimates left out is suspected" {
+  expect labels([(90, 120), (100, 120)]) == [:suspected]
+  expect labels([(-120, 150), (-120, 150)]) == [:suspected]
+  expect labels([(120, 0), (0, 120)]) == [:suspected]
+  expect labels([(110, 150), (110, 150)]) == [:confirmed]
+}
+
+test "the measured load is judged only if it's above the rating and further from zero" {
+  loads = [(90, 120), (50, 100), (130, 120), (-120, 120), (-130, 120), (110, -120)]
+  expect slots_of(loads).map(slot => slot.judged()) == [120, 50, 130, -120, -130, -120]
+}
+
 test "the peak is judged against the rating of its time, and the first of equals wins" {
   var slots = measured([150, 120, -120, 10])
   slots[0].capacity = 200

@@ -83,7 +83,7 @@ fn peak_section(title: Str, peak: Peak, settings: Settings) -> Text {
       share.meter,
       "{amounts.kw(share.energy, settings.step)}",
       percent,
-      share.coverage.label(),
+      share.label(),
     ])
   }
 

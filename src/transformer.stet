@@ -1,7 +1,7 @@
 // A transformer's homes, and the load that they put on it in each interval.
 import ./home { Home, Share }
 import ./load { add_up, measured_part, net_part }
-import ./overload { Slot }
+import ./overload { Slot, is_judged_as_measured, judged_load }
 import ./ratings { PowerFactor, Rating, capacity }
 import ./reading { Reading, Total, extent }
 import ./span { Grid, Instant }
@@ -15,12 +15,12 @@ pub type Transformer {
 }
   claim @slots.size == @grid.count and @ratings.size == @grid.count
 
-  // The load that's compared with the rating is what the homes used in that same interval.
+  // An interval's load with estimates is what the homes used in that same interval.
   claim every i in 0..@slots.size {
     @slots[i].load.net == @homes.sum(home => used_by_home(home, @grid, i))
   }
 
-  // No estimate gets into the load that confirms an overload, and no measurement is left out of it.
+  // No estimate gets into the measured load, and no measurement is left out of it.
   claim every i in 0..@slots.size {
     @slots[i].load.measured == @homes.sum(home => measured_at_home(home, @grid, i))
   }
@@ -102,42 +102,67 @@ pub fn Transformer.of(
   Transformer { homes, grid, power_factor, ratings: in_force, slots }
 }
 
-// Each share is what its home used in the interval. No home that used any is left out, and none is
-// listed twice.
-pub spec fn are_shares_of(shares: [Share], homes: [Home], grid: Grid, index: Int) -> Bool {
+spec fn counted_at_home(home: Home, grid: Grid, index: Int, is_measured_only: Bool) -> Int {
+  if is_measured_only {
+    measured_at_home(home, grid, index)
+  } else {
+    used_by_home(home, grid, index)
+  }
+}
+
+// Each share is what its home used in the interval, or just the part that was measured. No home
+// that has any is left out, and none is listed twice.
+pub spec fn are_shares_of(
+  shares: [Share],
+  homes: [Home],
+  grid: Grid,
+  index: Int,
+  is_measured_only: Bool,
+) -> Bool {
   (every share in shares {
-    any home in homes { is_share_of(share, home, grid, index) }
+    any home in homes { is_share_of(share, home, grid, index, is_measured_only) }
   })
     and (every home in homes {
-      used_by_home(home, grid, index) == 0
-        or any share in shares { is_share_of(share, home, grid, index) }
+      counted_at_home(home, grid, index, is_measured_only) == 0
+        or any share in shares { is_share_of(share, home, grid, index, is_measured_only) }
     })
     and every meter: Text {
       shares.count(share => share.meter == meter) <= homes.count(home => home.meter == meter)
     }
 }
 
-spec fn is_share_of(share: Share, home: Home, grid: Grid, index: Int) -> Bool {
-  share.meter == home.meter and share.energy == used_by_home(home, grid, index)
+spec fn is_share_of(
+  share: Share,
+  home: Home,
+  grid: Grid,
+  index: Int,
+  is_measured_only: Bool,
+) -> Bool {
+  share.meter == home.meter
+    and share.energy == counted_at_home(home, grid, index, is_measured_only)
+    and share.is_measured_only == is_measured_only
 }
 
-// Returns what each home used in one interval, leaving out those that weren't connected then.
+// Returns each home's part in the load that one interval is judged on, leaving out those that
+// weren't connected then.
 pub fn Transformer.shares(self, index: Size) -> List<Share> {
   require index < @slots.size
-  claim result.sum(share => share.energy) == @slots[index].load.net
-  claim are_shares_of(result, @homes, @grid, index)
+  claim result.sum(share => share.energy) == judged_load(@slots[index])
+  claim are_shares_of(result, @homes, @grid, index, is_judged_as_measured(@slots[index]))
 
   interval = @grid.interval(index)
+  is_measured_only = @slots[index].leaves_out_estimates()
   var shares = List<Share>()
   for done, home in @homes {
     invariant shares.sum(share => share.energy)
-      == @homes[..done].sum(each => used_by_home(each, @grid, index))
-    invariant are_shares_of(shares, @homes[..done], @grid, index)
+      == @homes[..done].sum(each => counted_at_home(each, @grid, index, is_measured_only))
+    invariant are_shares_of(shares, @homes[..done], @grid, index, is_measured_only)
 
-    energy = home.history.during(interval).sum(part => part.energy)
+    parts = home.history.during(interval)
+    energy = parts.sum(part => if is_measured_only and part.is_estimated { 0 } else { part.energy })
     coverage = home.coverage(interval)
     if energy != 0 or coverage.connected > 0 {
-      shares.push(Share { meter: home.meter, energy, coverage })
+      shares.push(Share { meter: home.meter, energy, coverage, is_measured_only })
     }
   }
 
