@@ -376,6 +376,36 @@ test "an estimate doesn't clear a reverse overload, but still offsets a load und
   })
 }
 
+test "a stray reading doesn't hide how much is estimated" with scenarios {
+  with_tool(() => {
+    write_rows(
+      """
+        a,2026-07-14T18:00,60,4,,estimated
+        a,2026-07-14T19:00,60,5,,estimated
+        b,1970-01-01T00:00,60,1,,
+        b,2026-07-14T18:00,60,2,,
+        b,2026-07-14T19:00,60,3,,estimated
+        """,
+      "a,T1,,\nb,T2,,",
+    )
+    expect sheet_rows("--interval 60m --csv league")[1..] == [
+      ",T1,none,0.0,0,0.00,0.00,2026-07-14T19:00:00+00:00,5.00,10.000,50.0,0.00,0.00,0.000,1,100.0,100.0",
+      ",T2,none,0.0,0,0.00,0.00,2026-07-14T19:00:00+00:00,3.00,10.000,30.0,0.00,0.00,0.000,1,33.4,100.0",
+    ]
+  })
+}
+
+test "estimated data is a share of the data, and missing data of the time connected"
+    with scenarios {
+  with_tool(() => {
+    write_rows(night_charging, "car,T1,,\nsun,T1,,")
+    expect sheet_rows("--csv league")[1..] == [
+      "1,T1,suspected,20.0,1,2.00,2.00,2026-07-14T01:00:00+00:00,11.00,10.000,110.0,2.00,22.00,44.000,2,92.4,45.9",
+    ]
+    expect run_command(usual).stdout.contains("92.4%    45.9%\n")
+  })
+}
+
 test "a gap that spans a change of the clocks is filled by the clock" with scenarios {
   with_tool(() => {
     // A charges from 03:00 on Saturday. On Sunday, which has no 02:00, B does and A is silent.
