@@ -75,6 +75,23 @@ test "no estimate makes a measured overload shorter or milder" (seed: u32) with 
   })
 }
 
+data Trust { transformer: Text, estimated_percent: Tenths }
+
+Trust is csv.Csv
+
+test "a longer period doesn't change how much is estimated" (seed: u32) with scenarios {
+  area = Neighborhood.random(seed)
+  var rng = random.new(seed)
+  start = moment("1970-01-02T00:00:00Z") + 1h * rng.below(129 * 365 * 24)
+  command = "{area.arguments()} --csv league"
+  scenarios.run(main.main, autostart: false, files: area.files().map(x => (x.0, x.1[..])), () => {
+    before = csv.decode<Trust>(run_command(command).stdout, ',')
+    write_file("m", "{area.readings_csv}\nelsewhere,{start},60,1,,")
+    after = csv.decode<Trust>(run_command(command).stdout, ',')
+    expect before.all(row => after.has(row))
+  })
+}
+
 test "no watt-hour is lost from readings that fit no interval" (seed: u32) with scenarios {
   var rng = random.new(seed), total_wh = 0
   var readings = "meter,start,minutes,import_kwh,export_kwh\n"

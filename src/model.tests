@@ -244,7 +244,9 @@ fn Model.entry(self, transformer: Int) -> Entry? {
     row.add(",,,,,,,")
   }
 
-  row.add(",{meters},{tenths_up(whole.estimated * 100, whole.connected)}")
+  with_data = whole.connected - whole.missing
+  estimated: Tenths = if with_data == 0 { 0 } else { tenths_up(whole.estimated * 100, with_data) }
+  row.add(",{meters},{estimated}")
   row.add(",{tenths_up(whole.missing * 100, whole.connected)}")
   Entry {
     severity,
