@@ -5,10 +5,6 @@
 - **What is a "short" gap?** Taken as four hours or less. `--max-gap` changes it.
 - **How do depth and duration combine?** They're multiplied: percent above the rating, times hours.
   That isn't a thermal model, and it ranks 10% for ten hours level with 50% for two.
-- **What is the share of estimated data a share of?** Taken as the time that the meters were
-  connected, from the first reading of any meter to the last. So one stray reading dated 1970 turns
-  every transformer's 100% estimated into 0.1% estimated and 100% missing. The alternatives are a
-  share of the data that there is, or options that set the period.
 - **Should a load have to exceed its rating by some margin?** There's none. Energy is divided to the
   milliwatt-minute, which is exact for the usual lengths, such as 15, 30 and 60 minutes. With others,
   a load that's exactly at the rating may be rounded into an overload, or one of exactly zero into

@@ -37,8 +37,10 @@ transformer's worst overload. Here's part of it:
   scores 60. **Total hours** is how long they lasted, and includes the **suspected hours**.
 - **Peak loading** is the highest interval against its rating, whether or not it was sustained.
 - **Reverse** flow is when the homes together export more than they draw.
-- **Estimated** and **missing** are shares of the time that the meters were connected. Missing time
-  adds no load, so a transformer with a lot of it may be worse than it looks.
+- **Estimated data** is the meters' estimated time on the transformer, as a share of their measured
+  and estimated time on it. With no data it's 0.0.
+- **Missing data** is a share of the time that the meters were connected. Missing time adds no load,
+  so a transformer with a lot of it may be worse than it looks.
 
 | Option | Default | What it does |
 |-|-|-|

@@ -1,5 +1,6 @@
 // Converts the program's whole-number amounts to the units that planners use, rounded for showing.
 import ./findings { Severity, severity_per_second }
+import ./home { Coverage }
 import ./reading { Total, energy_per_kwh }
 import ./span { Step }
 
@@ -27,8 +28,16 @@ pub fn hours(seconds: Int) -> Hours { ratio<Hours>(seconds, 3600, :half_up) }
 pub fn loading_percent(millionths: i128) -> Percent { ratio<Percent>(millionths, 10_000, :up) }
 
 // This rounds up, so that 0.0 means that there's none at all.
-pub fn time_percent(seconds: Int, whole: Int) -> Percent {
-  ratio<Percent>(seconds * 100, whole, :up)
+fn time_percent(seconds: Int, whole: Int) -> Percent { ratio<Percent>(seconds * 100, whole, :up) }
+
+// This is a share of the data that there is, so that missing time can't water it down.
+pub fn estimated_percent(coverage: Coverage) -> Percent {
+  with_data = coverage.connected - coverage.missing
+  if with_data == 0 { 0 } else { time_percent(coverage.estimated, with_data) }
+}
+
+pub fn missing_percent(coverage: Coverage) -> Percent {
+  time_percent(coverage.missing, coverage.connected)
 }
 
 // A home that offsets the others has a negative share, and theirs can then be over 100.

@@ -38,7 +38,6 @@ fn league_row(rank: Int, standing: Standing, settings: Settings) -> LeagueRow {
 
   peak = standing.findings?.peak
   flow = standing.findings?.reverse_flow
-  coverage = standing.coverage
   LeagueRow {
     rank: if standing.episodes().is_empty() { none } else { rank },
     transformer: standing.transformer,
@@ -55,8 +54,8 @@ fn league_row(rank: Int, standing: Standing, settings: Settings) -> LeagueRow {
     reverse_hours: flow.map(it => amounts.hours(it.seconds)),
     reverse_kwh: flow.map(it => amounts.kwh(it.energy)),
     meters: standing.meters,
-    estimated_percent: amounts.time_percent(coverage.estimated, coverage.connected),
-    missing_percent: amounts.time_percent(coverage.missing, coverage.connected),
+    estimated_percent: amounts.estimated_percent(standing.coverage),
+    missing_percent: amounts.missing_percent(standing.coverage),
   }
 }
 

@@ -37,7 +37,6 @@ fn league_row(rank: Int, standing: Standing, settings: Settings) -> List<Text> {
 
   is_ranked = not standing.episodes().is_empty()
   flow = standing.findings?.reverse_flow
-  coverage = standing.coverage
   [
     if is_ranked { "{rank}" } else { "-" },
     standing.transformer,
@@ -48,8 +47,8 @@ fn league_row(rank: Int, standing: Standing, settings: Settings) -> List<Text> {
     cell(standing.findings.map(it => amounts.loading_percent(it.peak.loading)), "%"),
     cell(flow.map(it => amounts.kw(it.most_in_an_interval, settings.step))),
     cell(flow.map(it => amounts.hours(it.seconds))),
-    "{amounts.time_percent(coverage.estimated, coverage.connected)}%",
-    "{amounts.time_percent(coverage.missing, coverage.connected)}%",
+    "{amounts.estimated_percent(standing.coverage)}%",
+    "{amounts.missing_percent(standing.coverage)}%",
   ]
 }
 
