@@ -198,6 +198,34 @@ test "a load that's exactly at its rating isn't over it, whatever the interval" 
   })
 }
 
+test "a load that's exactly at its rating isn't over it, though its readings don't divide evenly"
+    with scenarios {
+  with_tool(() => {
+    write_rows("a,2026-07-14T18:00,45,1,,\nb,2026-07-14T18:00,45,6.5,,", "a,T1,,\nb,T1,,")
+    expect sheet_rows("--interval 5m --sustain 5m --csv peaks")[1..] == []
+  })
+}
+
+test "an overload or a reverse flow takes more than a watt" with scenarios {
+  with_tool(() => {
+    write_rows(
+      """
+        a,2026-07-14T18:00,60,10.001,,
+        a,2026-07-14T19:00,60,10.001,,
+        b,2026-07-14T18:00,60,10.002,,
+        b,2026-07-14T19:00,60,10.002,,
+        a,2026-07-14T20:00,60,0,0.001,
+        b,2026-07-14T20:00,60,0,0.002,
+        """,
+      "a,T1,,\nb,T2,,",
+    )
+    expect sheet_rows("--csv league")[1..] == [
+      "1,T2,confirmed,0.1,1,2.00,0.00,2026-07-14T18:00:00+00:00,10.00,10.000,100.1,0.00,1.00,0.002,1,0.0,0.0",
+      ",T1,none,0.0,0,0.00,0.00,2026-07-14T18:00:00+00:00,10.00,10.000,100.1,0.00,0.00,0.000,1,0.0,0.0",
+    ]
+  })
+}
+
 test "equal scores tie, though one's depth is a third, and the higher peak goes first"
     with scenarios {
   with_tool(() => {
