@@ -159,3 +159,44 @@ test "overloads that come to the same get the same score, however they're spread
     expect league.map(row => row.peak_loading_percent).reversed().is_sorted()
   })
 }
+
+type Hundredths = Decimal(2)
+
+data Flagged { overload_hours: Hundredths, reverse_hours: Hundredths }
+
+Flagged is csv.Csv
+
+test "rounding neither invents nor hides an overload or a reverse flow" (seed: u32) with scenarios {
+  var rng = random.new(seed)
+  kva = 1 + rng.below(200)
+  power_factor = Thousandths.units(100 + rng.below(901))
+  rated_watts = kva * power_factor.units
+  interval = [1, 2, 3, 5, 15][rng.below(5)]
+  minutes = interval * 3 * (1 + rng.below(20))
+  whole_time = Hundredths.units(minutes * 100 / 60)
+  inputs = [
+    ("c", "meter,transformer,from\nM0,T,\nM1,T,\nM2,T,\nM3,T,"),
+    ("r", "transformer,season_start,kva\nT,01-01,{kva}"),
+  ]
+  options = "--power-factor {power_factor} --interval {interval}m --sustain 1m"
+  scenarios.run(main.main, autostart: false, files: inputs.map(x => (x.0, x.1.bytes)), () => {
+    for watts in [0, -2, rated_watts, rated_watts + 2, -rated_watts, -rated_watts - 2] {
+      // The homes share a steady load unevenly. These are in milliwatt-hours.
+      var parts = List.filled_by(3, _ => rng.below(9_000_000) - 3_000_000)
+      parts.push(watts * 1000 * minutes / 60 - parts.sum())
+      var readings = "meter,start,minutes,import_kwh,export_kwh\n"
+      for number, part in parts {
+        readings.add("M{number},2026-07-14,{minutes},{max(part, 0)}e-6,{max(-part, 0)}e-6\n")
+      }
+
+      write_file("m", readings)
+      league = csv.decode<Flagged>(run_command("m -c c -r r --csv league {options}").stdout, ',')
+      expect league == [
+        Flagged {
+          overload_hours: if watts.abs() > rated_watts { whole_time } else { 0 },
+          reverse_hours: if watts < 0 { whole_time } else { 0 },
+        },
+      ]
+    }
+  })
+}
