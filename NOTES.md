@@ -5,10 +5,6 @@
 - **What is a "short" gap?** Taken as four hours or less. `--max-gap` changes it.
 - **How do depth and duration combine?** They're multiplied: percent above the rating, times hours.
   That isn't a thermal model, and it ranks 10% for ten hours level with 50% for two.
-- **Should a load have to exceed its rating by some margin?** There's none. Energy is divided to the
-  milliwatt-minute, which is exact for the usual lengths, such as 15, 30 and 60 minutes. With others,
-  a load that's exactly at the rating may be rounded into an overload, or one of exactly zero into
-  reverse flow. A margin of a watt would stop that, and would hide any excess that small.
 - **Does reverse flow overload a transformer?** Taken as yes, at the same rating.
 - **Meters give kWh, and ratings are in kVA.** The power factor is taken as 1, which is the least
   that the loading can be. `--power-factor` changes it.
@@ -39,7 +35,10 @@
 - A reading that spans a change of transformer is split in proportion to time.
 - A meter's energy while it has no transformer, and an unknown column, each get a warning.
 - A transformer with meters in the period needs a rating. One with no meters then isn't listed.
-- One interval at or under the rating ends an overload, even if that's for lack of data.
+- One interval that isn't above the rating ends an overload, even if that's for lack of data.
+- A load within the one-watt margin is no overload, but its loading still rounds up to 100.1% or more.
+- The margin is applied to the aligned load, which may be off by a few milliwatt-minutes for each
+  reading that doesn't divide evenly. So such a load at exactly one watt over can fall either way.
 - An overload may join intervals that are over only with estimates to ones that are over only
   without them. The flow may change direction from one interval to the next, even in a confirmed one.
 - If the measured load and the load with estimates are equally far from zero, the latter is judged.

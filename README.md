@@ -23,7 +23,9 @@ transformer's worst overload. Here's part of it:
       oak-7  2.31  11.0%  measured
 
 ## Reading the league
-- An **overload** is an unbroken stretch above the season's rating, in either direction, that lasts
+- **Above the rating** means more than one watt above the season's rating times the power factor.
+  Scores and loadings are measured from the rating itself, with no margin.
+- An **overload** is an unbroken stretch above the rating, in either direction, that lasts
   for `--sustain` or longer. It's **confirmed** if, for that long without a break, the measured load
   and the load with estimates are both above the rating in the same direction. Any other is
   **suspected**. A transformer is confirmed if any of its overloads is.
@@ -36,7 +38,7 @@ transformer's worst overload. Here's part of it:
 - **Score** is percent above the rating times hours, over all the overloads: 20% over for 3 hours
   scores 60. **Total hours** is how long they lasted, and includes the **suspected hours**.
 - **Peak loading** is the highest interval against its rating, whether or not it was sustained.
-- **Reverse** flow is when the homes together export more than they draw.
+- **Reverse** flow is when the homes together export over one watt more than they draw.
 - **Estimated data** is the meters' estimated time on the transformer, as a share of their measured
   and estimated time on it. With no data it's 0.0.
 - **Missing data** is a share of the time that the meters were connected. Missing time adds no load,

@@ -30,8 +30,8 @@ pub data Peak { interval: Span, energy: Total, rating: Rating, loading: i128, sh
 
 pub data Episode { span: Span, certainty: Certainty, severity: Severity, peak: Peak }
 
-// The intervals in which the homes together sent energy back, counting every estimate. The amounts
-// are positive.
+// The intervals in which the homes together sent back more than a watt, counting every estimate.
+// The amounts are positive.
 pub data ReverseFlow { seconds: Int = 0, energy: Total = 0, most_in_an_interval: Total = 0 }
 
 pub data Findings { peak: Peak, episodes: List<Episode>, reverse_flow: ReverseFlow }
@@ -135,13 +135,16 @@ fn episode_of(transformer: Transformer, overload: Overload) -> Episode {
   }
 }
 
+spec fn sent_back(slot: Slot) -> Int {
+  if -slot.load.net > slot.margin { -slot.load.net } else { 0 }
+}
+
 spec fn is_reverse_flow_of(flow: ReverseFlow, slots: [Slot], step: Int) -> Bool {
-  flow.seconds == slots.sum(slot => if slot.load.net < 0 { step } else { 0 })
-    and flow.energy == slots.sum(slot => max(-slot.load.net, 0))
-    and (every slot in slots { -slot.load.net <= flow.most_in_an_interval })
-    and (flow.most_in_an_interval == 0 or any slot in slots {
-      0 < -slot.load.net and -slot.load.net == flow.most_in_an_interval
-    })
+  flow.seconds == slots.sum(slot => if sent_back(slot) > 0 { step } else { 0 })
+    and flow.energy == slots.sum(slot => sent_back(slot))
+    and (every slot in slots { sent_back(slot) <= flow.most_in_an_interval })
+    and (flow.most_in_an_interval == 0
+      or any slot in slots { sent_back(slot) == flow.most_in_an_interval })
 }
 
 fn reverse_flow_of(transformer: Transformer) -> ReverseFlow {
@@ -149,7 +152,7 @@ fn reverse_flow_of(transformer: Transformer) -> ReverseFlow {
 
   var flow = ReverseFlow {}
   for slot in transformer.slots {
-    if slot.load.net >= 0 { continue }
+    if slot.load.net >= -slot.margin { continue }
     flow.seconds += transformer.grid.step
     flow.energy -= slot.load.net
     flow.most_in_an_interval = max(flow.most_in_an_interval, -slot.load.net)

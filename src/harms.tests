@@ -132,10 +132,13 @@ test "overloads that come to the same get the same score, however they're spread
   var rng = random.new(seed)
   power_factor = Thousandths.units(100 + rng.below(901))
   tenths = 1 + rng.below(5000)
+
+  // An hour only counts if it's over by more than a watt-hour.
+  least_excess = 1001
   var readings = "meter,start,minutes,import_kwh\n"
   var connections = "meter,transformer,from\n", ratings = "transformer,season_start,kva\n"
   for number in 0..4 {
-    kva = 1 + rng.below(200)
+    kva = max(1 + rng.below(200), least_excess.ceil_div(tenths * power_factor.units))
     connections.add("M{number},T{number},\n")
     ratings.add("T{number},01-01,{kva}\n")
 
@@ -143,7 +146,8 @@ test "overloads that come to the same get the same score, however they're spread
     per_tenth = kva * power_factor.units
     var left = tenths * per_tenth, at = moment("2026-07-14T00:00:00Z")
     while left > 0 {
-      excess = 1 + rng.below(left)
+      drawn = least_excess + rng.below(left - least_excess + 1)
+      excess = if left - drawn < least_excess { left } else { drawn }
       readings.add("M{number},{at},60,{per_tenth * 1000 + excess}e-6\n")
       left -= excess
       at += 1h * (1 + rng.below(2))

@@ -117,7 +117,9 @@ fn Model.intervals(self, transformer: Int) -> List<Interval> {
   })
 }
 
-fn Interval.is_above(self, energy: Int) -> Bool { energy > @limit }
+fn Interval.one_watt(self) -> Int { (@end - @first) * 5 * 1000 }
+
+fn Interval.is_above(self, energy: Int) -> Bool { energy > @limit + @one_watt() }
 
 fn Interval.is_as_measured(self) -> Bool {
   @is_above(@load.measured.abs()) and @load.measured.abs() > @load.net.abs()
@@ -236,7 +238,7 @@ fn Model.entry(self, transformer: Int) -> Entry? {
   row.add(",{hours(overloads.sum(it => minutes_of(it.intervals)))}")
   row.add(",{hours(suspected.sum(it => minutes_of(it.intervals)))}")
   if peak is some(top) {
-    reversed = intervals.filter(it => it.load.net < 0)
+    reversed = intervals.filter(it => -it.load.net > it.one_watt())
     sent = reversed.map(it => -it.load.net)
     row.add(",{@peak_cells(top)},{@kw(sent.max() else 0)}")
     row.add(",{hours(minutes_of(reversed))},{kwh(sent.sum())}")

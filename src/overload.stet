@@ -1,12 +1,18 @@
 // Compares a transformer's load with its rating, to find its peak and its sustained overloads.
 import ./load { Load }
-import ./reading { Total }
+import ./reading { Total, energy_per_kwh }
 import ./runs { Run, long_runs }
+import ./span { Step }
 
 pub type Capacity = Int where it > 0
 
-// One interval's load, and the energy that the transformer is rated to carry in that time.
-pub data Slot { load: Load, capacity: Capacity }
+// One interval's load, and the energy that the transformer is rated to carry in that time. An
+// excess or an export only counts if it's more than `margin`, since aligning the readings rounds
+// them.
+pub data Slot { load: Load, capacity: Capacity, margin: Size }
+
+// The energy of one watt over an interval.
+pub fn margin_for(step: Step) -> Size { energy_per_kwh / 1000 * step / 3600 }
 
 pub type Certainty = confirmed | suspected
 pub data Overload { run: Run, certainty: Certainty }
@@ -14,7 +20,9 @@ pub data Overload { run: Run, certainty: Certainty }
 // Unlike `abs`, this has an answer for every Total.
 pub spec fn magnitude(energy: Total) -> Int { max(energy, -energy) }
 
-spec fn is_above_rating(energy: Total, slot: Slot) -> Bool { magnitude(energy) > slot.capacity }
+spec fn is_above_rating(energy: Total, slot: Slot) -> Bool {
+  magnitude(energy) > slot.capacity + slot.margin
+}
 
 pub spec fn is_judged_as_measured(slot: Slot) -> Bool {
   is_above_rating(slot.load.measured, slot)
@@ -26,7 +34,7 @@ pub spec fn judged_load(slot: Slot) -> Total {
 }
 
 // Current heats a transformer whichever way it flows.
-fn Slot.is_exceeded_by(self, energy: Total) -> Bool { energy > @capacity or energy < -@capacity }
+fn Slot.is_exceeded_by(self, energy: Total) -> Bool { energy.abs() - @capacity > @margin }
 
 // Estimates may raise a load that was measured above the rating, but never lower it.
 pub fn Slot.leaves_out_estimates(self) -> Bool {

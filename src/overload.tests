@@ -1,12 +1,12 @@
 // Each pair is an interval's net load and its measured part, against a capacity of 100.
-fn slots_of(loads: [(Int, Int)]) -> List<Slot> {
-  loads.map(((net, measured)) => Slot { load: Load { net, measured }, capacity: 100 })
+fn slots_of(loads: [(Int, Int)], margin: Size = 0) -> List<Slot> {
+  loads.map(((net, measured)) => Slot { load: Load { net, measured }, capacity: 100, margin })
 }
 
 fn measured(loads: [Int]) -> List<Slot> { slots_of(loads.map(net => (net, net))) }
 
-fn labels(loads: [(Int, Int)]) -> List<Certainty> {
-  find_overloads(slots_of(loads), 2).map(overload => overload.certainty)
+fn labels(loads: [(Int, Int)], margin: Size = 0) -> List<Certainty> {
+  find_overloads(slots_of(loads, margin), 2).map(overload => overload.certainty)
 }
 
 test "a spike isn't sustained, and a load at the rating isn't over it" {
@@ -42,6 +42,16 @@ test "an overload that needs the estimates left out is suspected" {
 test "the measured load is judged only if it's above the rating and further from zero" {
   loads = [(90, 120), (50, 100), (130, 120), (-120, 120), (-130, 120), (110, -120)]
   expect slots_of(loads).map(slot => slot.judged()) == [120, 50, 130, -120, -130, -120]
+}
+
+test "the margin applies to finding, confirming and judging alike" {
+  sign = each(1, -1)
+  expect labels([(105 * sign, 105 * sign); 2], margin: 5) == []
+  expect labels([(106 * sign, 106 * sign); 2], margin: 5) == [:confirmed]
+  expect labels([(106 * sign, 105 * sign); 2], margin: 5) == [:suspected]
+  expect labels([(105 * sign, 106 * sign); 2], margin: 5) == [:suspected]
+  expect slots_of([(0, 105 * sign), (0, 106 * sign)], margin: 5).map(slot => slot.judged())
+    == [0, 106 * sign]
 }
 
 test "the peak is judged against the rating of its time, and the first of equals wins" {

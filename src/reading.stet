@@ -2,7 +2,7 @@
 import ./span { Span, is_overlap_of, is_within, meets }
 
 // Energy is counted in milliwatt-minutes, so that an hour's reading or rating divides into minutes
-// exactly. A coarser unit would round a load that's at its rating into an overload.
+// exactly, and other lengths are rounded by far less than the watt that an overload has to exceed.
 pub const energy_per_kwh = 60_000_000
 
 // `energy` is net of solar: positive is drawn from the transformer, and negative is sent back to

@@ -1,7 +1,7 @@
 // A transformer's homes, and the load that they put on it in each interval.
 import ./home { Home, Share }
 import ./load { add_up, measured_part, net_part }
-import ./overload { Slot, is_judged_as_measured, judged_load }
+import ./overload { Slot, is_judged_as_measured, judged_load, margin_for }
 import ./ratings { PowerFactor, Rating, capacity }
 import ./reading { Reading, Total, extent }
 import ./span { Grid, Instant }
@@ -29,6 +29,10 @@ pub type Transformer {
   claim every i in 0..@slots.size {
     @slots[i].capacity * 60 == @ratings[i].units * @power_factor.units * @grid.step
   }
+
+  // The margin is one watt, whatever the rating and the power factor. This too is in
+  // milliwatt-seconds.
+  claim every i in 0..@slots.size { @slots[i].margin * 60 == 1000 * @grid.step }
 
   // The intervals cover all the homes' readings, and have all their energy.
   claim every home in @homes {
@@ -97,6 +101,7 @@ pub fn Transformer.of(
   slots = List.filled_by(grid.count, index => Slot {
     load: loads[index],
     capacity: capacity(in_force[index], power_factor, grid.step),
+    margin: margin_for(grid.step),
   })
 
   Transformer { homes, grid, power_factor, ratings: in_force, slots }
