@@ -99,13 +99,16 @@ fn peak_of(transformer: Transformer, run: Run) -> Peak {
     (if energy < 0 { share.energy } else { -share.energy }, share.meter[..])
   })
 
-  Peak {
+  peak = Peak {
     interval: transformer.grid.interval(index),
     energy,
     rating: transformer.ratings[index],
     loading: loading(transformer.slots[index]),
     shares,
   }
+
+  prove is_peak_at(peak, transformer, index)
+  peak
 }
 
 // The episode has the run's time, its peak, and the depth times the duration of all its intervals.

@@ -1,5 +1,5 @@
 // One meter's readings in order of time, so that those of any span can be found quickly.
-import ./reading { Reading, is_cut_from, used_between }
+import ./reading { Reading, is_cut_from, measured_between, used_between }
 import ./span { Instant, Span, meets }
 
 pub type History { pub readonly readings: List<Reading> }
@@ -50,6 +50,8 @@ pub fn History.extent(self) -> Span? {
 pub fn History.during(self, span: Span) -> List<Reading> {
   claim result.sum(part => part.energy)
     == @readings.sum(reading => used_between(reading, span.start, span.end))
+  claim result.sum(part => if part.is_estimated { 0 } else { part.energy })
+    == @readings.sum(reading => measured_between(reading, span.start, span.end))
   claim every part in result { span.start <= part.span.start and part.span.end <= span.end }
 
   // No reading is invented or left out, and each keeps its mark.
@@ -68,6 +70,8 @@ pub fn History.during(self, span: Span) -> List<Reading> {
   for at in first..@readings.size {
     invariant parts.sum(part => part.energy)
       == @readings[..at].sum(reading => used_between(reading, span.start, span.end))
+    invariant parts.sum(part => if part.is_estimated { 0 } else { part.energy })
+      == @readings[..at].sum(reading => measured_between(reading, span.start, span.end))
 
     parts.push(@readings[at].clipped(span) else break)
   }

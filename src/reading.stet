@@ -30,6 +30,10 @@ pub spec fn used_between(reading: Reading, start: Int, end: Int) -> Int {
   used_by(reading, end) - used_by(reading, start)
 }
 
+pub spec fn measured_between(reading: Reading, start: Int, end: Int) -> Int {
+  if reading.is_estimated { 0 } else { used_between(reading, start, end) }
+}
+
 pub fn Reading.energy_by(self, instant: Int) -> Int {
   claim result == used_by(self, instant)
 

@@ -115,6 +115,17 @@ spec fn counted_at_home(home: Home, grid: Grid, index: Int, is_measured_only: Bo
   }
 }
 
+fn energy_at_home(home: Home, grid: Grid, index: Int, is_measured_only: Bool) -> Int {
+  claim result == counted_at_home(home, grid, index, is_measured_only)
+
+  parts = home.history.during(grid.interval(index))
+  if is_measured_only {
+    parts.sum(part => if part.is_estimated { 0 } else { part.energy })
+  } else {
+    parts.sum(part => part.energy)
+  }
+}
+
 // Each share is what its home used in the interval, or just the part that was measured. No home
 // that has any is left out, and none is listed twice.
 pub spec fn are_shares_of(
@@ -163,8 +174,7 @@ pub fn Transformer.shares(self, index: Size) -> List<Share> {
       == @homes[..done].sum(each => counted_at_home(each, @grid, index, is_measured_only))
     invariant are_shares_of(shares, @homes[..done], @grid, index, is_measured_only)
 
-    parts = home.history.during(interval)
-    energy = parts.sum(part => if is_measured_only and part.is_estimated { 0 } else { part.energy })
+    energy = energy_at_home(home, @grid, index, is_measured_only)
     coverage = home.coverage(interval)
     if energy != 0 or coverage.connected > 0 {
       shares.push(Share { meter: home.meter, energy, coverage, is_measured_only })
