@@ -1,13 +1,9 @@
 # Notes
 
 ## Open questions about the spec
-- **What is "sustained"?** Taken as two hours above the rating without a break. `--sustain` changes it.
-- **What is a "short" gap?** Taken as four hours or less. `--max-gap` changes it.
-- **How do depth and duration combine?** They're multiplied: percent above the rating, times hours.
-  That isn't a thermal model, and it ranks 10% for ten hours level with 50% for two.
-- **Does reverse flow overload a transformer?** Taken as yes, at the same rating.
-- **Meters give kWh, and ratings are in kVA.** The power factor is taken as 1, which is the least
-  that the loading can be. `--power-factor` changes it.
+- **May the flow change direction within a confirmed overload?** Taken as yes. The measured load and
+  the load with estimates have to agree in each interval, but an hour of demand that runs straight
+  into an hour of export counts as two hours, since both heat the transformer.
 
 ## Rules that must always hold
 1. A peak is what the homes drew at the same time, never the sum of their separate maximums. Its
@@ -23,6 +19,9 @@
 7. A transformer never ranks below one whose overloads come to less in depth and duration.
 
 ## Other rules
+- Two hours is sustained, four hours or less is a short gap, and the power factor is 1, unless an
+  option says otherwise. Reverse flow overloads a transformer at the same rating as demand.
+- The score is depth times duration, so 10% over for ten hours ranks level with 50% for two.
 - The period runs from the first reading of any meter to the last. A connected meter that's silent
   for part of it counts as missing, even before its own first reading or after its last.
 - A reading of more than an hour counts as estimated, since when its energy was used is a guess.
@@ -36,11 +35,11 @@
 - A meter's energy while it has no transformer, and an unknown column, each get a warning.
 - A transformer with meters in the period needs a rating. One with no meters then isn't listed.
 - One interval that isn't above the rating ends an overload, even if that's for lack of data.
-- A load within the one-watt margin is no overload, but its loading still rounds up to 100.1% or more.
+- A load within the one-watt margin is no overload, though its loading may show as over 100%.
 - The margin is applied to the aligned load, which may be off by a few milliwatt-minutes for each
   reading that doesn't divide evenly. So such a load at exactly one watt over can fall either way.
 - An overload may join intervals that are over only with estimates to ones that are over only
-  without them. The flow may change direction from one interval to the next, even in a confirmed one.
+  without them.
 - If the measured load and the load with estimates are equally far from zero, the latter is judged.
 - `estimate left out` takes the place of `incomplete`, for a home that has missing time as well.
 - Missing data doesn't change an overload's label, though a silent home might have offset it.
