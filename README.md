@@ -25,9 +25,9 @@ transformer's worst overload. Here's part of it:
 ## Reading the league
 - **Above the rating** means more than one watt above the season's rating times the power factor.
   Scores and loadings are measured from the rating itself, with no margin.
-- An **overload** is an unbroken stretch above the rating, in either direction, that lasts
-  for `--sustain` or longer. It's **confirmed** if, for that long without a break, the measured load
-  and the load with estimates are both above the rating in the same direction. Any other is
+- An **overload** is an unbroken stretch above the rating, in either direction, that lasts for
+  `--sustain` or longer. It's **confirmed** if, for that long without a break, the measured load and
+  the load with estimates are both above the rating in the same direction. Any other is
   **suspected**. A transformer is confirmed if any of its overloads is.
 - **Estimates** may raise a load that was measured above the rating, but never lower it. Such an
   interval is judged on its measured load if that's further from zero, and every other on its load
@@ -92,17 +92,23 @@ Proved:
   overlaps no reading.
 - **Aligning** a transformer's readings preserves their net energy exactly. A reading is cut in
   proportion to time, to within a milliwatt-minute at each cut.
-- **Peaks.** An interval's load is the sum of what the homes used in that same interval. A peak is
-  the first interval that's highest against its rating, in its overload or overall. Each share is
-  what that home used then, and the shares add up to the peak.
-- **Overloads.** Every stretch of intervals that's above the rating times the power factor for
-  `--sustain` is reported once, and nothing shorter or milder is. It's confirmed just when the
-  measured readings alone show it. A transformer's row in the league table and the league sheet says
-  "suspected" just when it has overloads and all of them are.
+- **Loads.** An interval's load is the sum of what the homes used in that same interval, and its
+  measured load is that sum without the estimates. It's judged on the measured load just when that's
+  above the rating and further from zero. The margin is exactly one watt, on the aligned load.
+- **Peaks.** A peak is the first interval whose judged load is highest against its rating, in its
+  overload or overall. Each share is what that home used then, or just what it measured if the peak
+  is judged that way, and the shares add up to the peak.
+- **Overloads.** Every stretch of intervals whose judged load is above the rating for `--sustain` is
+  reported once, and nothing shorter or milder is. One that the measured readings alone show is
+  always reported, whatever the estimates say. An overload is confirmed just when, for that long,
+  it's there in the same direction both with the estimates and without them. A transformer's row in
+  the league table and the league sheet says "suspected" just when it has overloads and all of them
+  are.
 - **Ranking.** An overload's score is its depth times its duration. Each transformer with meters is
   listed once, and never above one with a higher total. NOTES.md says how finely both are rounded.
 - A date gets the rating of the season that's in force. A similar day was measured for the whole of
-  the gap. Reverse flow's time, energy and maximum are those of the intervals with a net export.
+  the gap. Reverse flow's time, energy and maximum are those of the intervals with a net export of
+  more than a watt, counting the estimates.
 
 Checked on every run: each transformer's energy equals what its own meters recorded while they were
 on it, plus its filled gaps. All of it, with what had no transformer, accounts for all the readings.
@@ -112,6 +118,7 @@ Only tested:
   calculation.
 - Time zones, which day an interval is in, and where the intervals start.
 - Which short gaps get filled, from which days, and with how much.
+- That the margin is enough to keep rounding from inventing an overload or a reverse flow.
 - The shares of estimated and missing data, each home's Data label, and the count of meters.
 - The order of ties and of a peak's shares, and the warnings.
 - Totaling the hours, rounding and printing, including the label that's printed for each overload.
@@ -120,6 +127,7 @@ Besides examples, the report, `-t` and both sheets are compared with a slow mode
 neighborhoods. Those vary the interval, power factor, `--sustain` and `--max-gap`, run through both
 changes of the clocks, and move or cut off meters in the middle of a reading. The model works in
 steps of five minutes, so other times are only tested by examples and for keeping their energy.
-Other tests delete every estimate and expect each confirmed overload to remain, expect a home with
-fixed habits to be estimated exactly as the clocks change, and expect equal overloads to tie. Scripts
-run a year of readings, and take each sum past 64 bits.
+Other tests delete every estimate, and expect each confirmed overload to remain and none to grow.
+They expect a stray reading to change no other transformer's estimated data, a home with fixed
+habits to be estimated exactly as the clocks change, and equal overloads to tie. Scripts run a year
+of readings, and take each sum past 64 bits.
