@@ -35,6 +35,13 @@ fn measured_energy(history: History, span: Span) -> Int? {
   parts = history.during(span)
   var reached = span.start
   for part in parts {
+    // This keeps the proof quick: all the time that's been passed was measured.
+    invariant every instant in span.start..reached {
+      any reading in history.readings {
+        not reading.is_estimated and includes(reading.span, instant)
+      }
+    }
+
     if part.is_estimated or part.span.start > reached { return none }
     reached = part.span.end
   }
