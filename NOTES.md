@@ -1,9 +1,11 @@
 # Notes
 
 ## Open questions about the spec
-- **May the flow change direction within a confirmed overload?** Taken as yes. The measured load and
-  the load with estimates have to agree in each interval, but an hour of demand that runs straight
-  into an hour of export counts as two hours, since both heat the transformer.
+- **Is a plan that can't be made refused when it isn't printed?** Taken as yes. `--sizes` turns the
+  plan on, so its file and its charging hours are checked with `--csv league` and `--csv peaks` too.
+- **May the advice be a size that's weaker than the present transformer in another season?** Taken as
+  yes. Only the days of the period are tried, and the present nameplate isn't known, so a plan from
+  winter readings may order a size that would be overloaded in summer.
 
 ## Rules that must always hold
 1. A peak is what the homes drew at the same time, never the sum of their separate maximums. Its
@@ -17,6 +19,11 @@
    readings alone show is always reported, whatever the estimates say.
 6. An estimate fills only a short gap, comes only from measured readings, and never replaces one.
 7. A transformer never ranks below one whose overloads come to less in depth and duration.
+8. The league bears out the advice. On the advised ratings, no number of cars from none to `--cars`
+   brings an overload. Unless the advice is `keep`, some such number does on the present ratings, and
+   on each smaller size that was passed over.
+9. An estimate never adds room on the same ratings, or makes the advised size smaller.
+10. Added cars never change the league, the peaks or the account of the energy.
 
 ## Other rules
 - Two hours is sustained, four hours or less is a short gap, and the power factor is 1, unless an
@@ -40,6 +47,9 @@
   reading that doesn't divide evenly. So such a load at exactly one watt over can fall either way.
 - An overload may join intervals that are over only with estimates to ones that are over only
   without them.
+- The flow may change direction within a confirmed overload. The measured load and the load with
+  estimates have to agree in each interval, but an hour of demand that runs straight into an hour of
+  export counts as two hours.
 - If the measured load and the load with estimates are equally far from zero, the latter is judged.
 - `estimate left out` takes the place of `incomplete`, for a home that has missing time as well.
 - Missing data doesn't change an overload's label, though a silent home might have offset it.
@@ -57,3 +67,16 @@
 - In CSV output, a name gets a leading `'` if a spreadsheet would run it as a formula or change it as
   a number, as it would 007, 3-4 or a number of twelve digits.
 - Control characters in a name are replaced in the report and in warnings, and kept in CSV output.
+- A size has a rating's limits, and `37.5` and `37.50` are one size. A file with no sizes is refused.
+- `--cars`, `--charger`, `--charging` and `--csv plan` are refused without `--sizes`, even at their
+  defaults.
+- Charging hours are `HH:MM-HH:MM`, with midnight as `00:00`. An hour that the clocks repeat is
+  charged in twice, and one that they skip isn't made up.
+- Cars charge through the whole period, even when the transformer has no readings or no meters.
+- The power factor applies to cars as it does to homes.
+- Room ends at the first number of cars that brings an overload, even if more cars would soak up an
+  export and clear it.
+- A period that's shorter than `--sustain` has no plan, and the refusal names `--charging` even if
+  that wasn't given.
+- A transformer whose data is all estimated gets advice, and its `measured_advice` is for the cars
+  alone.
