@@ -7,6 +7,7 @@ import ./connections { Connection, Network }
 import ./input { BadInput }
 import ./meters { Inbox, Meters }
 import ./ratings { Ratings }
+import ./stock { Stock }
 import ./warning { warn }
 
 // An optional column whose name is misspelled would otherwise be dropped in silence.
@@ -65,4 +66,11 @@ pub fn read_ratings(path: Path) -> Ratings {
   var rated = Ratings()
   each_row<ratings.Row>(path, [], row => rated.add(row))
   rated
+}
+
+pub fn read_stock(path: Path) -> Stock {
+  var in_stock = Stock()
+  each_row<stock.Row>(path, [], row => in_stock.add(row))
+  if in_stock.by_size.is_empty() { fail BadInput { message: "{path}: there are no sizes" } }
+  in_stock
 }

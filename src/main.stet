@@ -39,12 +39,14 @@ data Options {
   sustain: Sustain = 2h,          // how long an overload has to last
   max_gap: MaxGap = 4h,           // the longest gap to fill from similar days, or 0s for none
   power_factor: PowerFactor = 1,  // the homes' kW per kVA
+  sizes: cli.File?,               // CSV of size,season_start,kva, to plan each transformer's size
 }
 
 Options is cli.Cli {
   readings as "READINGS"
   connections as "-c --connections FILE"
   ratings as "-r --ratings FILE"
+  sizes as "--sizes FILE"
   transformer as "-t --transformer NAME"
   csv as "--csv"
   zone as "-z --zone NAME"
@@ -81,6 +83,7 @@ fn run(options: Options) -> Text {
   settings = options.settings()
   network = files.read_network(options.connections.path(), settings.local)
   rated = files.read_ratings(options.ratings.path())
+  if options.sizes is some(file) { _ = files.read_stock(file.path()) }
   meters = files.read_meters(options.readings.map(file => file.path()), settings.local)
   league = League.of(meters, network, rated, settings)
   warn_of_unused_readings(meters, league)

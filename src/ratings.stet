@@ -12,6 +12,8 @@ pub type Rating = Kva where 1 <= it <= 100_000, "must be from 1 to 100,000"
 pub type Fraction = Decimal(3)
 pub type PowerFactor = Fraction where 0.1 <= it <= 1, "must be from 0.1 to 1"
 
+pub fn kva_text(kva: Kva) -> Text { "{kva.text().without_trailing_zeros()} kVA" }
+
 // A season lasts until the transformer's next one starts, so no day has two ratings or none.
 pub data Row { transformer: Id, season_start: Text, kva: Rating }
 
@@ -63,6 +65,21 @@ spec fn seasons_of(ratings: Ratings, transformer: Str) -> [Season] {
 // 2000 is a leap year, so it has every day.
 fn date_of(row: Row) -> Date? { Date.parse("2000-{row.season_start}") }
 
+// Returns the seasons that the row's transformer had, if any, and the row's own.
+pub fn with_season(had: read Seasons?, row: Row) -> Seasons {
+  date = date_of(row)
+    else fail BadInput { message: "season_start: must be a month and a day, such as 06-01" }
+  season = Season { start: day_of_year(date), rating: row.kva }
+  var seasons = copy had?.seasons else []
+  if seasons.any(other => other.start == season.start) {
+    fail BadInput { message: "{row.transformer} already has a season from {row.season_start}" }
+  }
+
+  seasons.push(season)
+  seasons.sort_by(other => other.start)
+  Seasons { seasons }
+}
+
 pub fn Ratings.add(edit self, row: Row) {
   // The row's transformer gains a season with its start and rating, and nothing else changes.
   claim if succeeds {
@@ -79,17 +96,7 @@ pub fn Ratings.add(edit self, row: Row) {
     other == row.transformer or seasons_of(self, other) == seasons_of(old self, other)
   }
 
-  date = date_of(row)
-    else fail BadInput { message: "season_start: must be a month and a day, such as 06-01" }
-  season = Season { start: day_of_year(date), rating: row.kva }
-  var seasons = copy @by_transformer.get(row.transformer)?.seasons else []
-  if seasons.any(other => other.start == season.start) {
-    fail BadInput { message: "{row.transformer} already has a season from {row.season_start}" }
-  }
-
-  seasons.push(season)
-  seasons.sort_by(other => other.start)
-  @by_transformer[row.transformer] = Seasons { seasons }
+  @by_transformer[row.transformer] = with_season(@by_transformer.get(row.transformer), row)
 }
 
 // Returns the most energy that a transformer can carry in one interval within its rating.

@@ -6,6 +6,7 @@ import ./assessment { Settings }
 import ./calendar { clock_text }
 import ./findings { Episode, Peak, comparable }
 import ./league { League }
+import ./ratings { kva_text }
 import ./standing { Standing, is_label_of }
 
 // Lines up a table whose `words` columns are on the left, and whose others are numbers.
@@ -89,9 +90,9 @@ fn peak_section(title: Str, peak: Peak, settings: Settings) -> Text {
   power = amounts.kw(peak.energy, settings.step)
   direction = if peak.energy < 0 { " (reverse flow)" } else { "" }
   loading = amounts.loading_percent(peak.loading)
-  rating = peak.rating.text().without_trailing_zeros()
+  rating = kva_text(peak.rating)
   when = clock_text(peak.interval.start, settings.local)
-  "{printf.replace_control_chars(title)}\nPeak of {power} kW{direction} at {when}, {loading}% of {rating} kVA\n"
+  "{printf.replace_control_chars(title)}\nPeak of {power} kW{direction} at {when}, {loading}% of {rating}\n"
     + aligned(rows, words: [0, 1, 4])
 }
 
