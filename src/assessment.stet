@@ -85,7 +85,7 @@ fn homes_of(
 }
 
 // Counting from local midnight keeps hours whole in a zone that's half an hour from UTC.
-fn grid_over(period: Span, settings: Settings) -> Grid {
+pub fn grid_over(period: Span, settings: Settings) -> Grid {
   midnight = calendar.start_of_day(calendar.date_at(period.start, settings.local), settings.local)
   Grid { start: midnight, step: settings.step, count: 0 }.aligned_over(period)
 }

@@ -26,9 +26,11 @@ pub fn read_instant(text: Str, local: Zone) -> Instant {
 
 pub fn start_of_day(date: Date, local: Zone) -> Instant { local.start_of_day(date).seconds() }
 
-pub fn date_at(instant: Instant, local: Zone) -> Date {
-  local.to_local(Moment.from_seconds(instant)).date
+pub fn clock_at(instant: Instant, local: Zone) -> LocalTime {
+  local.to_local(Moment.from_seconds(instant))
 }
+
+pub fn date_at(instant: Instant, local: Zone) -> Date { clock_at(instant, local).date }
 
 fn is_weekend(date: Date) -> Bool { date.weekday() >= 6 }
 
@@ -41,7 +43,7 @@ pub fn is_similar_day(instant: Instant, days: Int, local: Zone) -> Bool {
 // Returns the first instant when the clocks show the same time, `days` later, or none if they skip
 // that time.
 pub fn same_clock_time(instant: Instant, days: Int, local: Zone) -> Instant? {
-  clock = local.to_local(Moment.from_seconds(instant))
+  clock = clock_at(instant, local)
   date = try clock.date.plus_days(days)
   match local.to_moment(LocalTime { date, time: clock.time }) {
     :unique(moment) | :ambiguous(moment, _) => moment.seconds()

@@ -5,6 +5,7 @@ import system
 import tzdata
 import ./amounts
 import ./assessment { Settings }
+import ./charging { CarCount, Cars, Charger, Hours, Timetable }
 import ./export
 import ./files
 import ./input { BadInput }
@@ -40,13 +41,21 @@ data Options {
   max_gap: MaxGap = 4h,           // the longest gap to fill from similar days, or 0s for none
   power_factor: PowerFactor = 1,  // the homes' kW per kVA
   sizes: cli.File?,               // CSV of size,season_start,kva, to plan each transformer's size
+  cars: CarCount?,                // how many more cars each should have room for (default 0)
+  charger: Charger?,              // the kW that each car draws (default 7.2)
+  charging: Hours?,               // when the cars charge, such as 23:00-07:00 (default all day)
 }
+  where sizes is not none or cars is none, "--cars needs --sizes",
+    sizes is not none or charger is none, "--charger needs --sizes",
+    sizes is not none or charging is none, "--charging needs --sizes"
 
 Options is cli.Cli {
   readings as "READINGS"
   connections as "-c --connections FILE"
   ratings as "-r --ratings FILE"
   sizes as "--sizes FILE"
+  charger as "--charger KW"
+  charging as "--charging HH:MM-HH:MM"
   transformer as "-t --transformer NAME"
   csv as "--csv"
   zone as "-z --zone NAME"
@@ -60,6 +69,10 @@ fn Options.settings(self) -> Settings {
     max_gap_seconds: @max_gap.seconds(),
     power_factor: @power_factor,
   }
+}
+
+fn Options.added_cars(self) -> Cars {
+  Cars { count: @cars else 0, charger: @charger else 7.2, hours: @charging }
 }
 
 fn warn_of_unused_readings(meters: Meters, league: League) {
@@ -88,6 +101,10 @@ fn run(options: Options) -> Text {
   league = League.of(meters, network, rated, settings)
   warn_of_unused_readings(meters, league)
   only: Size? = if options.transformer is some(name) { position_of(name, league) } else { none }
+  if options.sizes is not none {
+    _ = Timetable.of(league.period, options.added_cars().hours, settings)
+  }
+
   if options.csv is some(sheet) { return export.sheet_text(sheet, league, only, settings) }
   if only is some(index) {
     report.detail(league, index, settings)

@@ -49,3 +49,42 @@ test "a file of sizes that's empty or missing is refused" with scenarios {
     expect run_command("{usual} --sizes x") == refusal("\"x\": no such file or folder")
   })
 }
+
+fn expect_refusal(arguments: Str, naming: Str) {
+  result = run_command(arguments)
+  expect result.exit_code == 2 and result.stdout == ""
+  expect result.stderr.lines()[0].contains(naming)
+}
+
+test "the plan's options are refused without sizes, even at their defaults" with scenarios {
+  option = each("--cars 0", "--charger 7.2", "--charging 18:00-20:00")
+  with_tool(Inputs {}, () => {
+    expect_refusal("{usual} {option}", naming: "{option.cut(' ').0}")
+    expect run_command("{planned} {option}").exit_code == 0
+  })
+}
+
+test "the plan's options have limits" with scenarios {
+  with_tool(Inputs {}, () => {
+    for option in ["--cars 99", "--charger 1", "--charger 1000", "--charger 7.125"] {
+      expect run_command("{planned} {option}").exit_code == 0
+    }
+
+    for count in ["-1", "100", "1.5"] { expect_refusal("{planned} --cars {count}", "--cars") }
+    for kw in ["0.999", "1000.001", "7.2001", "fast"] {
+      expect_refusal("{planned} --charger {kw}", "--charger")
+    }
+
+    for hours in ["18:00-18:00", "18:00", "18:00-25:00"] {
+      expect_refusal("{planned} --charging {hours}", "--charging")
+    }
+  })
+}
+
+test "a plan is refused if no car could cause an overload" with scenarios {
+  with_tool(Inputs {}, () => {
+    expect_refusal("{planned} --charging 18:15-07:00", "--charging")
+    expect_refusal("{planned} --sustain 121m", "--charging")
+    expect_refusal("{planned} --sustain 121m --csv league", "--charging")
+  })
+}

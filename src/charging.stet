@@ -1,0 +1,83 @@
+// The cars that a plan adds, and the intervals in which they charge.
+import time { Date, TimeOfDay }
+import zone { LocalTime }
+import ./assessment { Settings, grid_over }
+import ./calendar
+import ./input { BadInput }
+import ./reading { energy_per_kwh }
+import ./runs { has_long_run }
+import ./span { Grid, Span, Step }
+
+pub const most_cars = 99
+pub type CarCount = Int where 0 <= it <= most_cars, "must be from 0 to 99"
+
+// A unit of this type is a watt.
+pub type Kw = Decimal(3)
+pub type Charger = Kw where 1 <= it <= 1000, "must be from 1 to 1,000"
+
+// From one time on the clock up to another, which may be on the next day.
+pub data Hours { from: TimeOfDay, until: TimeOfDay } where from != until
+
+pub Hours is Shown {
+  fn text(self) -> Text { "{clock_text(@from)}-{clock_text(@until)}" }
+}
+
+pub Hours is FromText {
+  misfit = "must be two different times, such as 23:00-07:00"
+
+  fn read(text: Str) -> Hours? {
+    (first, some(second)) = text.cut('-') else return none
+    from = try read_clock(first)
+    until = try read_clock(second)
+    if from == until { none } else { Hours { from, until } }
+  }
+}
+
+fn clock_text(time: TimeOfDay) -> Text { "{time.hour.zero_pad(2)}:{time.minute.zero_pad(2)}" }
+
+fn read_clock(text: Str) -> TimeOfDay? {
+  if text.size == "HH:MM".size { TimeOfDay.parse(text) } else { none }
+}
+
+fn Hours.include(self, time: TimeOfDay) -> Bool {
+  if @from < @until { @from <= time and time < @until } else { @from <= time or time < @until }
+}
+
+// With no `hours`, they charge all day.
+pub data Cars { count: CarCount, charger: Charger, hours: Hours? }
+
+// What one car draws in an interval.
+pub fn energy_per_car(charger: Charger, step: Step) -> Size {
+  charger.units * (energy_per_kwh / 1000 / 60) * (step / 60)
+}
+
+// One interval's date, which sets its ratings, and whether the cars charge in it.
+pub data Entry { date: Date, is_charging: Bool }
+
+// Every interval that overlaps the period. An overload takes `min_slots` of them.
+pub type Timetable {
+  pub readonly grid: Grid,
+  pub readonly entries: List<Entry>,
+  pub readonly min_slots: Int,
+} where min_slots >= 1
+
+fn entry_at(start: LocalTime, hours: Hours?) -> Entry {
+  Entry { date: start.date, is_charging: hours?.include(start.time) else true }
+}
+
+pub fn Timetable.of(period: Span, hours: Hours?, settings: Settings) -> Timetable {
+  grid = grid_over(period, settings)
+  min_slots = settings.sustain_seconds.ceil_div(grid.step)
+  entries = List.filled_by(grid.count, index => {
+    entry_at(calendar.clock_at(grid.edge(index), settings.local), hours)
+  })
+
+  if not has_long_run(entries.size, min_slots, index => entries[index].is_charging) {
+    fail BadInput {
+      message: "--charging: the period has no unbroken run of charging as long as --sustain,"
+        + " so any number of cars would seem to fit",
+    }
+  }
+
+  Timetable { grid, entries, min_slots }
+}
