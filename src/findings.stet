@@ -39,7 +39,7 @@ pub data Findings { peak: Peak, episodes: List<Episode>, reverse_flow: ReverseFl
 const full_loading = 1_000_000
 
 // This rounds up, so that the slightest overload still shows.
-fn loading(slot: Slot) -> i128 {
+pub fn loading(slot: Slot) -> i128 {
   claim (result > full_loading) == (magnitude(judged_load(slot)) > slot.capacity)
   claim result == (magnitude(judged_load(slot)) * 1_000_000).ceil_div(slot.capacity)
 

@@ -50,6 +50,8 @@ pub fn Slot.judged(self) -> Total {
   if @leaves_out_estimates() { @load.measured } else { @load.net }
 }
 
+pub fn Slot.is_over(self) -> Bool { @is_exceeded_by(@judged()) }
+
 // An excess among the measured homes only bears out an overload that flows the same way.
 fn Slot.is_surely_over(self) -> Bool {
   @is_exceeded_by(@load.measured)
@@ -128,7 +130,7 @@ pub fn find_overloads(slots: [Slot], min_slots: Int) -> List<Overload> {
       == shows_with_and_without_estimates(slots, overload.run, min_slots)
   }
 
-  long_runs(slots.map(slot => slot.is_exceeded_by(slot.judged())), min_slots)
+  long_runs(slots.map(slot => slot.is_over()), min_slots)
     .map(run => Overload { run, certainty: certainty_of(slots, run, min_slots) })
 }
 
