@@ -105,6 +105,33 @@ spec fn is_rated_by(transformer: Transformer, seasons: Seasons, settings: Settin
     }
 }
 
+fn loaded_by(
+  take homes: List<Home>,
+  grid: Grid,
+  seasons: Seasons,
+  settings: Settings,
+) -> Transformer? {
+  Transformer.of(
+    homes,
+    grid,
+    settings.power_factor,
+    instant => rating_at(instant, seasons, settings.local),
+  )
+}
+
+// Returns the load that `assess` judges, or none if there's no data. It's too large to keep for
+// every transformer.
+pub fn transformer_of(
+  connections: [Connection],
+  meters: Meters,
+  seasons: Seasons,
+  period: Span,
+  settings: Settings,
+) -> Transformer? {
+  grid = grid_over(period, settings)
+  loaded_by(homes_of(connections, meters, grid, settings), grid, seasons, settings)
+}
+
 // The findings are those of the homes that the connections give, or there's none to find.
 pub spec fn is_standing_of(
   standing: Standing,
@@ -148,12 +175,7 @@ pub fn assess(
   var coverage = Coverage {}
   for home in homes { coverage.add(home.coverage(period)) }
 
-  transformer = Transformer.of(
-    homes,
-    grid,
-    settings.power_factor,
-    instant => rating_at(instant, seasons, settings.local),
-  )
+  transformer = loaded_by(homes, grid, seasons, settings)
   findings = transformer.map(loaded => Findings.of(loaded, settings.sustain_seconds))
   Assessment {
     standing: Standing { transformer: name, meters: meter_count, coverage, findings },

@@ -4,11 +4,14 @@ import ./amounts { Hours, Kw, Kwh, Percent, Score }
 import ./assessment { Settings }
 import ./calendar { exact_text }
 import ./league { League }
+import ./plan { Plan }
 import ./ratings { Rating }
-import ./standing { Standing, is_label_of }
+import ./remedy { Remedy }
+import ./standing { Standing, Status, is_label_of }
 
-// `league` has a row for each transformer, and `peaks` one for each meter in each overload's peak.
-pub type Sheet = league | peaks
+// `league` and `plan` have a row for each transformer, and `peaks` one for each meter in each
+// overload's peak.
+pub type Sheet = league | peaks | plan
 
 // A blank cell is an amount that there's nothing to work out from.
 data LeagueRow {
@@ -95,16 +98,54 @@ fn share_rows(standing: Standing, settings: Settings) -> List<ShareRow> {
   }))
 }
 
+data PlanRow {
+  rank: Int?,
+  transformer: Text,
+  overload: Text,
+  room_now: Int?,
+  advice: Text,
+  room_after: Int?,
+  peak_loading_percent: Percent?,
+  measured_advice: Text,
+  estimated_percent: Percent,
+  missing_percent: Percent,
+}
+
+PlanRow is csv.Csv
+
+fn plan_row(in_league: LeagueRow, remedy: Remedy?) -> PlanRow {
+  outcome = remedy?.outcome
+  PlanRow {
+    rank: in_league.rank,
+    transformer: in_league.transformer,
+    overload: in_league.overload,
+    room_now: remedy?.room_now,
+    advice: remedy?.advice.label() else Status.no_data.label,
+    room_after: outcome?.room,
+    peak_loading_percent: outcome.map(it => amounts.loading_percent(it.loading)),
+    measured_advice: remedy?.measured_advice.label() else Status.no_data.label,
+    estimated_percent: in_league.estimated_percent,
+    missing_percent: in_league.missing_percent,
+  }
+}
+
 fn write<T: csv.Csv>(edit out: csv.Writer, row: T) {
   out.write_record(row) catch _ { panic("every field is one cell") }
 }
 
 // If `only` is the position of a standing, the others are left out.
-pub fn sheet_text(sheet: Sheet, league: League, only: Size?, settings: Settings) -> Text {
+pub fn sheet_text(
+  sheet: Sheet,
+  league: League,
+  plan: Plan?,
+  only: Size?,
+  settings: Settings,
+) -> Text {
   var out = csv.Writer.for_people(',', line_ending: :lf)
   match sheet {
     :league => out.write_header<LeagueRow>()
     :peaks => out.write_header<ShareRow>()
+    :plan => out.write_header<PlanRow>()
   }
 
   for index, standing in league.standings {
@@ -112,6 +153,10 @@ pub fn sheet_text(sheet: Sheet, league: League, only: Size?, settings: Settings)
     match sheet {
       :league => write(edit out, league_row(index + 1, standing, settings))
       :peaks => for row in share_rows(standing, settings) { write(edit out, row) }
+      :plan => {
+        made = plan else panic("--csv plan is refused without --sizes")
+        write(edit out, plan_row(league_row(index + 1, standing, settings), made.remedies[index]))
+      }
     }
   }
 

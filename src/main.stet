@@ -5,14 +5,16 @@ import system
 import tzdata
 import ./amounts
 import ./assessment { Settings }
-import ./charging { CarCount, Cars, Charger, Hours, Timetable }
+import ./charging { CarCount, Cars, Charger, Hours }
 import ./export
 import ./files
 import ./input { BadInput }
 import ./league { League }
 import ./meters { Meters }
+import ./plan { Plan }
 import ./ratings { PowerFactor }
 import ./report
+import ./stock { Stock }
 import ./warning { warn }
 
 type ReadingFiles = List<cli.File> where not it.is_empty(), "name at least one file of readings"
@@ -47,7 +49,8 @@ data Options {
 }
   where sizes is not none or cars is none, "--cars needs --sizes",
     sizes is not none or charger is none, "--charger needs --sizes",
-    sizes is not none or charging is none, "--charging needs --sizes"
+    sizes is not none or charging is none, "--charging needs --sizes",
+    sizes is not none or csv != :plan, "--csv plan needs --sizes"
 
 Options is cli.Cli {
   readings as "READINGS"
@@ -96,16 +99,21 @@ fn run(options: Options) -> Text {
   settings = options.settings()
   network = files.read_network(options.connections.path(), settings.local)
   rated = files.read_ratings(options.ratings.path())
-  if options.sizes is some(file) { _ = files.read_stock(file.path()) }
+  stock: Stock? = if options.sizes is some(file) { files.read_stock(file.path()) } else { none }
   meters = files.read_meters(options.readings.map(file => file.path()), settings.local)
   league = League.of(meters, network, rated, settings)
   warn_of_unused_readings(meters, league)
   only: Size? = if options.transformer is some(name) { position_of(name, league) } else { none }
-  if options.sizes is not none {
-    _ = Timetable.of(league.period, options.added_cars().hours, settings)
+  plan: Plan? = if stock is some(sizes) {
+    Plan.of(league, meters, network, rated, settings, sizes, options.added_cars())
+  } else {
+    none
   }
 
-  if options.csv is some(sheet) { return export.sheet_text(sheet, league, only, settings) }
+  if options.csv is some(sheet) {
+    return export.sheet_text(sheet, league, plan, only, settings)
+  }
+
   if only is some(index) {
     report.detail(league, index, settings)
   } else {

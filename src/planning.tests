@@ -57,7 +57,7 @@ fn expect_refusal(arguments: Str, naming: Str) {
 }
 
 test "the plan's options are refused without sizes, even at their defaults" with scenarios {
-  option = each("--cars 0", "--charger 7.2", "--charging 18:00-20:00")
+  option = each("--cars 0", "--charger 7.2", "--charging 18:00-20:00", "--csv plan")
   with_tool(Inputs {}, () => {
     expect_refusal("{usual} {option}", naming: "{option.cut(' ').0}")
     expect run_command("{planned} {option}").exit_code == 0
@@ -87,4 +87,188 @@ test "a plan is refused if no car could cause an overload" with scenarios {
     expect_refusal("{planned} --sustain 121m", "--charging")
     expect_refusal("{planned} --sustain 121m --csv league", "--charging")
   })
+}
+
+const plan_header = "rank,transformer,overload,room_now,advice,room_after,peak_loading_percent,"
+  + "measured_advice,estimated_percent,missing_percent"
+
+fn expect_plan(inputs: Inputs, options: Str, rows: [Str]) {
+  with_tool(inputs, () => {
+    expect run_command("{planned} {options} --csv plan")
+      == CommandResult { stdout: "{plan_header}\n{rows.join("\n")}\n" }
+  })
+}
+
+test "the advice is to keep, to order the smallest size that's enough, or to split" with scenarios {
+  inputs = Inputs {
+    readings: """
+      a,2026-07-14T18:00,60,10,,
+      a,2026-07-14T19:00,60,4,,
+      a,2026-07-14T20:00,60,20,,
+      b,2026-07-14T18:00,60,6,,
+      b,2026-07-14T19:00,60,14,,
+      b,2026-07-14T20:00,60,10,,
+      c,2026-07-14T18:00,60,3,,
+      c,2026-07-14T19:00,60,3,,
+      c,2026-07-14T20:00,60,3,,
+      d,2026-07-14T18:00,60,120,,
+      d,2026-07-14T19:00,60,120,,
+      d,2026-07-14T20:00,60,120,,
+      f,2026-07-14T18:00,60,30,,
+      f,2026-07-14T19:00,60,30,,
+      f,2026-07-14T20:00,60,5,,
+      """,
+    connections: "a,T1,,\nb,T1,,\nc,T2,,\nd,T3,,\ne,T4,,\nf,T5,,",
+    ratings: "T1,01-01,10\nT2,01-01,25\nT3,01-01,50\nT4,01-01,10\nT5,01-01,10",
+  }
+
+  expect_plan(inputs, "", [
+    "1,T3,confirmed,,split,,,split,0.0,0.0",
+    "2,T5,confirmed,,37.5 kVA,1,80.0,37.5 kVA,0.0,0.0",
+    "3,T1,confirmed,,25 kVA,0,120.0,25 kVA,0.0,0.0",
+    ",T2,none,3,keep,3,12.0,keep,0.0,0.0",
+    ",T4,no data,,no data,,,no data,0.0,100.0",
+  ])
+}
+
+test "cars may take a load to one watt over the rating, and no further" with scenarios {
+  inputs = Inputs {
+    readings: """
+      a,2026-07-14T18:00,60,10.001,,
+      a,2026-07-14T19:00,60,10.001,,
+      b,2026-07-14T18:00,60,10.002,,
+      b,2026-07-14T19:00,60,10.002,,
+      """,
+    connections: "a,T1,,\nb,T2,,",
+    ratings: "T1,01-01,25\nT2,01-01,25",
+  }
+
+  expect_plan(inputs, "--cars 2 --charger 7.5", [
+    ",T2,none,1,37.5 kVA,3,66.7,37.5 kVA,0.0,0.0",
+    ",T1,none,2,keep,2,100.1,keep,0.0,0.0",
+  ])
+}
+
+test "cars charge by the local clock, and may complete an overload that the homes began"
+    with scenarios {
+  inputs = Inputs {
+    readings: """
+      a,2026-07-15T01:00Z,60,20,,
+      a,2026-07-15T02:00Z,60,20,,
+      a,2026-07-15T03:00Z,60,5,,
+      a,2026-07-15T04:00Z,60,2,,
+      a,2026-07-15T05:00Z,60,2,,
+      a,2026-07-15T06:00Z,60,2,,
+      b,2026-07-15T01:00Z,60,4,,
+      b,2026-07-15T02:00Z,60,4,,
+      b,2026-07-15T03:00Z,60,26,,
+      b,2026-07-15T04:00Z,60,20,,
+      b,2026-07-15T05:00Z,60,2,,
+      b,2026-07-15T06:00Z,60,2,,
+      """,
+    connections: "a,T1,,\nb,T2,,",
+    ratings: "T1,01-01,25\nT2,01-01,25",
+  }
+
+  expect_plan(inputs, "-z America/Chicago --cars 2 --charging 23:00-07:00", [
+    ",T2,none,0,37.5 kVA,4,91.8,37.5 kVA,0.0,0.0",
+    ",T1,none,3,keep,3,80.0,keep,0.0,0.0",
+  ])
+}
+
+test "an estimate may raise the advice, and never adds room" with scenarios {
+  inputs = Inputs {
+    readings: """
+      a,2026-07-14T12:00,60,8,,
+      a,2026-07-14T13:00,60,8,,
+      b,2026-07-14T12:00,60,12,,estimated
+      b,2026-07-14T13:00,60,12,,estimated
+      c,2026-07-14T12:00,60,9,,
+      c,2026-07-14T13:00,60,9,,
+      sun,2026-07-14T12:00,60,0,8,estimated
+      sun,2026-07-14T13:00,60,0,8,estimated
+      d,2026-07-14T12:00,60,11,,
+      d,2026-07-14T13:00,60,11,,
+      e,2026-07-14T12:00,60,19,,estimated
+      e,2026-07-14T13:00,60,19,,estimated
+      """,
+    connections: "a,T1,,\nb,T1,,\nc,T2,,\nsun,T2,,\nd,T3,,\ne,T3,,",
+    ratings: "T1,01-01,10\nT2,01-01,15\nT3,01-01,10",
+  }
+
+  expect_plan(inputs, "", [
+    "1,T3,confirmed,,37.5 kVA,1,80.0,15 kVA,50.0,0.0",
+    "2,T1,suspected,,25 kVA,0,80.0,keep,50.0,0.0",
+    ",T2,none,0,keep,0,6.7,keep,50.0,0.0",
+  ])
+}
+
+test "a size has its own seasons, and the power factor applies to it" with scenarios {
+  inputs = Inputs {
+    readings: """
+      a,2026-10-31T22:00,60,20,,
+      a,2026-10-31T23:00,60,20,,
+      a,2026-11-01T00:00,60,28,,
+      a,2026-11-01T01:00,60,28,,
+      b,2026-10-31T22:00,60,23,,
+      b,2026-10-31T23:00,60,23,,
+      b,2026-11-01T00:00,60,10,,
+      b,2026-11-01T01:00,60,10,,
+      """,
+    connections: "a,T1,,\nb,T2,,",
+    ratings: "T1,01-01,15\nT2,01-01,15",
+    sizes: "37.5,11-01,48\n25,05-01,25\n37.5,05-01,37.5\n25,11-01,32",
+  }
+
+  expect_plan(inputs, "--power-factor 0.9", [
+    "1,T1,confirmed,,25 kVA,0,97.3,25 kVA,0.0,0.0",
+    "2,T2,confirmed,,37.5 kVA,1,68.2,37.5 kVA,0.0,0.0",
+  ])
+}
+
+test "cars that soak up an export don't excuse an overload without them" with scenarios {
+  inputs = Inputs {
+    readings: """
+      sun,2026-07-14T11:00,60,0,18,
+      sun,2026-07-14T12:00,60,0,18,
+      sun,2026-07-14T13:00,60,0,18,
+      """,
+    connections: "sun,T1,,",
+    ratings: "T1,01-01,10",
+  }
+
+  expect_plan(inputs, "--cars 2", ["1,T1,confirmed,,25 kVA,5,72.0,25 kVA,0.0,0.0"])
+}
+
+test "room stops at 99, and -t narrows the plan" with scenarios {
+  inputs = Inputs {
+    readings: """
+      a,2026-07-14T18:00,60,12,,
+      a,2026-07-14T19:00,60,12,,
+      b,2026-07-14T18:00,60,50,,
+      b,2026-07-14T19:00,60,50,,
+      """,
+    connections: "a,T1,,\nb,T2,,",
+    ratings: "T1,01-01,10\nT2,01-01,500",
+  }
+
+  expect_plan(inputs, "--cars 40 --charger 1 -t T2", [",T2,none,99,keep,99,18.0,keep,0.0,0.0"])
+}
+
+test "the charging that's inside the period has to last long enough" with scenarios {
+  inputs = Inputs {
+    readings: """
+      a,2026-07-14T20:00,60,5,,
+      a,2026-07-14T21:00,60,5,,
+      a,2026-07-14T22:00,60,5,,
+      a,2026-07-14T23:00,60,5,,
+      """,
+    connections: "a,T1,,",
+    ratings: "T1,01-01,25",
+  }
+
+  with_tool(
+    inputs,
+    () => expect_refusal("{planned} --charging 23:00-07:00 --csv plan", "--charging"),
+  )
 }
