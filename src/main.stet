@@ -115,9 +115,9 @@ fn run(options: Options) -> Text {
   }
 
   if only is some(index) {
-    report.detail(league, index, settings)
+    report.detail(league, plan, index, settings)
   } else {
-    report.summary(league, settings)
+    report.summary(league, plan, settings)
   }
 }
 

@@ -272,3 +272,67 @@ test "the charging that's inside the period has to last long enough" with scenar
     () => expect_refusal("{planned} --charging 23:00-07:00 --csv plan", "--charging"),
   )
 }
+
+// Each transformer has two steady hours, measured and estimated, but T6 has no data.
+fn every_kind_of_advice() -> Inputs {
+  var inputs = Inputs { readings: "", connections: "silent,T6,,\n", ratings: "T6,01-01,10\n" }
+  for number, (measured, estimated) in [(90, 20), (95, 0), (15, 0), (1, 15), (40, 0), (2, 0)] {
+    inputs.connections.add("a{number},T{number},,\nb{number},T{number},,\n")
+    inputs.ratings.add("T{number},01-01,10\n")
+    for start in ["2026-07-14T18:00", "2026-07-14T19:00"] {
+      inputs.readings.add("a{number},{start},60,{measured},,\n")
+      inputs.readings.add("b{number},{start},60,{estimated},,estimated\n")
+    }
+  }
+
+  inputs
+}
+
+test "the report has the plan after the league, and totals what there is to do" with scenarios {
+  with_tool(every_kind_of_advice(), () => {
+    (league, rest) = run_command(usual).stdout.cut_text("Net energy")
+    plan = """
+      Plan for 1 more car on each transformer, charging at 7.2 kW, all day
+                                    Room            Room     Peak  Measured  Estimated  Missing
+      Rank  Transformer  Overload    now  Advice   after  loading  advice         data     data
+         1  T0           confirmed     -  split        -        -  100 kVA       50.0%     0.0%
+         2  T1           confirmed     -  split        -        -  split         50.0%     0.0%
+         3  T4           confirmed     -  100 kVA      8    47.2%  100 kVA       50.0%     0.0%
+         4  T3           suspected     -  25 kVA       1    92.8%  keep          50.0%     0.0%
+         5  T2           confirmed     -  25 kVA       1    88.8%  25 kVA        50.0%     0.0%
+         -  T5           none          1  keep         1    92.0%  keep          50.0%     0.0%
+         -  T6           no data       -  no data      -        -  no data        0.0%   100.0%
+
+      To do          Transformers  Resting on estimates
+      Order 25 kVA              2                     1
+      Order 100 kVA             1                     0
+      Split                     2                     1
+      In all                    5                     2
+      """
+    expect run_command("{planned} --cars 1").stdout == "{league}{plan}\n\nNet energy{rest else ""}"
+  })
+}
+
+test "one transformer's detail has its own row of the plan, and no totals" with scenarios {
+  with_tool(every_kind_of_advice(), () => {
+    (league, rest) = run_command("{usual} -t T3").stdout.cut_text("T3: highest")
+    plan = """
+      Plan for 2 more cars on each transformer, charging at 10 kW, 17:30-07:00
+                                    Room             Room     Peak  Measured  Estimated  Missing
+      Rank  Transformer  Overload    now  Advice    after  loading  advice         data     data
+         4  T3           suspected     -  37.5 kVA      2    96.0%  25 kVA        50.0%     0.0%
+      """
+    expect run_command("{planned} -t T3 --cars 2 --charger 10 --charging 17:30-07:00").stdout
+      == "{league}{plan}\n\nT3: highest{rest else ""}"
+  })
+}
+
+test "the report says so when there's nothing to do" with scenarios {
+  with_tool(Inputs {}, () => {
+    expect run_command(planned).stdout.contains("""
+      To do   Transformers  Resting on estimates
+      Split              0                     0
+      In all             0                     0
+      """)
+  })
+}

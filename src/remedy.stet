@@ -20,6 +20,8 @@ pub data Outcome { room: CarCount, loading: i128 }
 // `room_now` is none if it's overloaded as it is, and `outcome` is none for a split.
 pub data Remedy { room_now: CarCount?, advice: Advice, outcome: Outcome?, measured_advice: Advice }
 
+pub fn Remedy.rests_on_estimates(self) -> Bool { @advice != @measured_advice }
+
 fn has_room(site: Site, seasons: Seasons, cars: CarCount) -> Bool {
   site.room(seasons, cars) == cars
 }

@@ -4,16 +4,24 @@ import unicode
 import ./amounts
 import ./assessment { Settings }
 import ./calendar { clock_text }
+import ./charging { Cars }
 import ./findings { Episode, Peak, comparable }
 import ./league { League }
+import ./plan { Plan }
 import ./ratings { kva_text }
-import ./standing { Standing, is_label_of }
+import ./remedy { Remedy }
+import ./standing { Standing, Status, is_label_of }
 
 // Lines up a table whose `words` columns are on the left, and whose others are numbers.
 fn aligned(rows: [List<Text>], words: [Int]) -> Text {
   unicode.format_table(rows, List.filled_by(rows[0].size, column => {
     if words.has(column) { unicode.Align.left } else { :right }
   }))
+}
+
+// Each of `titles` is a line of the table's head, with commas between its cells.
+fn titled(titles: [Str], rows: [List<Text>], words: [Int]) -> Text {
+  aligned(titles.map(line => line.split(',').map(title => "{title}")) + rows, words)
 }
 
 fn heading(league: League, settings: Settings) -> Text {
@@ -58,7 +66,51 @@ fn league_table(rows: [List<Text>]) -> Text {
     ",,,,Total,Suspected,Peak,Reverse,Reverse,Estimated,Missing",
     "Rank,Transformer,Overload,Score,hours,hours,loading,peak kW,hours,data,data",
   ]
-  aligned(titles.map(line => line.split(',').map(title => "{title}")) + rows, words: [1, 2])
+  titled(titles, rows, words: [1, 2])
+}
+
+fn plan_row(rank: Int, standing: Standing, remedy: Remedy?) -> List<Text> {
+  outcome = remedy?.outcome
+  [
+    if standing.episodes().is_empty() { "-" } else { "{rank}" },
+    standing.transformer,
+    standing.status().label,
+    cell(remedy?.room_now),
+    remedy?.advice.label() else Status.no_data.label,
+    cell(outcome?.room),
+    cell(outcome.map(it => amounts.loading_percent(it.loading)), "%"),
+    remedy?.measured_advice.label() else Status.no_data.label,
+    "{amounts.estimated_percent(standing.coverage)}%",
+    "{amounts.missing_percent(standing.coverage)}%",
+  ]
+}
+
+fn plan_table(cars: Cars, rows: [List<Text>]) -> Text {
+  count = cars.count.with_noun("more car", "more cars")
+  kw = cars.charger.text().without_trailing_zeros()
+  hours = cars.hours?.text() else "all day"
+  titles = [
+    ",,,Room,,Room,Peak,Measured,Estimated,Missing",
+    "Rank,Transformer,Overload,now,Advice,after,loading,advice,data,data",
+  ]
+  "Plan for {count} on each transformer, charging at {kw} kW, {hours}\n"
+    + titled(titles, rows, words: [1, 2, 4, 7])
+}
+
+fn totals_row(title: Str, remedies: [Remedy]) -> List<Text> {
+  [title, "{remedies.size}", "{remedies.count(remedy => remedy.rests_on_estimates())}"]
+}
+
+fn plan_totals(plan: Plan) -> Text {
+  changes = plan.remedies.filter_map(remedy => remedy).filter(remedy => remedy.advice != :keep)
+  sizes = changes.filter_map(remedy => if remedy.advice is :order(size) { size } else { none })
+  var rows = Set.of(sizes).keys().sorted().map(size => {
+    totals_row("Order {kva_text(size)}", changes.filter(remedy => remedy.advice == :order(size)))
+  })
+
+  rows.push(totals_row("Split", changes.filter(remedy => remedy.advice == :split)))
+  rows.push(totals_row("In all", changes))
+  titled(["To do,Transformers,Resting on estimates"], rows, words: [0])
 }
 
 fn energy_account(league: League) -> Text {
@@ -105,13 +157,23 @@ fn episode_section(transformer: Str, episode: Episode, settings: Settings) -> Te
   peak_section(title, episode.peak, settings)
 }
 
-// The whole league, and then who shares the peak of each transformer's worst overload.
-pub fn summary(league: League, settings: Settings) -> Text {
+// The whole league and any plan, and then who shares the peak of each transformer's worst overload.
+pub fn summary(league: League, plan: Plan?, settings: Settings) -> Text {
   rows = List.filled_by(
     league.standings.size,
     index => league_row(index + 1, league.standings[index], settings),
   )
-  var sections: List<Text> = [heading(league, settings), league_table(rows), energy_account(league)]
+  var sections: List<Text> = [heading(league, settings), league_table(rows)]
+  if plan is some(made) {
+    plan_rows = List.filled_by(
+      league.standings.size,
+      index => plan_row(index + 1, league.standings[index], made.remedies[index]),
+    )
+    sections.push(plan_table(made.cars, plan_rows))
+    sections.push(plan_totals(made))
+  }
+
+  sections.push(energy_account(league))
   for standing in league.standings {
     worst = standing.episodes().min_by(episode => -comparable(episode.severity)) else continue
     sections.push(episode_section(standing.transformer, worst, settings))
@@ -120,14 +182,18 @@ pub fn summary(league: League, settings: Settings) -> Text {
   sections.join("\n")
 }
 
-// One transformer's row, its highest peak and all its overloads.
-pub fn detail(league: League, index: Size, settings: Settings) -> Text {
+// One transformer's rows, its highest peak and all its overloads.
+pub fn detail(league: League, plan: Plan?, index: Size, settings: Settings) -> Text {
   standing = league.standings[index]
   transformer = standing.transformer
   var sections: List<Text> = [
     heading(league, settings),
     league_table([league_row(index + 1, standing, settings)]),
   ]
+  if plan is some(made) {
+    sections.push(plan_table(made.cars, [plan_row(index + 1, standing, made.remedies[index])]))
+  }
+
   if standing.findings is some(findings) {
     sections.push(peak_section("{transformer}: highest loading", findings.peak, settings))
   }
