@@ -4,8 +4,8 @@ import csv
 import server/scenarios { run_command }
 import ./main
 import ./neighborhood {
-  House, Neighborhood, Thousandths, Tick, day_count, energy_per_kwh, is_weekend, tick_count,
-  ticks_per_day,
+  House, Neighborhood, Planning, Seasons, Thousandths, Tick, day_count, energy_per_kwh, is_weekend,
+  tick_count, ticks_per_day,
 }
 
 fn numbers(first: Int, end: Int) -> List<Int> { List.filled_by(end - first, k => first + k) }
@@ -387,4 +387,133 @@ test "the made-up neighborhoods reach the cases that the model is for" {
   }
 
   expect outputs.any(output => not output.warnings.is_empty())
+}
+
+// The intervals that overlap the period, on other ratings.
+fn Model.rerated(self, intervals: [Interval], seasons: Seasons) -> List<Interval> {
+  intervals.filter(it => it.first < @end and @first < it.end).map(it => {
+    kva = if @area.place.day(it.first) < seasons.turn {
+      seasons.first_kva
+    } else {
+      seasons.second_kva
+    }
+
+    Interval { ..it, kva, limit: kva.units * @area.power_factor.units * @area.interval_ticks * 5 }
+  })
+}
+
+fn Model.with_cars(self, intervals: [Interval], planning: Planning, cars: Int) -> List<Interval> {
+  intervals.map(it => {
+    if not planning.is_charging(@area.place, it.first) { return it }
+    energy = cars * planning.charger.units * it.one_watt()
+    load = Tally { ..it.load, net: it.load.net + energy, measured: it.load.measured + energy }
+    Interval { ..it, load }
+  })
+}
+
+// This is -1 for no room.
+fn Model.room(self, intervals: [Interval], planning: Planning) -> Int {
+  var room = -1
+  while room < 99 and @overloads(@with_cars(intervals, planning, room + 1)).is_empty() { room += 1 }
+  room
+}
+
+// Returns the advice, and the intervals on its ratings.
+fn Model.advice(self, present: [Interval], planning: Planning) -> (Text, List<Interval>) {
+  if @room(present, planning) >= planning.cars { return ("keep", copy present) }
+  for (name, seasons) in planning.sizes {
+    intervals = @rerated(present, seasons)
+    if @room(intervals, planning) >= planning.cars { return ("{name} kVA", intervals) }
+  }
+
+  ("split", [])
+}
+
+fn Model.plan_cells(self, transformer: Int, planning: Planning) -> Text {
+  present = @rerated(@intervals(transformer), @area.transformers[transformer])
+  if not present.any(it => it.load.has_data()) { return ",no data,,,no data" }
+  measured = present.map(it => Interval { ..it, load: Tally { ..it.load, net: it.load.measured } })
+  room_now = @room(present, planning)
+  (advice, advised) = @advice(present, planning)
+  var cells = "{if room_now < 0 { "" } else { "{room_now}" }},{advice},"
+  loadings = (advised + @with_cars(advised, planning, planning.cars)).map(
+    it => tenths_up(it.judged().abs() * 100, it.limit)
+  )
+  cells.add(if loadings.max() is some(peak) { "{@room(advised, planning)},{peak}" } else { "," })
+  "{cells},{@advice(measured, planning).0}"
+}
+
+// Returns none if the plan should be refused.
+fn Model.plan(self, planning: Planning) -> List<Text>? {
+  can_overload = @rerated(@intervals(0), @area.transformers[0])
+    .split_where(it => not planning.is_charging(@area.place, it.first))
+    .any(run => minutes_of(run) >= @area.sustain_minutes)
+  if not can_overload { return none }
+  @expected().league.map(row => {
+    cells = row.split(',').map(cell => "{cell}")
+    number = cells[1][1..].to_int() else panic("a row names its transformer")
+    "{cells[..3].join(",")},{@plan_cells(number, planning)},{cells[15..].join(",")}"
+  })
+}
+
+fn as_in_plan_table(plan_row: Str) -> Text {
+  var cells = plan_row.split(',').map(cell => if cell.is_empty() { "-" } else { "{cell}" })
+  for column in [6, 8, 9] {
+    if cells[column] != "-" { cells[column].add("%") }
+  }
+
+  cells.join(" ")
+}
+
+fn totals_of(plan: [Text], planning: Planning) -> List<Text> {
+  advices = plan.map(row => row.split(',').map(cell => "{cell}")).map(it => (it[4], it[7]))
+  var lines = List<Text>(), in_all = 0, resting_in_all = 0
+  for wanted in planning.sizes.map(size => "{size.0} kVA") + ["split"] {
+    count = advices.count(it => it.0 == wanted)
+    resting = advices.count(it => it.0 == wanted and it.1 != wanted)
+    if wanted == "split" {
+      lines.push("Split {count} {resting}")
+    } else if count > 0 {
+      lines.push("Order {wanted} {count} {resting}")
+    }
+
+    in_all += count
+    resting_in_all += resting
+  }
+
+  lines + ["In all {in_all} {resting_in_all}"]
+}
+
+test "the plan's sheet, table and totals match the model" (seed: u32) with scenarios {
+  area = Neighborhood.random(seed)
+  planning = Planning.random(seed)
+  expected = Model.of(area).plan(planning)
+  command = "{area.arguments()} {planning.arguments()}"
+  inputs = planning.files(area)
+  scenarios.run(main.main, autostart: false, files: inputs.map(x => (x.0, x.1[..])), () => {
+    sheet = run_command("{command} --csv plan")
+    some(plan) = expected else {
+      expect sheet.exit_code == 2 and sheet.stderr.contains("--charging")
+      return
+    }
+
+    expect rows_of(sheet.stdout) == plan
+    sections = run_command(command).stdout
+      .split_text("\n\n")
+      .map(section => section.lines().map(line => line.words().list().join(" ")))
+    expect sections[2][3..] == plan.map(row => as_in_plan_table(row))
+    expect sections[3][1..] == totals_of(plan, planning)
+  })
+}
+
+test "the made-up plans reach the cases that the model is for" {
+  plans = numbers(0, 40)
+    .map(seed => Model.of(Neighborhood.random(u32(seed))).plan(Planning.random(u32(seed))))
+  expect plans.any(plan => plan is none)
+  rows = plans.flat_map(plan => plan else []).map(row => row.split(',').map(cell => "{cell}"))
+  for advice in ["keep", "7.5 kVA", "10 kVA", "15 kVA", "100 kVA", "split", "no data"] {
+    expect rows.any(cells => cells[4] == advice)
+  }
+
+  expect rows.any(cells => cells[4] != cells[7])
 }

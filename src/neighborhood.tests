@@ -47,9 +47,13 @@ pub fn Place.ticks_showing(self, clock: Int) -> List<Int> {
   [clock - 12, clock, clock + 12].filter(tick => @clock(tick) == clock)
 }
 
+fn clock_text(clock: Int) -> Text {
+  minute = clock % ticks_per_day * 5
+  "{(minute / 60).zero_pad(2)}:{(minute % 60).zero_pad(2)}"
+}
+
 fn Place.local_text(self, tick: Int) -> Text {
-  minute = @clock(tick) % ticks_per_day * 5
-  "2026-{@dates[@day(tick)]}T{(minute / 60).zero_pad(2)}:{(minute % 60).zero_pad(2)}"
+  "2026-{@dates[@day(tick)]}T{clock_text(@clock(tick))}"
 }
 
 pub fn Place.exact_text(self, tick: Int) -> Text {
@@ -177,12 +181,13 @@ pub fn Neighborhood.random(seed: u32) -> Neighborhood {
   }
 }
 
+fn Seasons.rows(self, name: Str, place: Place) -> Text {
+  "{name},{place.dates[@turn]},{@second_kva}\n{name},12-01,{@first_kva}\n"
+}
+
 pub fn Neighborhood.files(self) -> List<(Text, List<u8>)> {
   var ratings = "transformer,season_start,kva\n"
-  for number, seasons in @transformers {
-    ratings.add("T{number},{@place.dates[seasons.turn]},{seasons.second_kva}\n")
-    ratings.add("T{number},12-01,{seasons.first_kva}\n")
-  }
+  for number, seasons in @transformers { ratings.add(seasons.rows("T{number}", @place)) }
 
   [("m", copy @readings_csv.bytes), ("c", copy @connections_csv.bytes), ("r", copy ratings.bytes)]
 }
@@ -190,4 +195,51 @@ pub fn Neighborhood.files(self) -> List<(Text, List<u8>)> {
 pub fn Neighborhood.arguments(self) -> Text {
   "m -c c -r r -z {@place.zone} --interval {@interval_ticks * 5}m --sustain {@sustain_minutes}m"
     + " --max-gap {@max_gap_ticks * 5}m --power-factor {@power_factor}"
+}
+
+// The sizes are in ascending order. `hours` are two times on the clock, in ticks.
+pub data Planning {
+  sizes: List<(Text, Seasons)>,
+  cars: Int,
+  charger: Thousandths,
+  hours: (Int, Int)?,
+}
+
+pub fn Planning.random(seed: u32) -> Planning {
+  var rng = random.new(~seed)
+
+  // A larger size is usually stronger, but not always.
+  kvas: List<Thousandths> = [7.2, 9, 10, 12, 14.4, 18, 24, 36]
+  names = ["7.5", "10", "15", "100"]
+  sizes = List.filled_by(names.size, index => {
+    first_kva = kvas[index + rng.below(5)]
+    second_kva = kvas[index + rng.below(5)]
+    ("{names[index]}", Seasons { first_kva, turn: 1 + rng.below(day_count - 1), second_kva })
+  })
+
+  // The hours mostly start and end in the night, when the meters are read.
+  from = (22 * 12 + rng.below(60)) % ticks_per_day
+  until = (from + 1 + rng.below(one_of(edit rng, [72, 72, ticks_per_day - 1]))) % ticks_per_day
+  Planning {
+    sizes,
+    cars: rng.below(4),
+    charger: one_of<Thousandths>(edit rng, [1.002, 1.44, 2.88, 7.2]),
+    hours: if rng.below(4) == 0 { none } else { (from, until) },
+  }
+}
+
+pub fn Planning.is_charging(self, place: Place, tick: Int) -> Bool {
+  (from, until) = @hours else return true
+  (place.clock(tick) - from).floor_mod(ticks_per_day) < (until - from).floor_mod(ticks_per_day)
+}
+
+pub fn Planning.files(self, area: Neighborhood) -> List<(Text, List<u8>)> {
+  rows = @sizes.reversed().map(((name, seasons)) => seasons.rows(name, area.place))
+  area.files() + [("s", copy "size,season_start,kva\n{rows.join("")}".bytes)]
+}
+
+pub fn Planning.arguments(self) -> Text {
+  all_day = "--sizes s --cars {@cars} --charger {@charger}"
+  (from, until) = @hours else return all_day
+  "{all_day} --charging {clock_text(from)}-{clock_text(until)}"
 }
