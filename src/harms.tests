@@ -4,7 +4,7 @@ import random
 import time
 import server/scenarios { run_command, write_file }
 import ./main
-import ./neighborhood { Neighborhood, Thousandths }
+import ./neighborhood { Neighborhood, Planning, Seasons, Thousandths, tick_count }
 
 type Tenths = Decimal(1)
 
@@ -40,12 +40,16 @@ fn Overload.covers(self, other: Overload) -> Bool {
 }
 
 // Deletes the estimates from the file of readings, and fills no gaps.
-fn overloads_without_estimates(area: Neighborhood) -> List<Overload> {
+fn arguments_without_estimates(area: Neighborhood) -> Text {
   // A reading of 65 minutes counts as estimated too.
   measured = area.readings_csv.lines()
     .filter(row => not row.ends_with("estimated") and not row.contains(",65,"))
   write_file("m", measured.join("\n"))
-  overloads(Neighborhood { ..area, max_gap_ticks: 0 }.arguments())
+  Neighborhood { ..area, max_gap_ticks: 0 }.arguments()
+}
+
+fn overloads_without_estimates(area: Neighborhood) -> List<Overload> {
+  overloads(arguments_without_estimates(area))
 }
 
 test "a confirmed overload is still there when every estimate is deleted" (seed: u32)
@@ -201,6 +205,107 @@ test "rounding neither invents nor hides an overload or a reverse flow" (seed: u
           reverse_hours: if watts < 0 { whole_time } else { 0 },
         },
       ]
+    }
+  })
+}
+
+data Advised { transformer: Text, room_now: Int?, advice: Text, measured_advice: Text }
+
+Advised is csv.Csv
+
+// This is empty if the plan is refused.
+fn advised(arguments: Str, planning: Planning) -> List<Advised> {
+  result = run_command("{arguments} {planning.arguments()} --csv plan")
+  expect result.exit_code == 0 or result.stderr.contains("--charging")
+  csv.decode<Advised>(result.stdout, ',')
+}
+
+// A meter with no transformer stretches the period over all the days, whatever else is deleted.
+fn with_fixed_period(take area: Neighborhood) -> Neighborhood {
+  for tick in [0, tick_count - 1] {
+    area.readings_csv.add("\nelsewhere,{area.place.exact_text(tick)},5,0,0,actual")
+  }
+
+  area
+}
+
+// Asks the league, with the cars as a meter of their own.
+fn is_overloaded_with(
+  cars: Int,
+  transformer: Str,
+  seasons: Seasons,
+  area: Neighborhood,
+  planning: Planning,
+) -> Bool {
+  minutes = area.interval_ticks * 5
+  var readings = "meter,start,minutes,import_kwh\n"
+  for tick in 0..tick_count by area.interval_ticks {
+    watts = if planning.is_charging(area.place, tick) { cars * planning.charger.units } else { 0 }
+    readings.add("cars,{area.place.exact_text(tick)},{minutes},{watts * 1000 * minutes / 60}e-6\n")
+  }
+
+  write_file("cars", readings)
+  write_file("c", "{area.connections_csv}\ncars,{transformer},,")
+  ratings = ["T0", "T1", "T2"].map(name => seasons.rows(name, area.place))
+  write_file("r", "transformer,season_start,kva\n{ratings.join("")}")
+  peaks = run_command("cars {area.arguments()} -t {transformer} --csv peaks")
+  expect peaks.exit_code == 0
+  peaks.stdout.lines().size > 1
+}
+
+test "the league bears out the advice, when the cars are really there" (seed: u32) with scenarios {
+  area = with_fixed_period(Neighborhood.random(seed))
+  planning = Planning.random(seed)
+  inputs = planning.files(area)
+  scenarios.run(main.main, autostart: false, files: inputs.map(x => (x.0, x.1[..])), () => {
+    rows = advised(area.arguments(), planning).filter(row => row.advice != "no data")
+    var rng = random.new(seed)
+    row = rng.choice(rows) else return
+    number = row.transformer[1..].to_int() else panic("a row names its transformer")
+    var choices: List<(Text, Seasons)> = [("keep", area.transformers[number])]
+    for (name, seasons) in planning.sizes { choices.push(("{name} kVA", seasons)) }
+    for (advice, seasons) in choices {
+      is_ever_overloaded = List
+        .filled_by(planning.cars + 1, cars => cars)
+        .any(cars => is_overloaded_with(cars, row.transformer, seasons, area, planning))
+      expect is_ever_overloaded == (advice != row.advice)
+      if advice == row.advice { return }
+    }
+
+    expect row.advice == "split"
+  })
+}
+
+test "no estimate adds room, or makes the advised size smaller" (seed: u32) with scenarios {
+  area = with_fixed_period(Neighborhood.random(seed))
+  planning = Planning.random(seed)
+  ladder: List<Text> = ["keep", "7.5 kVA", "10 kVA", "15 kVA", "100 kVA", "split"]
+  inputs = planning.files(area)
+  scenarios.run(main.main, autostart: false, files: inputs.map(x => (x.0, x.1[..])), () => {
+    with_estimates = advised(area.arguments(), planning)
+    for measured in advised(arguments_without_estimates(area), planning) {
+      if measured.advice == "no data" { continue }
+      row = with_estimates.first_where(it => it.transformer == measured.transformer)
+        else panic("it's in both plans")
+      expect (row.room_now else -1) <= (measured.room_now else -1)
+      expect ladder[ladder.find(measured.advice) else panic("it's advice")..].has(row.advice)
+      expect row.measured_advice == measured.advice
+    }
+  })
+}
+
+test "added cars change neither the league, the peaks nor the account" (seed: u32) with scenarios {
+  area = Neighborhood.random(seed)
+  planning = Planning.random(seed)
+  inputs = planning.files(area)
+  scenarios.run(main.main, autostart: false, files: inputs.map(x => (x.0, x.1[..])), () => {
+    first = advised(area.arguments(), planning).first() else return
+    for output in ["", "-t {first.transformer}", "--csv league", "--csv peaks"] {
+      planned = run_command("{area.arguments()} {planning.arguments()} {output}")
+      others = planned.stdout.split_text("\n\n")
+        .filter(section => not section.starts_with("Plan for") and not section.starts_with("To do"))
+      plain = run_command("{area.arguments()} {output}")
+      expect others.join("\n\n").trim() == plain.stdout.trim() and planned.stderr == plain.stderr
     }
   })
 }

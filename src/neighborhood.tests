@@ -181,7 +181,7 @@ pub fn Neighborhood.random(seed: u32) -> Neighborhood {
   }
 }
 
-fn Seasons.rows(self, name: Str, place: Place) -> Text {
+pub fn Seasons.rows(self, name: Str, place: Place) -> Text {
   "{name},{place.dates[@turn]},{@second_kva}\n{name},12-01,{@first_kva}\n"
 }
 
