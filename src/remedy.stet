@@ -1,5 +1,5 @@
 // Chooses what to do about one transformer.
-import ./charging { CarCount, most_cars }
+import ./charging { CarCount }
 import ./ratings { Seasons, kva_text }
 import ./site { Site }
 import ./stock { Nameplate, Stock }
@@ -22,15 +22,11 @@ pub data Remedy { room_now: CarCount?, advice: Advice, outcome: Outcome?, measur
 
 pub fn Remedy.rests_on_estimates(self) -> Bool { @advice != @measured_advice }
 
-fn has_room(site: Site, seasons: Seasons, cars: CarCount) -> Bool {
-  site.room(seasons, cars) == cars
-}
-
 // A larger size needn't have higher ratings, so each is tried in turn.
 fn advise(site: Site, present: Seasons, stock: Stock, cars: CarCount) -> Advice {
-  if has_room(site, present, cars) { return :keep }
+  if site.has_room(present, cars) { return :keep }
   for size in stock.by_size.keys().sorted() {
-    if has_room(site, stock.by_size[size], cars) { return :order(size) }
+    if site.has_room(stock.by_size[size], cars) { return :order(size) }
   }
 
   :split
@@ -38,7 +34,7 @@ fn advise(site: Site, present: Seasons, stock: Stock, cars: CarCount) -> Advice 
 
 fn outcome_on(seasons: Seasons, site: Site, cars: CarCount) -> Outcome {
   Outcome {
-    room: site.room(seasons, most_cars) else panic("the advised ratings have room"),
+    room: site.room(seasons) else panic("the advised ratings have room"),
     loading: site.peak_loading(seasons, cars),
   }
 }
@@ -46,7 +42,7 @@ fn outcome_on(seasons: Seasons, site: Site, cars: CarCount) -> Outcome {
 pub fn Remedy.of(site: Site, present: Seasons, stock: Stock, cars: CarCount) -> Remedy {
   advice = advise(site, present, stock, cars)
   Remedy {
-    room_now: site.room(present, most_cars),
+    room_now: site.room(present),
     advice,
     outcome: match advice {
       :keep => outcome_on(present, site, cars)

@@ -1,5 +1,5 @@
 // Tries a transformer's load on any ratings, with cars added.
-import ./charging { CarCount, Charger, Timetable, energy_per_car }
+import ./charging { CarCount, Charger, Timetable, energy_per_car, most_cars }
 import ./findings { loading }
 import ./load { Load }
 import ./overload { Slot, margin_for }
@@ -44,21 +44,33 @@ fn Site.slot(self, index: Size, seasons: Seasons, cars: CarCount) -> Slot {
   }
 }
 
-fn Site.is_overloaded(self, seasons: Seasons, cars: CarCount) -> Bool {
+// Cars only move a load one way, so an interval that's within its rating with `fewest` and with
+// `most` is within it with any number between. If they're the same number, the answer is exact.
+fn Site.may_be_overloaded(self, seasons: Seasons, fewest: CarCount, most: CarCount) -> Bool {
   has_long_run(@timetable.entries.size, @timetable.min_slots, index => {
-    @slot(index, seasons, cars).is_over()
+    @slot(index, seasons, most).is_over() or @slot(index, seasons, fewest).is_over()
   })
 }
 
-// Returns how many cars can be added, up to `most`, or none if it's overloaded without any. Each
-// number has to be tried, since more cars may soak up an export and clear an overload.
-pub fn Site.room(self, seasons: Seasons, most: CarCount) -> CarCount? {
-  if @is_overloaded(seasons, 0) { return none }
-  for cars in 0..most {
-    if @is_overloaded(seasons, cars + 1) { return cars }
-  }
+// Returns the first number of cars from `fewest` to `most` that brings an overload. More cars may
+// soak up an export and clear one, so the lower half has to be ruled out before the upper.
+fn Site.first_overload(self, seasons: Seasons, fewest: CarCount, most: CarCount) -> CarCount? {
+  require fewest <= most
 
-  most
+  if not @may_be_overloaded(seasons, fewest, most) { return none }
+  if fewest == most { return fewest }
+  middle = (fewest + most) / 2
+  @first_overload(seasons, fewest, middle) else @first_overload(seasons, middle + 1, most)
+}
+
+pub fn Site.has_room(self, seasons: Seasons, cars: CarCount) -> Bool {
+  @first_overload(seasons, 0, cars) is none
+}
+
+// Returns how many cars can be added, or none if it's overloaded without any.
+pub fn Site.room(self, seasons: Seasons) -> CarCount? {
+  too_many = @first_overload(seasons, 0, most_cars) else return most_cars
+  if too_many == 0 { none } else { too_many - 1 }
 }
 
 // In millionths of the rating, with no cars or with `cars`, whichever is higher.

@@ -1,7 +1,9 @@
+import random
 import ./assessment { Settings }
 import ./charging { Hours }
 import ./helpers { between, chicago, history_of, hourly }
 import ./home { Home }
+import ./overload { find_overloads }
 import ./ratings { Rating, with_season }
 import ./reading { Reading }
 import ./span { all_time }
@@ -39,21 +41,21 @@ fn with_site(measured: [Int], estimated: [Int] = [], hours: Str = "", check: fn(
 
 test "room is limited by the load that's sustained, and not by a spike" {
   with_site([4, 30, 6, 1], check: site => {
-    expect site.room(rated(10), 99) == 4 and site.room(rated(10), 3) == 3
-    expect site.room(rated(6), 99) == 0 and site.room(rated(5), 99) is none
-    expect site.room(rated(500), 99) == 99
+    expect site.room(rated(10)) == 4
+      and site.has_room(rated(10), 4)
+      and not site.has_room(rated(10), 5)
+    expect site.room(rated(6)) == 0 and site.room(rated(5)) is none
+    expect site.room(rated(500)) == 99
   })
 }
 
 test "cars only meet the load of their own hours" {
-  with_site([9, 9, 2, 2], hours: "23:00-07:00", check: site => {
-    expect site.room(rated(10), 99) == 8
-  })
+  with_site([9, 9, 2, 2], hours: "23:00-07:00", check: site => { expect site.room(rated(10)) == 8 })
 }
 
 test "cars charge beyond the transformer's own readings, on the ratings of those days" {
   with_site([1, 1], check: site => {
-    expect site.room(rated(50, from_july_15: 10), 99) == 10
+    expect site.room(rated(50, from_july_15: 10)) == 10
     expect site.peak_loading(rated(50, from_july_15: 10), 5) == 500_000
   })
 }
@@ -61,23 +63,38 @@ test "cars charge beyond the transformer's own readings, on the ratings of those
 test "room ends at the first overload, though more cars would clear it" {
   // One car overloads the second hour, and three would bring the first within the rating.
   with_site([-13, 10], check: site => {
-    expect site.room(rated(10), 99) == 0 and not site.is_overloaded(rated(10), 3)
+    expect site.room(rated(10)) == 0 and not site.has_room(rated(10), 3)
+    expect site.first_overload(rated(10), 3, 9) is none
   })
 
-  with_site([-11, -11], check: site => { expect site.room(rated(10), 99) is none })
+  with_site([-11, -11], check: site => { expect site.room(rated(10)) is none })
 }
 
 test "an estimated demand takes up room, and an estimated export makes none" {
   with_site([4, 4], estimated: [3, 3], check: site => {
-    expect site.room(rated(10), 99) == 3 and site.without_estimates().room(rated(10), 99) == 6
+    expect site.room(rated(10)) == 3 and site.without_estimates().room(rated(10)) == 6
   })
 
-  with_site([4, 4], estimated: [-3, -3], check: site => { expect site.room(rated(10), 99) == 6 })
+  with_site([4, 4], estimated: [-3, -3], check: site => { expect site.room(rated(10)) == 6 })
 }
 
 test "the loading is with no cars if they only soak up an export" {
   with_site([-8, 1], check: site => {
     expect site.peak_loading(rated(10), 2) == 800_000
     expect site.peak_loading(rated(10), 8) == 900_000
+  })
+}
+
+test "halving finds the first overload, however exports and demands are mixed" (seed: u32) {
+  var rng = random.new(seed)
+  measured = List.filled_by(6, _ => rng.below(100) - 70)
+  estimated = List.filled_by(6, _ => rng.below(21) - 10)
+  with_site(measured, estimated, hours: each("", "22:30-02:00"), check: site => {
+    overloads = List.filled_by(100, cars => {
+      slots = List.filled_by(16, index => site.slot(index, rated(30, 40), cars))
+      find_overloads(slots, 4).size
+    })
+
+    expect site.first_overload(rated(30, 40), 0, 99) == overloads.find_where(count => count > 0)
   })
 }
