@@ -5,8 +5,8 @@ import ./assessment { Settings, grid_over }
 import ./calendar
 import ./input { BadInput }
 import ./reading { energy_per_kwh }
-import ./runs { has_long_run }
-import ./span { Grid, Span, Step }
+import ./runs { long_runs }
+import ./span { Grid, Instant, Span, Step }
 
 pub const most_cars = 99
 pub type CarCount = Int where 0 <= it <= most_cars, "must be from 0 to 99"
@@ -39,7 +39,14 @@ fn read_clock(text: Str) -> TimeOfDay? {
   if text.size == "HH:MM".size { TimeOfDay.parse(text) } else { none }
 }
 
+// Going forward round the clock.
+spec fn ms_between(earlier: TimeOfDay, later: TimeOfDay) -> Int {
+  (later.ms_since_midnight() - earlier.ms_since_midnight()).floor_mod(86_400_000)
+}
+
 fn Hours.include(self, time: TimeOfDay) -> Bool {
+  claim result == (ms_between(@from, time) < ms_between(@from, @until))
+
   if @from < @until { @from <= time and time < @until } else { @from <= time or time < @until }
 }
 
@@ -48,6 +55,9 @@ pub data Cars { count: CarCount, charger: Charger, hours: Hours? }
 
 // What one car draws in an interval.
 pub fn energy_per_car(charger: Charger, step: Step) -> Size {
+  // Nothing is rounded. Both sides are in milliwatt-seconds.
+  claim result * 60 == charger.units * 1000 * step
+
   charger.units * (energy_per_kwh / 1000 / 60) * (step / 60)
 }
 
@@ -65,19 +75,61 @@ fn entry_at(start: LocalTime, hours: Hours?) -> Entry {
   Entry { date: start.date, is_charging: hours?.include(start.time) else true }
 }
 
+// It has just the intervals that overlap the period, each with the date and the time at its start.
+pub spec fn is_timetable_of(
+  timetable: Timetable,
+  period: Span,
+  hours: Hours?,
+  settings: Settings,
+) -> Bool {
+  grid = timetable.grid
+  end = grid.start + timetable.entries.size * grid.step
+  grid.step == settings.step
+    and grid.start <= period.start < grid.start + grid.step
+    and end - grid.step < period.end <= end
+    and timetable.min_slots == settings.sustain_seconds.ceil_div(grid.step)
+    and every i, entry in timetable.entries {
+      Instant.of(grid.start + i * grid.step) is some(start)
+        and if calendar.clock_at(start, settings.local) returns clock {
+          entry.date == clock.date
+            and entry.is_charging
+              == if hours is some(own) {
+                ms_between(own.from, clock.time) < ms_between(own.from, own.until)
+              } else {
+                true
+              }
+        }
+    }
+}
+
+spec fn keeps_charging(entries: [Entry], first: Int, count: Int) -> Bool {
+  0 <= first
+    and first + count <= entries.size
+    and every i in first..first + count { entries[i].is_charging }
+}
+
 pub fn Timetable.of(period: Span, hours: Hours?, settings: Settings) -> Timetable {
+  claim if succeeds { is_timetable_of(result, period, hours, settings) }
+
+  // There's always a stretch in which enough cars would bring an overload.
+  claim if succeeds {
+    any first in 0..result.entries.size { keeps_charging(result.entries, first, result.min_slots) }
+  }
+
   grid = grid_over(period, settings)
   min_slots = settings.sustain_seconds.ceil_div(grid.step)
   entries = List.filled_by(grid.count, index => {
     entry_at(calendar.clock_at(grid.edge(index), settings.local), hours)
   })
 
-  if not has_long_run(entries.size, min_slots, index => entries[index].is_charging) {
+  long_enough = long_runs(entries.map(entry => entry.is_charging), min_slots)
+  if long_enough.is_empty() {
     fail BadInput {
       message: "--charging: the period has no unbroken run of charging as long as --sustain,"
         + " so any number of cars would seem to fit",
     }
   }
 
+  prove keeps_charging(entries, long_enough[0].first, min_slots)
   Timetable { grid, entries, min_slots }
 }

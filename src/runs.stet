@@ -39,32 +39,6 @@ pub fn long_runs(flags: [Bool], min_size: Int) -> List<Run> {
   runs
 }
 
-// Says whether `holds` is true at `min_size` positions in a row, of those below `size`. It tries
-// each stretch from its far end, so where there are few true ones, it skips most positions.
-pub fn has_long_run(size: Size, min_size: Int, holds: fn(Size) -> Bool) -> Bool {
-  require min_size >= 1
-
-  // No long run starts before `start`, and `holds` is true from `at` to the stretch's end.
-  var start = 0, at = min_size
-  while min_size <= size - start {
-    if at == start { return true }
-    if holds(at - 1) {
-      at -= 1
-    } else {
-      start = at
-      at += min_size
-    }
-  }
-
-  false
-}
-
-test "skipping ahead misses no run" (flags: List<Bool>) {
-  min_size = each(1..6)
-  expect has_long_run(flags.size, min_size, at => flags[at])
-    == not long_runs(flags, min_size).is_empty()
-}
-
 test "a run may be exactly long enough, and may touch either end" {
   expect long_runs("##.#..###".bytes.map(mark => mark == '#'), 2)
     == [Run { first: 0, end: 2 }, Run { first: 6, end: 9 }]
