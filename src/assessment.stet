@@ -119,6 +119,25 @@ fn loaded_by(
   )
 }
 
+pub spec fn have_no_data(connections: [Connection], meters: Meters) -> Bool {
+  every own in connections {
+    if meters.histories.get(own.meter) is some(recorded) {
+      every reading in recorded.readings { not meets(reading.span, own.span) }
+    }
+  }
+}
+
+pub spec fn is_transformer_of(
+  transformer: Transformer,
+  connections: [Connection],
+  meters: Meters,
+  seasons: Seasons,
+  settings: Settings,
+) -> Bool {
+  are_homes_of(transformer.homes, connections, meters, settings)
+    and is_rated_by(transformer, seasons, settings)
+}
+
 // Returns the load that `assess` judges, or none if there's no data. It's too large to keep for
 // every transformer.
 pub fn transformer_of(
@@ -128,6 +147,12 @@ pub fn transformer_of(
   period: Span,
   settings: Settings,
 ) -> Transformer? {
+  claim if result is some(made) {
+    is_transformer_of(made, connections, meters, seasons, settings)
+  } else {
+    have_no_data(connections, meters)
+  }
+
   grid = grid_over(period, settings)
   loaded_by(homes_of(connections, meters, grid, settings), grid, seasons, settings)
 }
@@ -140,15 +165,9 @@ pub spec fn is_standing_of(
   seasons: Seasons,
   settings: Settings,
 ) -> Bool {
-  findings = standing.findings else return every own in connections {
-    if meters.histories.get(own.meter) is some(recorded) {
-      every reading in recorded.readings { not meets(reading.span, own.span) }
-    }
-  }
-
+  findings = standing.findings else return have_no_data(connections, meters)
   any transformer: Transformer {
-    are_homes_of(transformer.homes, connections, meters, settings)
-      and is_rated_by(transformer, seasons, settings)
+    is_transformer_of(transformer, connections, meters, seasons, settings)
       and are_findings_of(findings, transformer, settings.sustain_seconds)
   }
 }

@@ -1,17 +1,37 @@
 // Works out a remedy for each transformer. This starts from a finished league, so that the added
 // cars can't change it.
-import ./assessment { Settings, transformer_of }
-import ./charging { Cars, Timetable }
-import ./connections { Network }
+import ./assessment { Settings, have_no_data, is_transformer_of, transformer_of }
+import ./charging { Cars, Timetable, is_timetable_of }
+import ./connections { Connection, Network }
 import ./league { League }
 import ./meters { Meters }
-import ./ratings { Ratings }
-import ./remedy { Remedy }
-import ./site { Site }
+import ./ratings { Ratings, Seasons }
+import ./remedy { Remedy, is_remedy_for }
+import ./site { Site, is_site_of }
 import ./stock { Stock }
+import ./transformer { Transformer }
 
 // `remedies` are in the league's order, with none for a transformer that has no data.
 pub data Plan { cars: Cars, remedies: List<Remedy?> }
+
+// The remedy is for the load of the homes that the connections give, or they have no data.
+spec fn is_planned(
+  remedy: Remedy?,
+  connections: [Connection],
+  meters: Meters,
+  seasons: Seasons,
+  settings: Settings,
+  timetable: Timetable,
+  stock: Stock,
+  cars: Cars,
+) -> Bool {
+  made = remedy else return have_no_data(connections, meters)
+  any transformer: Transformer, site: Site {
+    is_transformer_of(transformer, connections, meters, seasons, settings)
+      and is_site_of(site, transformer, timetable, cars.charger)
+      and is_remedy_for(made, site, seasons, stock, cars.count)
+  }
+}
 
 // The league has to be that of the same meters, network, ratings and settings.
 pub fn Plan.of(
@@ -23,6 +43,27 @@ pub fn Plan.of(
   stock: Stock,
   cars: Cars,
 ) -> Plan {
+  // Each remedy is for its own row's homes and ratings, and for the cars that were asked for.
+  claim if succeeds {
+    result.cars == cars and result.remedies.size == league.standings.size and any whole: Timetable {
+      is_timetable_of(whole, league.period, cars.hours, settings)
+        and every index, standing in league.standings {
+          network.by_transformer(league.period).get(standing.transformer) is some(own)
+            and ratings.by_transformer.get(standing.transformer) is some(seasons)
+            and is_planned(
+              result.remedies[index],
+              own,
+              meters,
+              seasons,
+              settings,
+              whole,
+              stock,
+              cars,
+            )
+        }
+    }
+  }
+
   timetable = Timetable.of(league.period, cars.hours, settings)
   groups = network.by_transformer(league.period)
   remedies = league.standings.map(standing => {

@@ -17,11 +17,38 @@ pub type Site {
   is_measured_only: Bool = false,
 }
 
+// Each of the transformer's intervals is at its own time in the timetable.
+pub spec fn is_site_of(
+  site: Site,
+  transformer: Transformer,
+  timetable: Timetable,
+  charger: Charger,
+) -> Bool {
+  identical(site.timetable, timetable)
+    and site.slots == transformer.slots
+    and transformer.grid.step == timetable.grid.step
+    and transformer.grid.start == timetable.grid.start + site.first * timetable.grid.step
+    and 0 <= site.first <= timetable.entries.size - site.slots.size
+    and site.power_factor == transformer.power_factor
+    and site.charger == charger
+    and not site.is_measured_only
+}
+
 pub fn Site.of(transformer: Transformer, timetable: Timetable, charger: Charger) -> Site {
+  claim is_site_of(result, transformer, timetable, charger)
+
+  own = transformer.grid
+  first = (own.start - timetable.grid.start) / own.step
+  if own.step != timetable.grid.step
+      or own.start != timetable.grid.edge(first)
+      or not 0 <= first <= timetable.entries.size - own.count {
+    panic("a transformer's intervals are among the period's")
+  }
+
   Site {
     timetable,
     slots: transformer.slots,
-    first: (transformer.grid.start - timetable.grid.start) / timetable.grid.step,
+    first,
     power_factor: transformer.power_factor,
     charger,
   }
