@@ -1,7 +1,8 @@
 # Transformer Loading League
 
 Adds household smart meter readings up to the transformers that supply them, ranks those under
-sustained overload, and shows who shares each peak.
+sustained overload, and shows who shares each peak. It can also plan each transformer's size and room
+for cars.
 
     stet build
     tmp/main sample/readings.csv -c sample/connections.csv -r sample/ratings.csv -z America/Chicago
@@ -58,6 +59,52 @@ transformer's worst overload. Here's part of it:
 It exits with 0 whether or not there are overloads, with 2 for a mistake in the input, and with 3 if
 its output couldn't be written.
 
+## Planning sizes and room for cars
+`--sizes` adds a plan, from the sizes that are in stock:
+
+    tmp/main sample/readings.csv -c sample/connections.csv -r sample/ratings.csv -z America/Chicago \
+      --sizes sample/sizes.csv --cars 1 --charging 18:00-07:00
+
+It follows the league's table, and `-t` shows that transformer's row of it:
+
+    Plan for 1 more car on each transformer, charging at 7.2 kW, 18:00-07:00
+                                  Room             Room     Peak  Measured  Estimated  Missing
+    Rank  Transformer  Overload    now  Advice    after  loading  advice         data     data
+       1  T-ELM        confirmed     -  37.5 kVA      2    82.4%  37.5 kVA       0.0%     0.0%
+       2  T-OAK        suspected     -  37.5 kVA      2    75.3%  25 kVA         2.5%     0.0%
+       -  T-ASH        none          0  25 kVA        2    67.5%  25 kVA         0.0%     5.0%
+
+    To do           Transformers  Resting on estimates
+    Order 25 kVA               1                     0
+    Order 37.5 kVA             2                     1
+    Split                      0                     0
+    In all                     3                     1
+
+- An **added car** draws its full power, as measured load, in each interval that overlaps the period
+  and starts in the charging hours. Overloads are then found as above, and a suspected one counts.
+- **Room** is how many cars can be added, one at a time, before the next would bring an overload. It
+  stops at 99, and is blank if there's an overload with no cars added. **Room now** is on the present
+  ratings, and **room after** on the advised ones.
+- The **advice** is `keep` if the room now is `--cars` or more. Otherwise it's the smallest size that
+  would have that room, or `split` if none would. It's `no data` if the league says so.
+- **Peak loading** is on the advised ratings, with no cars or with `--cars`, whichever is higher. It
+  can be over 100%, as a peak that isn't sustained is no overload.
+- **Measured advice** is from the measured load and the cars alone. Advice that differs from it
+  **rests on estimates**.
+- **Missing data can overstate the room,** since missing time adds no load. So can a period that
+  leaves out the hardest season, as only its own days are tried.
+
+| Option | Default | What it does |
+|-|-|-|
+| `--sizes FILE` | | Turns the plan on. The other four need it |
+| `--cars N` | `0` | How many more cars each transformer should have room for, up to 99 |
+| `--charger KW` | `7.2` | What each car draws, from 1 to 1,000, to three decimal places |
+| `--charging 23:00-07:00` | all day | The cars' hours by the local clock, not including the second time |
+| `--csv plan` | | Prints a row for each transformer |
+
+The plan is refused if the period has no unbroken run of charging as long as `--sustain`, since any
+number of cars would seem to fit.
+
 ## The input
 Each file is CSV with a header, and its rows may be in any order. Times are ISO 8601, such as
 `2026-07-14T18:30-05:00`. One with no offset is local, and a bare date is the start of that day.
@@ -72,12 +119,14 @@ no longer connected, so a meter that moves has the same date in both rows. A bla
 **Ratings:** `transformer,season_start,kva`. A season starts on a day such as `05-01`, and lasts
 until that transformer's next one. A single row covers the whole year.
 
+**Sizes:** `size,season_start,kva`. `size` is the nameplate kVA, and its rows are that size's ratings.
+
 A gap between two of a meter's readings is filled with the mean of what it measured at the same
 clock time on up to four similar days. Those are the nearest within two weeks, with weekdays for a
 weekday and weekends for a weekend. A gap with no such day stays missing.
 
 The readings are held in memory. A year of quarter-hours from 1,000 meters (35 million rows) took
-30 seconds and 1.2 GB.
+30 seconds and 1.2 GB. A plan adds about a quarter to the time.
 
 ## What's proved, and what's tested
 The proofs start from the rows once they're parsed, and end at the ranked results, before they're
@@ -109,9 +158,20 @@ Proved:
 - A date gets the rating of the season that's in force. A similar day was measured for the whole of
   the gap. Reverse flow's time, energy and maximum are those of the intervals with a net export of
   more than a watt, counting the estimates.
+- **Cars** add exactly their power to each interval that overlaps the period and starts in their
+  hours, and to no other. A plan always has a run of those as long as `--sustain`.
+- **Room.** With any number of cars up to the room, the league's search finds no overload, and with
+  one more it finds one, unless the room is 99. The room is blank just when it finds one with no cars.
+- **Advice.** On the advised ratings, no number of cars from none to `--cars` brings an overload.
+  Unless the advice is `keep`, some such number does on the present ratings and on each smaller size,
+  or on every size for `split`. The same holds of the measured advice, on the measured load. Each row
+  is worked out from that transformer's own homes, and one with any reading gets advice.
+- **Estimates in a plan.** Over the same period and on the same ratings, there's never more room with
+  the estimates than without them. The advice never asks for less than the measured advice.
 
 Checked on every run: each transformer's energy equals what its own meters recorded while they were
 on it, plus its filled gaps. All of it, with what had no transformer, accounts for all the readings.
+A plan also checks that each transformer's intervals line up with the cars'.
 
 Only tested:
 - Parsing the files and options, that valid rows aren't refused, and passing them on to the
@@ -121,13 +181,18 @@ Only tested:
 - That the margin is enough to keep rounding from inventing an overload or a reverse flow.
 - The shares of estimated and missing data, each home's Data label, and the count of meters.
 - The order of ties and of a peak's shares, and the warnings.
+- That added cars change neither the league, the peaks nor the account. Those are finished before the
+  plan starts, which then fills the same gaps again.
+- Gathering each size's ratings, the plan's peak loading and totals, and that a plan with enough
+  charging isn't refused.
 - Totaling the hours, rounding and printing, including the label that's printed for each overload.
 
-Besides examples, the report, `-t` and both sheets are compared with a slow model on generated
+Besides examples, the report, `-t` and the sheets are compared with a slow model on generated
 neighborhoods. Those vary the interval, power factor, `--sustain` and `--max-gap`, run through both
 changes of the clocks, and move or cut off meters in the middle of a reading. The model works in
 steps of five minutes, so other times are only tested by examples and for keeping their energy.
 Other tests delete every estimate, and expect each confirmed overload to remain and none to grow.
 They expect a stray reading to change no other transformer's estimated data, a home with fixed
-habits to be estimated exactly as the clocks change, and equal overloads to tie. Scripts run a year
-of readings, and take each sum past 64 bits.
+habits to be estimated exactly as the clocks change, and equal overloads to tie. One gives a plan's
+cars a meter of their own, and expects the league to bear out the advice. Scripts run a year of
+readings, and take each sum past 64 bits.

@@ -1,4 +1,4 @@
-// The command line: reads the files, works out the league and prints it.
+// The command line: reads the files, works out the league and any plan, and prints them.
 import cli
 import io
 import system
@@ -43,9 +43,9 @@ data Options {
   max_gap: MaxGap = 4h,           // the longest gap to fill from similar days, or 0s for none
   power_factor: PowerFactor = 1,  // the homes' kW per kVA
   sizes: cli.File?,               // CSV of size,season_start,kva, to plan each transformer's size
-  cars: CarCount?,                // how many more cars each should have room for (default 0)
-  charger: Charger?,              // the kW that each car draws (default 7.2)
-  charging: Hours?,               // when the cars charge, such as 23:00-07:00 (default all day)
+  cars: CarCount?,                // how many more cars each should have room for (0 by default)
+  charger: Charger?,              // the kW that each car draws (7.2 by default)
+  charging: Hours?,               // when the cars charge, such as 23:00-07:00 (all day by default)
 }
   where sizes is not none or cars is none, "--cars needs --sizes",
     sizes is not none or charger is none, "--charger needs --sizes",

@@ -30,6 +30,12 @@ def account_wh(report, label):
     return int(line.split()[-1].replace(".", ""))
 
 
+def plan(*options):
+    sizes = [1, 15, 25, 37.5, 50, 75, 100, 167, 100_000]
+    write("sizes", ["size,season_start,kva\n"] + [f"{size},01-01,{size}\n" for size in sizes])
+    return sheet("plan", "--sizes", "sizes", *options)
+
+
 def a_year_of_readings(meter_count):
     rng = random.Random(1)
     new_year = datetime.datetime(2026, 1, 1)
@@ -61,6 +67,11 @@ def a_year_of_readings(meter_count):
     overloads = sum(int(row["overloads"]) for row in standings)
     assert overloads > 0 and len(sheet("peaks", "-z", "America/Chicago")) == overloads * 10
 
+    # The homes' nightly load is 20 to 45 kW, so 99 kW more is too much for 100 kVA.
+    remedies = plan("--cars", "99", "--charger", "1", "-z", "America/Chicago")
+    assert [row["transformer"] for row in remedies] == [row["transformer"] for row in standings]
+    assert all((row["advice"], row["room_after"]) == ("167 kVA", "99") for row in remedies)
+
 
 def the_ends_of_every_range():
     write("connections", ["meter,transformer,from,until\n", "A,T,0001-01-01,9999-12-31\n"])
@@ -68,6 +79,8 @@ def the_ends_of_every_range():
 
     write("readings", [HEADER, "A,1970-01-01,1,100000,\n", "A,2099-12-31 23:59,527040,0,100000\n"])
     assert account_wh(league("--max-gap", "2000000h"), "On the transformers") == 0
+    [row] = plan("--cars", "99", "--charger", "1000", "--charging", "23:00-07:00")
+    assert (row["advice"], row["room_after"]) == ("100000 kVA", "99"), row
 
     # One unbroken overload, as deep as the ranges allow, for 200,000 minutes.
     start = datetime.datetime(2026, 1, 1)
@@ -75,6 +88,8 @@ def the_ends_of_every_range():
     write("readings", [HEADER] + [f"A,{minute},1,100000,\n" for minute in minutes])
     [row] = sheet("league", "--interval", "1m", "--power-factor", "0.1")
     assert (row["overload"], row["peak_kw"]) == ("confirmed", "6000000.00"), row
+    [row] = plan("--interval", "1m", "--power-factor", "0.1", "--cars", "99", "--charger", "1000")
+    assert (row["room_now"], row["advice"]) == ("", "split"), row
 
 
 def register_totals_in_place_of_usage():

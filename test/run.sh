@@ -37,3 +37,10 @@ expect_exit 0 "$PROGRAM" "$sample/readings.csv" -c "$sample/connections.csv" \
 expect_text out '1  T-ELM        confirmed  154.8'
 expect_text out '2  T-OAK        suspected   98.2'
 expect_text out 'oak-3  9.38  44.6%  estimated'
+
+# The plan in README.md.
+expect_exit 0 "$PROGRAM" "$sample/readings.csv" -c "$sample/connections.csv" \
+  -r "$sample/ratings.csv" -z America/Chicago \
+  --sizes "$sample/sizes.csv" --cars 1 --charging 18:00-07:00
+expect_text out '2  T-OAK        suspected     -  37.5 kVA      2    75.3%  25 kVA'
+expect_text out 'Order 37.5 kVA             2                     1'
