@@ -20,7 +20,7 @@ pub data Overload { run: Run, certainty: Certainty }
 // Unlike `abs`, this has an answer for every Total.
 pub spec fn magnitude(energy: Total) -> Int { max(energy, -energy) }
 
-pub spec fn is_above_rating(energy: Total, slot: Slot) -> Bool {
+spec fn is_above_rating(energy: Total, slot: Slot) -> Bool {
   magnitude(energy) > slot.capacity + slot.margin
 }
 

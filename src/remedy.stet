@@ -98,8 +98,6 @@ pub fn Remedy.of(site: Site, present: Seasons, stock: Stock, cars: CarCount) -> 
   proof no_estimate_adds_room(site, present, cars)
   prove every _, seasons in stock.by_size {
     if fits(site, seasons, cars) { fits(site.without_estimates(), seasons, cars) }
-  } by {
-    no_estimate_adds_room(site, seasons, cars)
   }
 
   advice = advise(site, present, stock, cars)

@@ -2,7 +2,7 @@
 import ./charging { CarCount, Charger, Entry, Timetable, energy_per_car, most_cars }
 import ./findings { loading }
 import ./load { Load }
-import ./overload { Slot, find_overloads, is_above_rating, judged_load, margin_for, stays_over }
+import ./overload { Slot, find_overloads, margin_for, stays_over }
 import ./ratings { PowerFactor, Seasons, capacity }
 import ./transformer { Transformer }
 
@@ -56,7 +56,7 @@ pub fn Site.of(transformer: Transformer, timetable: Timetable, charger: Charger)
 
 pub fn Site.without_estimates(self) -> Site { Site { ..self, is_measured_only: true } }
 
-// The rest of the specs count energy in milliwatt-minutes.
+// These amounts are in milliwatt-minutes, for one interval.
 spec fn cars_energy(site: Site, cars: Int, entry: Entry) -> Int {
   if entry.is_charging {
     cars * (site.charger.units * 1000 * (site.timetable.grid.step / 60))
@@ -125,18 +125,9 @@ pub proof fn the_league_agrees(slots: [Slot], site: Site, seasons: Seasons, cars
     (found.size > 0) == is_overloaded_with(site, seasons, cars)
   }
 
-  prove every index in 0..slots.size {
-    is_above_rating(judged_load(slots[index]), slots[index])
-      == is_over_with(site, seasons, cars, index)
-  }
-
   min_slots = site.timetable.min_slots
   prove every first in 0..slots.size {
     stays_over(slots, first, first + min_slots) == stays_over_with(site, seasons, cars, first)
-  }
-
-  prove if find_overloads(slots, min_slots) returns found and found.size > 0 {
-    stays_over(slots, found[0].run.first, found[0].run.first + min_slots)
   }
 }
 
