@@ -119,7 +119,7 @@ no longer connected, so a meter that moves has the same date in both rows. A bla
 **Ratings:** `transformer,season_start,kva`. A season starts on a day such as `05-01`, and lasts
 until that transformer's next one. A single row covers the whole year.
 
-**Sizes:** `size,season_start,kva`. `size` is the nameplate kVA, and its rows are that size's ratings.
+**Sizes:** `size,season_start,kva`. `size` is the nameplate kVA, and its rows are its ratings.
 
 A gap between two of a meter's readings is filled with the mean of what it measured at the same
 clock time on up to four similar days. Those are the nearest within two weeks, with weekdays for a
@@ -161,7 +161,7 @@ Proved:
 - **Cars** add exactly their power to each interval that overlaps the period and starts in their
   hours, and to no other. A plan always has a run of those as long as `--sustain`.
 - **Room.** With any number of cars up to the room, the league's search finds no overload, and with
-  one more it finds one, unless the room is 99. The room is blank just when it finds one with no cars.
+  one more it finds one, unless the room is 99. It's blank just when there's one with no cars.
 - **Advice.** On the advised ratings, no number of cars from none to `--cars` brings an overload.
   Unless the advice is `keep`, some such number does on the present ratings and on each smaller size,
   or on every size for `split`. The same holds of the measured advice, on the measured load. Each row

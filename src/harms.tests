@@ -213,10 +213,11 @@ data Advised { transformer: Text, room_now: Int?, advice: Text, measured_advice:
 
 Advised is csv.Csv
 
-// This is empty if the plan is refused.
+// This is empty if the cars charge too briefly. The model checks which plans that refuses.
 fn advised(arguments: Str, planning: Planning) -> List<Advised> {
   result = run_command("{arguments} {planning.arguments()} --csv plan")
-  expect result.exit_code == 0 or result.stderr.contains("--charging")
+  if result.exit_code == 2 and result.stderr.contains("--charging: the period") { return [] }
+  expect result.exit_code == 0
   csv.decode<Advised>(result.stdout, ',')
 }
 
