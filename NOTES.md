@@ -1,11 +1,10 @@
 # Notes
 
 ## Open questions about the spec
-- **Is a plan that can't be made refused when it isn't printed?** Taken as yes. `--sizes` turns the
-  plan on, so its file and its charging hours are checked with `--csv league` and `--csv peaks` too.
-- **May the advice be a size that's weaker than the present transformer in another season?** Taken as
-  yes. Only the days of the period are tried, and the present nameplate isn't known, so a plan from
-  winter readings may order a size that would be overloaded in summer.
+- **May an estimated correction replace a measured reading?** Taken as no. The ticket has a
+  correction's quality take the place of the old one, but doesn't name rule 6, and such a correction
+  could clear a measured overload or add room, against rules 5 and 9. So it's left out, with a warning.
+  The cost is that a faulty measurement stays until an `actual` correction comes, or its row is edited.
 
 ## Rules that must always hold
 1. A peak is what the homes drew at the same time, never the sum of their separate maximums. Its
@@ -24,6 +23,9 @@
    on each smaller size that was passed over.
 9. An estimate never adds room on the same ratings, or makes the advised size smaller.
 10. Added cars never change the league, the peaks or the account of the energy.
+11. A correction and the reading that it replaces never both count.
+12. Every correction is either applied or reported.
+13. Without `--corrections`, every answer is from the readings files just as they are.
 
 ## Other rules
 - Two hours is sustained, four hours or less is a short gap, and the power factor is 1, unless an
@@ -37,6 +39,12 @@
   the years 1970 to 2099. A rating is 1 to 100,000 kVA. Anything else is refused.
 - An exact repeat of a reading counts once, with a warning. Any other overlap, of a meter's readings
   or of its connections, stops the run.
+- Repeats among the corrections are counted in the same warning as those among the readings.
+- A correction with a blank `import_kwh` and an export is refused, as a reading is.
+- Each correction is judged alone, so two half hours don't replace the hour that they cover.
+- An estimated correction may be a late reading, or replace any reading that counts as estimated,
+  which includes an `actual` one of more than an hour.
+- Late readings get no warning, and are enough for a run whose readings files have no rows.
 - A local time that happens twice or never, as the clocks change, is refused unless it has an offset.
 - A reading that spans a change of transformer is split in proportion to time.
 - A meter's energy while it has no transformer, and an unknown column, each get a warning.
@@ -70,6 +78,9 @@
 - A size has a rating's limits, and `37.5` and `37.50` are one size. A file with no sizes is refused.
 - `--cars`, `--charger`, `--charging` and `--csv plan` are refused without `--sizes`, even at their
   defaults.
+- A plan that can't be made is refused even if it isn't printed, as with `--csv league`.
+- Advice rests on the period's own days alone, so a plan from winter readings may order a size that
+  would be overloaded in summer.
 - Charging hours are `HH:MM-HH:MM`, with midnight as `00:00`. An hour that the clocks repeat is
   charged in twice, and one that they skip isn't made up.
 - Cars charge through the whole period, even when the transformer has no readings or no meters.
