@@ -79,6 +79,18 @@ pub fn History.during(self, span: Span) -> List<Reading> {
   parts
 }
 
+// Returns the earliest reading that covers any of `span`, or none if no reading does.
+pub fn History.first_meeting(self, span: Span) -> Reading? {
+  next = try @readings.get(@readings.partition_point(reading => reading.span.end <= span.start))
+  if next.span.start < span.end { next } else { none }
+}
+
+// Returns the history with the `newer` readings in place of any that they overlap.
+pub fn History.overlaid(self, newer: History) -> History {
+  kept = @readings.filter(reading => newer.first_meeting(reading.span) is none)
+  History.of(kept + newer.readings) catch _ { panic("no reading that's kept meets a newer one") }
+}
+
 test "a span's readings are cut at its edges, and skip its gaps" {
   history = History.of([30, 0, 10, 50].map(start => Reading {
     span: Span { start, end: start + 10 },
@@ -91,4 +103,22 @@ test "a span's readings are cut at its edges, and skip its gaps" {
   ]
   expect history.during(Span { start: 20, end: 30 }).is_empty()
   expect history.extent() == Span { start: 0, end: 60 }
+}
+
+test "a span meets the readings that it overlaps, and not those that it only touches" {
+  readings = [10, 30].map(start => Reading { span: Span { start, end: start + 10 }, energy: 100 })
+  history = History.of(readings)
+  expect history.first_meeting(Span { start: 0, end: 99 }) == readings[0]
+  expect history.first_meeting(Span { start: 19, end: 30 }) == readings[0]
+  expect history.first_meeting(Span { start: 20, end: 31 }) == readings[1]
+  for start in [0, 20, 40] {
+    expect history.first_meeting(Span { start, end: start + 10 }) is none
+  }
+}
+
+test "newer readings go before, between and after the old ones, or in their place" {
+  older = [10, 30, 40].map(start => Reading { span: Span { start, end: start + 10 }, energy: 1 })
+  newer = [0, 20, 30, 50].map(start => Reading { span: Span { start, end: start + 10 }, energy: 2 })
+  expect History.of(older).overlaid(History.of(newer)).readings
+    == [newer[0], older[0], newer[1], newer[2], older[2], newer[3]]
 }
