@@ -39,6 +39,7 @@
   the years 1970 to 2099. A rating is 1 to 100,000 kVA. Anything else is refused.
 - An exact repeat of a reading counts once, with a warning. Any other overlap, of a meter's readings
   or of its connections, stops the run.
+- `--corrections` may be given more than once. Its files are read as one, so they mustn't disagree.
 - Repeats among the corrections are counted in the same warning as those among the readings.
 - A correction with a blank `import_kwh` and an export is refused, as a reading is.
 - Each correction is judged alone, so two half hours don't replace the hour that they cover.

@@ -43,13 +43,20 @@ fn each_row<T: csv.Csv + Owned>(path: Path, optional: [Str], handle: fn(T) fails
   warn_of_unknown_columns(path, rows.names, csv.column_names<T>())
 }
 
-pub fn read_meters(paths: [Path], local: Zone) -> Meters {
+fn read_inbox(paths: [Path], local: Zone) -> Inbox {
   var inbox = Inbox()
   for path in paths {
     each_row<meters.Row>(path, meters.optional_columns, row => inbox.add(row, local))
   }
 
-  inbox.finish(local)
+  inbox
+}
+
+pub fn read_meters(paths: [Path], local: Zone) -> Meters { read_inbox(paths, local).finish(local) }
+
+pub fn read_corrections(paths: [Path], local: Zone) -> Meters {
+  inbox = read_inbox(paths, local)
+  inbox.finish(local) catch bad { fail BadInput { message: "--corrections: {bad.message}" } }
 }
 
 pub fn read_network(path: Path, local: Zone) -> Network {

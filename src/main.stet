@@ -3,9 +3,12 @@ import cli
 import io
 import system
 import tzdata
+import zone { Zone }
 import ./amounts
 import ./assessment { Settings }
+import ./calendar
 import ./charging { CarCount, Cars, Charger, Hours }
+import ./corrections { Outcome }
 import ./export
 import ./files
 import ./input { BadInput }
@@ -35,6 +38,7 @@ data Options {
   readings: ReadingFiles,         // CSV of meter,start,minutes,import_kwh[,export_kwh][,quality]
   connections: cli.File,          // CSV of meter,transformer,from[,until]
   ratings: cli.File,              // CSV of transformer,season_start,kva
+  corrections: List<cli.File>,    // CSV of corrected and late readings, in the form of READINGS
   transformer: Text?,             // show every overload of this one transformer
   csv: export.Sheet?,             // print this table as CSV, in place of the report
   zone: Text = "UTC",             // the local time zone, such as America/Chicago
@@ -56,6 +60,7 @@ Options is cli.Cli {
   readings as "READINGS"
   connections as "-c --connections FILE"
   ratings as "-r --ratings FILE"
+  corrections as "--corrections FILE"
   sizes as "--sizes FILE"
   charger as "--charger KW"
   charging as "--charging HH:MM-HH:MM"
@@ -76,6 +81,19 @@ fn Options.settings(self) -> Settings {
 
 fn Options.added_cars(self) -> Cars {
   Cars { count: @cars else 0, charger: @charger else 7.2, hours: @charging }
+}
+
+fn warn_of_corrections(outcomes: Map<Text, Outcome>, local: Zone) {
+  var replaced = 0
+  for meter, outcome in outcomes {
+    replaced += outcome.replaced
+    for left_out in outcome.left_out {
+      start = calendar.exact_text(left_out.correction.span.start, local)
+      warn("ignoring the correction for meter {meter} at {start}: {left_out.obstacle.message}")
+    }
+  }
+
+  if replaced > 0 { warn("replaced {replaced.with_noun("reading", "readings")}") }
 }
 
 fn warn_of_unused_readings(meters: Meters, league: League) {
@@ -100,7 +118,10 @@ fn run(options: Options) -> Text {
   network = files.read_network(options.connections.path(), settings.local)
   rated = files.read_ratings(options.ratings.path())
   stock: Stock? = if options.sizes is some(file) { files.read_stock(file.path()) } else { none }
-  meters = files.read_meters(options.readings.map(file => file.path()), settings.local)
+  var meters = files.read_meters(options.readings.map(file => file.path()), settings.local)
+  sent = files.read_corrections(options.corrections.map(file => file.path()), settings.local)
+  outcomes = corrections.apply(edit meters, sent)
+  warn_of_corrections(outcomes, settings.local)
   league = League.of(meters, network, rated, settings)
   warn_of_unused_readings(meters, league)
   only: Size? = if options.transformer is some(name) { position_of(name, league) } else { none }
