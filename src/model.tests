@@ -1,11 +1,11 @@
 // Compares the whole program with a slow model, which follows each home five minutes at a time and
 // shares no code with it.
 import csv
-import server/scenarios { run_command }
+import server/scenarios { run_command, write_file }
 import ./main
 import ./neighborhood {
-  House, Neighborhood, Planning, Seasons, Thousandths, Tick, day_count, energy_per_kwh, is_weekend,
-  tick_count, ticks_per_day,
+  Delivery, House, Neighborhood, Planning, Seasons, Thousandths, Tick, day_count, energy_per_kwh,
+  is_weekend, tick_count, ticks_per_day,
 }
 
 fn numbers(first: Int, end: Int) -> List<Int> { List.filled_by(end - first, k => first + k) }
@@ -312,6 +312,28 @@ test "both sheets, the warnings and the energy account match the model" (seed: u
     expect account_in(report.stdout) == expected.account
     expect rows_of(run_command("{area.arguments()} --csv league").stdout) == expected.league
     expect rows_of(run_command("{area.arguments()} --csv peaks").stdout) == expected.peaks
+  })
+}
+
+test "faulty readings with their corrections match the model of the true ones" (seed: u32)
+    with scenarios {
+  area = Neighborhood.random(seed)
+  planning = Planning.random(seed)
+  delivery = Delivery.random(area, seed)
+  expected = Model.of(area).expected()
+  warnings = expected.warnings + delivery.warnings.map(warning => "league: warning: {warning}")
+  command = "{area.arguments()} --corrections x"
+  inputs = planning.files(area)
+  scenarios.run(main.main, autostart: false, files: inputs.map(x => (x.0, x.1[..])), () => {
+    true_plan = run_command("{area.arguments()} {planning.arguments()} --csv plan").stdout
+    write_file("m", delivery.readings.join("\n"))
+    write_file("x", delivery.corrections.join("\n"))
+    report = run_command(command)
+    expect report.stderr.lines().sorted().map(line => "{line}") == warnings.sorted()
+    expect account_in(report.stdout) == expected.account
+    expect rows_of(run_command("{command} --csv league").stdout) == expected.league
+    expect rows_of(run_command("{command} --csv peaks").stdout) == expected.peaks
+    expect run_command("{command} {planning.arguments()} --csv plan").stdout == true_plan
   })
 }
 

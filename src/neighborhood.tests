@@ -243,3 +243,68 @@ pub fn Planning.arguments(self) -> Text {
   (from, until) = @hours else return all_day
   "{all_day} --charging {clock_text(from)}-{clock_text(until)}"
 }
+
+// Faulty readings, and the corrections that turn them into a neighborhood's true ones.
+pub data Delivery {
+  readings: List<Text> = [],
+  corrections: List<Text> = [],
+  warnings: List<Text> = [],
+}
+
+pub fn Delivery.random(area: Neighborhood, seed: u32) -> Delivery {
+  var rng = random.new(~seed), delivery = Delivery {}, replaced = 0
+  exact_starts = Map.of_pairs(
+    List.filled_by(tick_count, tick => (area.place.input_text(tick), area.place.exact_text(tick)))
+  )
+  late_meter = "M{rng.below(8)}"
+  rows = area.readings_csv.lines()
+  for row in rows[1..] {
+    cells = row.split(',').list()
+    [meter, start, minutes, imported, exported, quality] = cells else panic("a row has six cells")
+    exact_start = exact_starts.get(start) else panic("a row starts on a tick")
+    is_measured = quality == "actual" and minutes != "65"
+    true_row = "{meter},{exact_start},{minutes},{imported},{exported},{quality}"
+    ignoring = "ignoring the correction for meter {meter} at {exact_start}"
+    var first_sent: Text = row
+    match if meter == late_meter { Fate.late } else { one_of(edit rng, Fate.all) } {
+      :late => {
+        delivery.corrections.push(true_row)
+        continue
+      }
+      :misread => {
+        first_sent = "{meter},{start},{minutes},99,1,{quality}"
+        delivery.corrections.push(true_row)
+        replaced += 1
+      }
+      :first_estimated => {
+        first_sent = row.replace("actual", "estimated")
+        delivery.corrections.push(true_row)
+        if is_measured { replaced += 1 }
+      }
+      :later_estimated => {
+        delivery.corrections.push(true_row.replace("actual", "estimated"))
+        reason = "it's estimated, and an estimate never replaces a measured reading"
+        if is_measured { delivery.warnings.push("{ignoring}: {reason}") }
+      }
+      :mismatched => {
+        delivery.corrections.push("{meter},{start},4,99,,")
+        reason = "it overlaps a reading without matching its start and minutes"
+        delivery.warnings.push("{ignoring}: {reason}")
+      }
+      :blanked => delivery.corrections.push("{meter},{start},{minutes},,,")
+      :left_alone => {}
+    }
+
+    delivery.readings.push(first_sent)
+  }
+
+  if replaced > 0 {
+    delivery.warnings.push("replaced {replaced.with_noun("reading")}")
+  }
+
+  delivery.readings.insert(0, rows[0])
+  delivery.corrections.insert(0, rows[0])
+  delivery
+}
+
+type Fate = late | misread | first_estimated | later_estimated | mismatched | blanked | left_alone
