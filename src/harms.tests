@@ -79,6 +79,20 @@ test "no estimate makes a measured overload shorter or milder" (seed: u32) with 
   })
 }
 
+test "no estimated correction makes a measured overload shorter or milder" (seed: u32)
+    with scenarios {
+  area = Neighborhood.random(seed)
+  zeros =
+    area.readings_csv.lines()[1..].map(row => "{row.split(',').list()[..3].join(",")},0,estimated")
+  scenarios.run(main.main, autostart: false, files: area.files().map(x => (x.0, x.1[..])), () => {
+    write_file("x", "meter,start,minutes,import_kwh,quality\n{zeros.join("\n")}")
+    corrected = overloads("{area.arguments()} --corrections x")
+    for measured in overloads_without_estimates(area) {
+      expect corrected.any(it => it.covers(measured) and it.score >= measured.score)
+    }
+  })
+}
+
 data Trust { transformer: Text, estimated_percent: Tenths }
 
 Trust is csv.Csv
