@@ -16,9 +16,12 @@ def write(name, lines):
         file.writelines(lines)
 
 
+def command(*options):
+    return [os.environ["PROGRAM"], "readings", "-c", "connections", "-r", "ratings", *options]
+
+
 def league(*options):
-    command = [os.environ["PROGRAM"], "readings", "-c", "connections", "-r", "ratings", *options]
-    return subprocess.run(command, check=True, stdout=subprocess.PIPE, text=True).stdout
+    return subprocess.run(command(*options), check=True, stdout=subprocess.PIPE, text=True).stdout
 
 
 def sheet(name, *options):
@@ -73,6 +76,28 @@ def a_year_of_readings(meter_count):
     assert all((row["advice"], row["room_after"]) == ("167 kVA", "99") for row in remedies)
 
 
+def a_correction_for_every_reading():
+    """Corrects the year of readings. One in a hundred doesn't match, and one is estimated."""
+    total_wh = replaced = left_out = 0
+    with open("readings") as readings, open("corrections", "w") as file:
+        file.write(next(readings).strip() + ",quality\n")
+        for number, (meter, start, _, used, sent) in enumerate(csv.reader(readings)):
+            minutes = 10 if number % 100 == 0 else 15
+            quality = "estimated" if number % 100 == 1 else "actual"
+            file.write(f"{meter},{start},{minutes},3,0,{quality}\n")
+            if (minutes, quality) == (15, "actual"):
+                replaced += 1
+                total_wh += 3000
+            else:
+                left_out += 1
+                total_wh += round((float(used) - float(sent)) * 1000)
+
+    result = subprocess.run(command("--corrections", "corrections"), check=True, capture_output=True, text=True)
+    assert account_wh(result.stdout, "In the readings") == total_wh
+    assert result.stderr.count("ignoring the correction") == left_out
+    assert result.stderr.endswith(f"replaced {replaced:,} readings\n")
+
+
 def the_ends_of_every_range():
     write("connections", ["meter,transformer,from,until\n", "A,T,0001-01-01,9999-12-31\n"])
     write("ratings", ["transformer,season_start,kva\n", "T,02-29,1\n"])
@@ -102,5 +127,6 @@ def register_totals_in_place_of_usage():
 
 
 a_year_of_readings(int(sys.argv[1]) if len(sys.argv) > 1 else 30)
+a_correction_for_every_reading()
 the_ends_of_every_range()
 register_totals_in_place_of_usage()
