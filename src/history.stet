@@ -81,12 +81,22 @@ pub fn History.during(self, span: Span) -> List<Reading> {
 
 // Returns the earliest reading that covers any of `span`, or none if no reading does.
 pub fn History.first_meeting(self, span: Span) -> Reading? {
+  claim (result is none) == every reading in @readings { not meets(reading.span, span) }
+  claim if result is some(reading) { @readings.has(reading) and meets(reading.span, span) }
+
   next = try @readings.get(@readings.partition_point(reading => reading.span.end <= span.start))
   if next.span.start < span.end { next } else { none }
 }
 
 // Returns the history with the `newer` readings in place of any that they overlap.
 pub fn History.overlaid(self, newer: History) -> History {
+  claim every reading in newer.readings { result.readings.has(reading) }
+  claim every reading in @readings {
+    result.readings.has(reading) or any other in newer.readings { meets(other.span, reading.span) }
+  }
+
+  claim every reading in result.readings { @readings.has(reading) or newer.readings.has(reading) }
+
   kept = @readings.filter(reading => newer.first_meeting(reading.span) is none)
   History.of(kept + newer.readings) catch _ { panic("no reading that's kept meets a newer one") }
 }
