@@ -52,6 +52,7 @@ transformer's worst overload. Here's part of it:
 | `--sustain TIME` | `2h` | How long an overload has to last |
 | `--max-gap TIME` | `4h` | The longest gap to fill. `0s` fills none |
 | `--power-factor N` | `1` | The homes' kW per kVA |
+| `--corrections FILE` | | Applies corrected and late readings, as described below |
 | `-t`, `--transformer NAME` | | Shows one transformer, with the shares of every overload's peak |
 | `--csv league` | | Prints a row for each transformer |
 | `--csv peaks` | | Prints a row for each meter in each overload's peak |
@@ -126,7 +127,26 @@ clock time on up to four similar days. Those are the nearest within two weeks, w
 weekday and weekends for a weekend. A gap with no such day stays missing.
 
 The readings are held in memory. A year of quarter-hours from 1,000 meters (35 million rows) took
-30 seconds and 1.2 GB. A plan adds about a quarter to the time.
+30 seconds and 1.2 GB. A plan adds about a quarter to the time, and a correction for every row about
+doubles both.
+
+## Corrected and late readings
+`--corrections FILE` takes the rows that the meter data system sends afterward. The file has the
+columns, limits and refusals of a readings file, and may have no rows. A row with a blank `import_kwh`
+changes nothing.
+
+- A correction **replaces** the reading with the same meter, minutes and start, however that moment is
+  written. Its import, export and quality all take the place of the old ones. One warning, such as
+  `replaced 2 readings`, counts those whose net energy changed, or that went from estimated to measured.
+- One that overlaps none of its meter's readings is **late,** and is added, even if its meter is new or
+  it lengthens the period.
+- One that overlaps a reading without matching it is **left out.** So is an estimated correction of a
+  measured reading, since it could hide a measured overload. Each gets a warning with its meter, its
+  start and the reason, and the run goes on.
+
+Gaps, the league, the peaks, the account of the energy and the plan all follow the corrected readings.
+Among the corrections, an exact repeat counts once and any other overlap stops the run. So does an
+overlap among the readings files, even if it has a correction.
 
 ## What's proved, and what's tested
 The proofs start from the rows once they're parsed, and end at the ranked results, before they're
@@ -135,6 +155,10 @@ rounded and printed. They're about runs that finish, and don't rule out a crash.
 Proved:
 - **Readings.** A row's net energy goes to its own meter and time, and counts as measured unless
   it's marked as estimated or is for over an hour. No meter has two readings for one moment.
+- **Corrections.** Each is applied to its own meter, unless it overlaps a reading without matching it
+  or would put an estimate in place of a measured reading. Just those are listed as left out, each with
+  a true reason. A correction and the reading that it replaces never both count, and no other reading
+  is added, changed or lost. Each meter's count of replaced readings is of just those that changed.
 - **Connections.** None is lost or invented, and a meter is never on two transformers at once. A
   transformer gets just the parts of its meters' readings from when they were on it, each once and
   with its mark. Anything else that it gets is marked as estimated, lies in a short gap, and
@@ -180,7 +204,8 @@ Only tested:
 - Which short gaps get filled, from which days, and with how much.
 - That the margin is enough to keep rounding from inventing an overload or a reverse flow.
 - The shares of estimated and missing data, each home's Data label, and the count of meters.
-- The order of ties and of a peak's shares, and the warnings.
+- The order of ties and of a peak's shares, and the warnings, including that each correction that's
+  left out is printed, and the total of replaced readings.
 - That added cars change neither the league, the peaks nor the account. Those are finished before the
   plan starts, which then fills the same gaps again.
 - Gathering each size's ratings, the plan's peak loading and totals, and that a plan with enough
