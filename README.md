@@ -149,25 +149,29 @@ Among the corrections, an exact repeat counts once and any other overlap stops t
 overlap among the readings files, even if it has a correction.
 
 ## What's proved, and what's tested
-The proofs start from the rows once they're parsed, and end at the ranked results, before they're
+The proofs start from the rows once they're parsed, and end at the league and the plan, before they're
 rounded and printed. They're about runs that finish, and don't rule out a crash.
 
+The rules for loads, peaks, overloads and cars are about whole intervals. So a load that starts or ends
+partway through one can count as a little shorter or longer than it was, and one that lasts for just
+`--sustain` can be missed.
+
 Proved:
-- **Readings.** A row's net energy goes to its own meter and time, and counts as measured unless
-  it's marked as estimated or is for over an hour. No meter has two readings for one moment.
-- **Corrections.** Each is applied to its own meter, unless it overlaps a reading without matching it
-  or would put an estimate in place of a measured reading. Just those are listed as left out, each with
-  a true reason. A correction and the reading that it replaces never both count, and no other reading
-  is added, changed or lost. Each meter's count of replaced readings is of just those that changed.
+- **Readings.** A row's net energy goes to its own meter and time. It counts as measured unless it's
+  marked as estimated or is for over an hour. No meter has two readings for one moment.
+- **Corrections.** Each is either applied to its own meter or left out for a true reason: it overlaps a
+  reading without matching it, or it would put an estimate in place of a measured reading. A correction
+  and the reading that it replaces never both count, and no other reading is added, changed or lost. A
+  reading counts as replaced just when it changed.
 - **Connections.** None is lost or invented, and a meter is never on two transformers at once. A
-  transformer gets just the parts of its meters' readings from when they were on it, each once and
-  with its mark. Anything else that it gets is marked as estimated, lies in a short gap, and
-  overlaps no reading.
+  transformer gets what its meters recorded while they were on it, once, and still marked as measured
+  or estimated. Anything else that it gets is an estimate in a short gap, and overlaps no reading.
 - **Aligning** a transformer's readings preserves their net energy exactly. A reading is cut in
   proportion to time, to within a milliwatt-minute at each cut.
+- **Ratings.** A date gets the rating of the season that's in force. The margin is exactly one watt.
 - **Loads.** An interval's load is the sum of what the homes used in that same interval, and its
   measured load is that sum without the estimates. It's judged on the measured load just when that's
-  above the rating and further from zero. The margin is exactly one watt, on the aligned load.
+  above the rating and further from zero.
 - **Peaks.** A peak is the first interval whose judged load is highest against its rating, in its
   overload or overall. Each share is what that home used then, or just what it measured if the peak
   is judged that way, and the shares add up to the peak.
@@ -178,20 +182,19 @@ Proved:
   the league table and the league sheet says "suspected" just when it has overloads and all of them
   are.
 - **Ranking.** An overload's score is its depth times its duration. Each transformer with meters is
-  listed once, and never above one with a higher total. NOTES.md says how finely both are rounded.
-- A date gets the rating of the season that's in force. A similar day was measured for the whole of
-  the gap. Reverse flow's time, energy and maximum are those of the intervals with a net export of
-  more than a watt, counting the estimates.
+  listed once, and never above one with a higher total. NOTES.md says how finely scores are rounded.
+- **Reverse flow.** Its time, energy and peak come from just the intervals with a net export of more
+  than a watt, counting the estimates.
 - **Cars** add exactly their power to each interval that overlaps the period and starts in their
-  hours, and to no other. A plan always has a run of those as long as `--sustain`.
-- **Room.** With any number of cars up to the room, the league's search finds no overload, and with
-  one more it finds one, unless the room is 99. It's blank just when there's one with no cars.
+  hours, and to no other. No plan is made unless they charge for `--sustain` without a break.
+- **Room.** No number of cars up to the room brings an overload, and one more does, unless the room is
+  99. It's blank just when there's an overload with no cars.
 - **Advice.** On the advised ratings, no number of cars from none to `--cars` brings an overload.
   Unless the advice is `keep`, some such number does on the present ratings and on each smaller size,
-  or on every size for `split`. The same holds of the measured advice, on the measured load. Each row
-  is worked out from that transformer's own homes, and one with any reading gets advice.
-- **Estimates in a plan.** Over the same period and on the same ratings, there's never more room with
-  the estimates than without them. The advice never asks for less than the measured advice.
+  or on every size for `split`. Each transformer with a reading gets advice, from its own homes.
+- **Measured advice** follows the same rule, on the load that it's given. Over the same period and on
+  the same ratings, that load never has less room than the load with estimates, so the advice never
+  asks for less than the measured advice. That this load has no estimates in it is only tested.
 
 Checked on every run: each transformer's energy equals what its own meters recorded while they were
 on it, plus its filled gaps. All of it, with what had no transformer, accounts for all the readings.
@@ -200,14 +203,15 @@ A plan also checks that each transformer's intervals line up with the cars'.
 Only tested:
 - Parsing the files and options, that valid rows aren't refused, and passing them on to the
   calculation.
-- Time zones, which day an interval is in, and where the intervals start.
-- Which short gaps get filled, from which days, and with how much.
+- Time zones, which day an interval is in, where the intervals start, and that the period goes no
+  further than the readings.
+- Which short gaps get filled, from which days, and with how much. That includes that a similar day
+  was measured at the gap's own clock times, and that the plan fills the gaps as the league does.
 - That the margin is enough to keep rounding from inventing an overload or a reverse flow.
 - The shares of estimated and missing data, each home's Data label, and the count of meters.
-- The order of ties and of a peak's shares, and the warnings, including that each correction that's
-  left out is printed, and the total of replaced readings.
-- That added cars change neither the league, the peaks nor the account. Those are finished before the
-  plan starts, which then fills the same gaps again.
+- The order of ties and of a peak's shares, and which overload the report shows as the worst.
+- The warnings, including one for each correction that's left out, and the total of replaced readings.
+- That added cars change neither the league, the peaks nor the account.
 - Gathering each size's ratings, the plan's peak loading and totals, and that a plan with enough
   charging isn't refused.
 - Totaling the hours, rounding and printing, including the label that's printed for each overload.
