@@ -61,3 +61,70 @@ These follow the written rules or look deliberate, but each could mislead a plan
   `none`, though `--interval 5m` confirms it. 17.45 kW from 18:05 to 19:55 is confirmed for 2.00 hours.
 - **One unfilled quarter-hour can hide an overload.** 20 kW from 18:00 to 21:45, with 19:45 missing and no
   similar day, is `none` at 200%.
+
+## 2027-01-07, a second review, at c8b4e4c
+This looked where the review above didn't, and doesn't repeat what that found. No code has changed since.
+Three more bugs were found. The first is a wrong answer in a rare setting, and the other two are minor.
+
+### What was tried
+- 600 generated neighborhoods whose readings, gaps and moves fall on odd seconds, in ten zones. Among them
+  were ones that skip a day, change by two hours, or have moved by part of an hour. The filled energy and
+  the shares of estimated and missing data all matched a separate model. The report, `-t` and the three
+  sheets agreed with each other, and shuffling every file's rows changed nothing.
+- 6,000 damaged connections, ratings and sizes files, with no panic. Other encodings and line endings,
+  stray quotes, doubled columns, placeholder dates, odd options and names, and output that can't be written.
+- Large inputs of other shapes: 200,000 transformers, 200,000 meters on one, a rating or a connection for
+  each day, 499 sizes, monthly readings, and 1.75 million corrections that were all left out. None took over
+  16 seconds. Gaps cost the most: 1.75 million rows took 0.6 seconds, or 7 with a gap after each.
+
+Unless it says otherwise, each case below has meter `a` on `T1`, which is rated 10 kVA.
+
+### Bugs, worst first
+**1. An estimate on another transformer can clear a measured overload, and turn an order into `keep`.** It
+takes a zone whose clocks have moved by part of an interval. In the two below, the default `15m` is safe.
+- Input: `a,2026-07-14T18:00,60,12,,` and `a,2026-07-14T19:00,60,12,,`, and the one size `15,01-01,15`. Run
+  with `-z Asia/Singapore --interval 1h --sizes s.csv --csv plan`, and `T1` is `confirmed`, with the advice
+  `15 kVA`. Then add `b,1970-01-01T12:00,60,0,,estimated`, where `b` is on `T2`, which is also 10 kVA.
+- Right answer: the same overload and advice. By rules 5 and 9 in NOTES.md, a measured overload is reported
+  whatever the estimates say, and an estimate never adds room or makes the advised size smaller.
+- What it did: `T1` is `none`, with a room of 0 in place of none, and both advices are `keep`. There's no
+  warning. Its intervals now start on the half hour, which NOTES.md's "first day's midnight" allows.
+- An `actual` row does the same. In `Australia/Lord_Howe` it takes no misdated row, as one of 2026-04-01 will do.
+
+**2. A name that a spreadsheet reads as a date isn't marked in CSV output.**
+- Input: those two readings, with the transformer named `MAR12` or `DEC-01`, and any of the three sheets.
+- Right answer: `'MAR12`. NOTES.md says that a name gets a `'` if a spreadsheet would change it as it would 3-4.
+- What it did: it wrote `MAR12`, though `3-4` became `'3-4`. No spreadsheet was at hand to open it in, but
+  `stet doc csv.Writer.for_people` says that MAR12 is read as a date.
+
+**3. A period that's shorter than `--sustain` can get a plan.**
+- Input: `a,2026-07-14T18:10,50,1,,` and `a,2026-07-14T19:00,50,1,,`, with `--sizes s.csv --cars 1`.
+- Right answer: exit 2, by NOTES.md: "A period that's shorter than `--sustain` has no plan". This one is 100
+  minutes. The plan's ticket counted whole intervals, though, so it may be the note that's wrong.
+- What it did: exit 0, and `keep`. The same 100 minutes from 18:00 are refused.
+
+### For the owner to decide
+These follow the written rules or look deliberate, but each could mislead a planner.
+- **The plan is for the homes that a transformer had, and not those that it has now.** `a` drew 20 kW all of
+  one day on `T1`, and then moved to `T2`, also 10 kVA, for a quiet day. The advice is `25 kVA` for `T1`,
+  which now has no homes, and `keep` for `T2`. Both show 0.0% missing.
+- **Without `-z`, charging hours are in UTC, even if every reading has an offset.** Take a day at `-05:00`
+  with 8 kW from 19:00 to 21:00, and 1 kW otherwise. With `--cars 1 --charging 17:00-23:00` it's `keep`, but
+  `25 kVA` with `-z America/Chicago`. Only the report's heading names the zone, and the plan's sheet doesn't.
+- **Blank readings at the end of the period don't count as missing.** A day of readings and then a day of
+  rows with a blank `import_kwh` is `none` with 0.0% missing, and no warning.
+- **Two measured hours confirm all the estimated ones that they touch.** Two hours at 10.1 kW and then an
+  estimated day at 20 kW is confirmed for 26.00 hours, with 0.00 suspected. Estimates give 2,400 of its
+  score of 2,402.
+- **Losing more data can confirm an overload.** One home exports 12 kW from 11:00 to 14:00 while its
+  neighbor draws 5, which is `none`. A gap of four hours in the neighbor's readings makes that `suspected`,
+  and one of five makes it `confirmed`.
+- **A placeholder such as 9999 passes as measured, and spreads.** One hour of 9999 kWh filled the next
+  day's gap, between hours of 11 kW, for a confirmed score of 99,920. Elsewhere the plan said `keep` at a peak
+  loading of 100,062%. Neither had a warning.
+- **A meter that's refitted at another house brings its old habits.** A gap on its first day on `T2` was
+  filled from its last day on `T1`, which gave `T2` a suspected overload.
+- **A lost row of ratings can't be noticed.** With only `T1,11-01,15`, two July hours at 12 kW are `none`.
+- **An ignored column can change the answer, with only its warning.** Under the heading `Quality`, estimates
+  count as measured and confirm an overload. In a `note` column, ditto marks (`"`) on two rows make one cell
+  of all that's between them. That lost a reading, and a confirmed overload with it.
