@@ -1,0 +1,100 @@
+// Runs the real main on input that's spread over several files, or whose headers are odd.
+import server/scenarios { CommandResult, run_command, write_file }
+import ./main
+
+const readings_header = "meter,start,minutes,import_kwh,export_kwh,quality"
+const connections_header = "meter,transformer,from,until"
+const ratings_header = "transformer,season_start,kva"
+const sizes_header = "size,season_start,kva"
+
+const usual = "m.csv -c c.csv -r r.csv"
+
+// Meter a overloads T1 for two hours, until a test writes other files.
+fn with_overload(scene: fn()) {
+  scenarios.run(main.main, autostart: false, () => {
+    write_file(
+      "m.csv",
+      "{readings_header}\na,2026-07-14T18:00,60,12,,\na,2026-07-14T19:00,60,12,,\n",
+    )
+    write_file("c.csv", "{connections_header}\na,T1,,\n")
+    write_file("r.csv", "{ratings_header}\nT1,01-01,10\n")
+    write_file("s.csv", "{sizes_header}\n15,01-01,15\n25,01-01,25\n")
+    scene()
+  })
+}
+
+fn expect_row(arguments: Str, row: Str) {
+  result = run_command(arguments)
+  expect result.exit_code == 0 and result.stderr == ""
+  expect result.stdout.lines()[1..] == [row]
+}
+
+fn refusal(message: Str) -> CommandResult {
+  CommandResult { exit_code: 2, stderr: "league: {message}\n" }
+}
+
+test "a second file of connections or ratings adds to the first" with scenarios {
+  with_overload(() => {
+    write_file(
+      "m.csv",
+      """
+        {readings_header}
+        a,2026-07-14T18:00,60,7,,
+        a,2026-07-14T19:00,60,7,,
+        b,2026-07-14T18:00,60,6,,
+        b,2026-07-14T19:00,60,6,,
+        """,
+    )
+    write_file("c.csv", "{connections_header}\na,T1,,\na,T1,,\n")
+    write_file("c2.csv", "{connections_header}\nb,T1,,\n")
+    write_file("r.csv", "{ratings_header}\nT1,05-01,10\nT1,11-01,15\n")
+    write_file("r2.csv", "{ratings_header}\nT1,11-01,15\n")
+    expect_row(
+      "{usual} -c c2.csv -r r2.csv --csv league",
+      "1,T1,confirmed,60.0,1,2.00,0.00,2026-07-14T18:00:00+00:00,13.00,10.000,130.0,0.00,0.00,0.000,2,0.0,0.0",
+    )
+  })
+}
+
+const plan_row = "1,T1,confirmed,,15 kVA,0,80.0,15 kVA,0.0,0.0"
+
+test "a second file of sizes adds to the first" with scenarios {
+  rows = each("25,01-01,25\n50,01-01,50\n", "")
+  with_overload(() => {
+    write_file("s2.csv", "{sizes_header}\n{rows}")
+    expect_row("{usual} --sizes s.csv --sizes s2.csv --csv plan", plan_row)
+  })
+}
+
+test "a row that repeats another counts once, however it's written" with scenarios {
+  with_overload(() => {
+    write_file("c.csv", "{connections_header}\na,T1,2026-01-01,\na,T1,2026-01-01T01:00+01:00,\n")
+    write_file("r.csv", "{ratings_header}\nT1,01-01,10\nT1,01-01,10.0\n")
+    write_file("s.csv", "{sizes_header}\n15,01-01,15\n15.0,01-01,15.00\n")
+    expect_row("{usual} --sizes s.csv --csv plan", plan_row)
+  })
+}
+
+test "rows that clash between files stop the run" with scenarios {
+  (option, text, message) = each(
+    ("-c", "{connections_header}\na,T2,,", "meter a is connected to both T1 and T2 from the start"),
+    (
+      "-c",
+      "{connections_header}\na,T1,2026-01-01,",
+      "meter a is connected to both T1 and T1 at 2026-01-01T00:00:00+00:00",
+    ),
+    ("-r", "{ratings_header}\nT1,01-01,15", "x:2: T1 already has a season from 01-01"),
+    ("--sizes", "{sizes_header}\n15,01-01,16", "x:2: 15 kVA already has a season from 01-01"),
+  )
+  with_overload(() => {
+    write_file("x", text)
+    expect run_command("{usual} --sizes s.csv {option} x") == refusal(message)
+  })
+}
+
+test "connections and ratings are needed" with scenarios {
+  with_overload(() => {
+    expect run_command("m.csv -r r.csv") == refusal("--connections is needed (see --help)")
+    expect run_command("m.csv -c c.csv") == refusal("--ratings is needed (see --help)")
+  })
+}
