@@ -1,6 +1,8 @@
 // Runs the real main on input that's spread over several files, or whose headers are odd.
+import random { Rng }
 import server/scenarios { CommandResult, run_command, write_file }
 import ./main
+import ./neighborhood { Delivery, Neighborhood, Planning }
 
 const readings_header = "meter,start,minutes,import_kwh,export_kwh,quality"
 const connections_header = "meter,transformer,from,until"
@@ -96,5 +98,70 @@ test "connections and ratings are needed" with scenarios {
   with_overload(() => {
     expect run_command("m.csv -r r.csv") == refusal("--connections is needed (see --help)")
     expect run_command("m.csv -c c.csv") == refusal("--ratings is needed (see --help)")
+  })
+}
+
+// One kind of input, and the option that names its files.
+data Input { option: Text, header: Text, rows: List<Text> }
+
+fn input_of(option: Str, lines: [Text]) -> Input {
+  Input { option, header: lines[0], rows: copy lines[1..] }
+}
+
+// Every kind of input for a made-up neighborhood, and the rest of its command line.
+data Job { inputs: List<Input>, options: Text }
+
+fn Job.random(seed: u32) -> Job {
+  area = Neighborhood.random(seed)
+  planning = Planning.random(seed)
+  delivery = Delivery.random(area, seed)
+  files = Map.of(planning.files(area), ((name, bytes)) => {
+    (name, bytes.utf8_lossy().lines().map(line => "{line}"))
+  })
+
+  Job {
+    inputs: [
+      input_of("", delivery.readings),
+      input_of("--corrections", delivery.corrections),
+      input_of("-c", files["c"]),
+      input_of("-r", files["r"]),
+      input_of("--sizes", files["s"]),
+    ],
+    options: "{area.options()} --cars {planning.cars}",
+  }
+}
+
+// Writes the inputs to the files f0, f1 and so on. The warnings are sorted.
+fn Job.run(self) -> CommandResult {
+  var arguments = copy @options
+  for number, input in @inputs {
+    write_file("f{number}", "{input.header}\n{input.rows.join("\n")}")
+    arguments.add(" {input.option} f{number}")
+  }
+
+  result = run_command(arguments)
+  CommandResult { ..result, stderr: result.stderr.lines().sorted().join("\n") }
+}
+
+// Deals the rows out among some files. Repeated readings get a warning, so only other rows repeat.
+fn Input.scattered(self, edit rng: Rng) -> List<Input> {
+  var parts = List.filled(1 + rng.below(4), Input { ..self, rows: [] })
+  most_copies = if @header == readings_header { 1 } else { 3 }
+  for row in @rows {
+    for _ in 0..=rng.below(most_copies) { parts[rng.below(parts.size)].rows.push(row) }
+  }
+
+  parts
+}
+
+test "the answer is the same however the rows are spread over files" (seed: u32) with scenarios {
+  job = Job.random(seed)
+  var rng = random.new(seed)
+  var parts = job.inputs.flat_map(input => input.scattered(edit rng))
+  rng.shuffle(edit parts)
+  scenarios.run(main.main, autostart: false, () => {
+    whole = job.run()
+    expect whole.exit_code == 0
+    expect Job { ..job, inputs: parts }.run() == whole
   })
 }

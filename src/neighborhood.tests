@@ -192,8 +192,10 @@ pub fn Neighborhood.files(self) -> List<(Text, List<u8>)> {
   [("m", copy @readings_csv.bytes), ("c", copy @connections_csv.bytes), ("r", copy ratings.bytes)]
 }
 
-pub fn Neighborhood.arguments(self) -> Text {
-  "m -c c -r r -z {@place.zone} --interval {@interval_ticks * 5}m --sustain {@sustain_minutes}m"
+pub fn Neighborhood.arguments(self) -> Text { "m -c c -r r {@options()}" }
+
+pub fn Neighborhood.options(self) -> Text {
+  "-z {@place.zone} --interval {@interval_ticks * 5}m --sustain {@sustain_minutes}m"
     + " --max-gap {@max_gap_ticks * 5}m --power-factor {@power_factor}"
 }
 
