@@ -26,6 +26,7 @@
 11. A correction and the reading that it replaces never both count.
 12. Every correction is either applied or reported.
 13. Without `--corrections`, every answer is from the readings files just as they are.
+14. Every file that's named is read, or the run stops and names it.
 
 ## Other rules
 - Two hours is sustained, four hours or less is a short gap, and the power factor is 1, unless an
@@ -37,9 +38,10 @@
 - A blank `import_kwh` is a gap, and is refused if the row has an export. A blank `export_kwh` is 0.
 - A reading is 0 to 100,000 kWh with at most six decimal places, lasts up to 366 days, and starts in
   the years 1970 to 2099. A rating is 1 to 100,000 kVA. Anything else is refused.
-- An exact repeat of a reading counts once, with a warning. Any other overlap, of a meter's readings
-  or of its connections, stops the run.
-- `--corrections` may be given more than once. Its files are read as one, so they mustn't disagree.
+- An exact repeat of a reading counts once, with a warning. Any other overlap of a meter's readings
+  stops the run.
+- A connection, rating or size repeats another if its values are the same, however its times and
+  numbers are written. Any other overlap of a meter's connections stops the run, even on one transformer.
 - Repeats among the corrections are counted in the same warning as those among the readings.
 - A correction with a blank `import_kwh` and an export is refused, as a reading is.
 - Each correction is judged alone, so two half hours don't replace the hour that they cover.
@@ -76,7 +78,8 @@
 - In CSV output, a name gets a leading `'` if a spreadsheet would run it as a formula or change it as
   a number, as it would 007, 3-4 or a number of twelve digits.
 - Control characters in a name are replaced in the report and in warnings, and kept in CSV output.
-- A size has a rating's limits, and `37.5` and `37.50` are one size. A file with no sizes is refused.
+- A size has a rating's limits, and `37.5` and `37.50` are one size. `--sizes` is refused if its files
+  have no sizes between them, but one of them may have just a header.
 - `--cars`, `--charger`, `--charging` and `--csv plan` are refused without `--sizes`, even at their
   defaults.
 - A plan that can't be made is refused even if it isn't printed, as with `--csv league`.

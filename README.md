@@ -110,6 +110,10 @@ number of cars would seem to fit.
 Each file is CSV with a header, and its rows may be in any order. Times are ISO 8601, such as
 `2026-07-14T18:30-05:00`. One with no offset is local, and a bare date is the start of that day.
 
+`-c`, `-r`, `--sizes` and `--corrections` may each be given more than once, and its files are read as
+one. A connection, rating or size that exactly repeats another counts once, with no warning. Any other
+clash stops the run, within a file or between files.
+
 **Readings,** in one file or several: `meter,start,minutes,import_kwh,export_kwh,quality`. The last
 two columns are optional. `export_kwh` is what the home sent back, and `quality` is `actual` or
 `estimated`. A reading's energy is spread evenly over its minutes.

@@ -40,15 +40,25 @@ pub type Supply { pub readonly connections: List<Connection> }
     }
   }
 
+// Drops exact repeats, and refuses any other overlap.
 fn Supply.of(take connections: List<Connection>, local: Zone) -> Supply {
-  claim if succeeds { is_permutation(result.connections, old connections) }
+  claim if succeeds {
+    every connection in old connections { result.connections.has(connection) }
+  }
 
-  // Only connections that overlap are refused.
+  claim if succeeds {
+    every connection in result.connections { (old connections).has(connection) }
+  }
+
+  // Only connections that disagree about some moment are refused.
   claim if fails {
-    any a in old connections { (old connections).count(b => meets(a.span, b.span)) > 1 }
+    any a in old connections {
+      any b in old connections { a != b and meets(a.span, b.span) }
+    }
   }
 
   connections.sort_by_int(connection => connection.span.start)
+  connections.dedup()
   for k in 1..connections.size {
     before = connections[k - 1]
     after = connections[k]

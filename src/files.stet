@@ -59,25 +59,31 @@ pub fn read_corrections(paths: [Path], local: Zone) -> Meters {
   inbox.finish(local) catch bad { fail BadInput { message: "--corrections: {bad.message}" } }
 }
 
-pub fn read_network(path: Path, local: Zone) -> Network {
+pub fn read_network(paths: [Path], local: Zone) -> Network {
   var links = List<Connection>()
-  each_row<connections.Row>(
-    path,
-    connections.optional_columns,
-    row => links.push(row.connection(local)),
-  )
+  for path in paths {
+    each_row<connections.Row>(
+      path,
+      connections.optional_columns,
+      row => links.push(row.connection(local)),
+    )
+  }
+
   Network.of(links, local)
 }
 
-pub fn read_ratings(path: Path) -> Ratings {
+pub fn read_ratings(paths: [Path]) -> Ratings {
   var rated = Ratings()
-  each_row<ratings.Row>(path, [], row => rated.add(row))
+  for path in paths { each_row<ratings.Row>(path, [], row => rated.add(row)) }
   rated
 }
 
-pub fn read_stock(path: Path) -> Stock {
+pub fn read_stock(paths: [Path]) -> Stock {
   var in_stock = Stock()
-  each_row<stock.Row>(path, [], row => in_stock.add(row))
-  if in_stock.by_size.is_empty() { fail BadInput { message: "{path}: there are no sizes" } }
+  for path in paths { each_row<stock.Row>(path, [], row => in_stock.add(row)) }
+  if in_stock.by_size.is_empty() {
+    fail BadInput { message: "{paths.map(path => "{path}").join(", ")}: there are no sizes" }
+  }
+
   in_stock
 }

@@ -36,8 +36,8 @@ fn is_whole_minutes(duration: Duration) -> Bool { duration == 1m * (duration.sec
 // Ranks transformers by sustained overload, from the readings of the meters that they supply.
 data Options {
   readings: ReadingFiles,         // CSV of meter,start,minutes,import_kwh[,export_kwh][,quality]
-  connections: cli.File,          // CSV of meter,transformer,from[,until]
-  ratings: cli.File,              // CSV of transformer,season_start,kva
+  connections: List<cli.File>,    // CSV of meter,transformer,from[,until], required
+  ratings: List<cli.File>,        // CSV of transformer,season_start,kva, required
   corrections: List<cli.File>,    // CSV of corrected and late readings, in the form of READINGS
   transformer: Text?,             // show every overload of this one transformer
   csv: export.Sheet?,             // print this table as CSV, in place of the report
@@ -46,15 +46,17 @@ data Options {
   sustain: Sustain = 2h,          // how long an overload has to last
   max_gap: MaxGap = 4h,           // the longest gap to fill from similar days, or 0s for none
   power_factor: PowerFactor = 1,  // the homes' kW per kVA
-  sizes: cli.File?,               // CSV of size,season_start,kva, to plan each transformer's size
+  sizes: List<cli.File>,          // CSV of size,season_start,kva, to plan each transformer's size
   cars: CarCount?,                // how many more cars each should have room for (0 by default)
   charger: Charger?,              // the kW that each car draws (7.2 by default)
   charging: Hours?,               // when the cars charge, such as 23:00-07:00 (all day by default)
 }
-  where sizes is not none or cars is none, "--cars needs --sizes",
-    sizes is not none or charger is none, "--charger needs --sizes",
-    sizes is not none or charging is none, "--charging needs --sizes",
-    sizes is not none or csv != :plan, "--csv plan needs --sizes"
+  where not connections.is_empty(), "--connections is needed",
+    not ratings.is_empty(), "--ratings is needed",
+    not sizes.is_empty() or cars is none, "--cars needs --sizes",
+    not sizes.is_empty() or charger is none, "--charger needs --sizes",
+    not sizes.is_empty() or charging is none, "--charging needs --sizes",
+    not sizes.is_empty() or csv != :plan, "--csv plan needs --sizes"
 
 Options is cli.Cli {
   readings as "READINGS"
@@ -113,13 +115,20 @@ fn position_of(name: Str, league: League) -> Size {
     else fail BadInput { message: "--transformer: {name} has no meters during the readings" }
 }
 
+fn paths_of(named: [cli.File]) -> List<Path> { named.map(file => file.path()) }
+
 fn run(options: Options) -> Text {
   settings = options.settings()
-  network = files.read_network(options.connections.path(), settings.local)
-  rated = files.read_ratings(options.ratings.path())
-  stock: Stock? = if options.sizes is some(file) { files.read_stock(file.path()) } else { none }
-  var meters = files.read_meters(options.readings.map(file => file.path()), settings.local)
-  sent = files.read_corrections(options.corrections.map(file => file.path()), settings.local)
+  network = files.read_network(paths_of(options.connections), settings.local)
+  rated = files.read_ratings(paths_of(options.ratings))
+  stock: Stock? = if options.sizes.is_empty() {
+    none
+  } else {
+    files.read_stock(paths_of(options.sizes))
+  }
+
+  var meters = files.read_meters(paths_of(options.readings), settings.local)
+  sent = files.read_corrections(paths_of(options.corrections), settings.local)
   outcomes = corrections.apply(edit meters, sent)
   warn_of_corrections(outcomes, settings.local)
   league = League.of(meters, network, rated, settings)

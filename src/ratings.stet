@@ -65,12 +65,14 @@ spec fn seasons_of(ratings: Ratings, transformer: Str) -> [Season] {
 // 2000 is a leap year, so it has every day.
 fn date_of(row: Row) -> Date? { Date.parse("2000-{row.season_start}") }
 
-// Returns the seasons that the row's transformer had, if any, and the row's own.
+// Returns the seasons that the row's transformer had, if any, and the row's own. An exact
+// repeat counts once.
 pub fn with_season(had: read Seasons?, row: Row) -> Seasons {
   date = date_of(row)
     else fail BadInput { message: "season_start: must be a month and a day, such as 06-01" }
   season = Season { start: day_of_year(date), rating: row.kva }
   var seasons = copy had?.seasons else []
+  if seasons.has(season) { return Seasons { seasons } }
   if seasons.any(other => other.start == season.start) {
     fail BadInput { message: "{row.transformer} already has a season from {row.season_start}" }
   }
@@ -81,14 +83,16 @@ pub fn with_season(had: read Seasons?, row: Row) -> Seasons {
 }
 
 pub fn Ratings.add(edit self, row: Row) {
-  // The row's transformer gains a season with its start and rating, and nothing else changes.
+  // The row's transformer gains a season with its start and rating, unless it had just that one,
+  // and nothing else changes.
   claim if succeeds {
+    had = seasons_of(old self, row.transformer)
     own = seasons_of(self, row.transformer)
     any added in own {
       added.rating == row.kva
         and date_of(row) is some(date)
         and added.start == (date.month, date.day)
-        and is_permutation(own, seasons_of(old self, row.transformer) + [added])
+        and if had.has(added) { own == had } else { is_permutation(own, had + [added]) }
     }
   }
 
