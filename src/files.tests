@@ -101,6 +101,29 @@ test "connections and ratings are needed" with scenarios {
   })
 }
 
+test "a file of readings that's empty, or cut short in its header, is refused" with scenarios {
+  (text, message) = each(
+    ("", "lost.csv: there's no header"),
+    ("\u{feff}\n\r\n", "lost.csv: there's no header"),
+    ("meter,start,minutes", "lost.csv:1: import_kwh: there's no column with this name"),
+    ("\n\nmeter,start,min\n", "lost.csv:3: minutes: there's no column with this name"),
+    ("meter,start,minutes,\"import_kwh", "lost.csv:1: a quote isn't closed"),
+  )
+  with_overload(() => {
+    write_file("m.csv", "{readings_header}\na,2026-07-13T18:00,60,5,,\n")
+    write_file("lost.csv", text)
+    expect run_command("{usual} lost.csv --csv league") == refusal(message)
+  })
+}
+
+test "a correction with no header isn't taken for one" with scenarios {
+  with_overload(() => {
+    write_file("bare.csv", "a,2026-07-14T19:00,60,15\n")
+    expect run_command("{usual} --corrections bare.csv --csv league")
+      == refusal("bare.csv:1: meter: there's no column with this name")
+  })
+}
+
 // One kind of input, and the option that names its files.
 data Input { option: Text, header: Text, rows: List<Text> }
 
