@@ -188,3 +188,32 @@ test "the answer is the same however the rows are spread over files" (seed: u32)
     expect Job { ..job, inputs: parts }.run() == whole
   })
 }
+
+test "any file with no rows passes just when its header has the required columns" with scenarios {
+  (option, header, required) = each(
+    ("", readings_header, 4),
+    ("--corrections", readings_header, 4),
+    ("-c", connections_header, 3),
+    ("-r", ratings_header, 3),
+    ("--sizes", sizes_header, 3),
+  )
+  columns = header.split(',').map(name => "{name}")
+
+  // The header is cut short at each of its bytes, and loses each of its columns.
+  damaged = List.filled_by(header.size + 1, size => "{header[..size]}")
+    + columns.map(lost => columns.filter(name => name != lost).join(","))
+  with_overload(() => {
+    command = "{usual} --sizes s.csv"
+    without = run_command(command)
+    for text in damaged {
+      write_file("extra.csv", text)
+      result = run_command("{command} {option} extra.csv")
+      if columns[..required].all(name => text.split(',').has(name)) {
+        expect result.exit_code == 0 and result.stdout == without.stdout
+      } else {
+        expect result.exit_code == 2 and result.stdout == ""
+        expect result.stderr.starts_with("league: extra.csv:")
+      }
+    }
+  })
+}
