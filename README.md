@@ -107,8 +107,11 @@ The plan is refused if the period has no unbroken run of charging as long as `--
 number of cars would seem to fit.
 
 ## The input
-Each file is CSV with a header, and its rows may be in any order. Times are ISO 8601, such as
-`2026-07-14T18:30-05:00`. One with no offset is local, and a bare date is the start of that day.
+Each file is CSV with a header. A file whose header is missing, or lacks a required column, stops the
+run even if it has no rows.
+
+Rows may be in any order. Times are ISO 8601, such as `2026-07-14T18:30-05:00`. One with no offset is
+local, and a bare date is the start of that day.
 
 `-c`, `-r`, `--sizes` and `--corrections` may each be given more than once, and its files are read as
 one. A connection, rating or size that exactly repeats another counts once, with no warning. Any other
@@ -119,7 +122,8 @@ two columns are optional. `export_kwh` is what the home sent back, and `quality`
 `estimated`. A reading's energy is spread evenly over its minutes.
 
 **Connections:** `meter,transformer,from,until`. `until` is the first moment at which the meter is
-no longer connected, so a meter that moves has the same date in both rows. A blank is open-ended.
+no longer connected, so a meter that moves has the same date in both rows. A blank is open-ended,
+and the `until` column is optional.
 
 **Ratings:** `transformer,season_start,kva`. A season starts on a day such as `05-01`, and lasts
 until that transformer's next one. A single row covers the whole year.

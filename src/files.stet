@@ -17,12 +17,31 @@ fn warn_of_unknown_columns(path: Path, found: [Text], known: [Text]) {
   }
 }
 
+// Passes `rows` the lines up to the end of the header, or all of them if there's none.
+fn read_header(edit lines: io.Reader, edit rows: csv.LineReader) {
+  while rows.names.is_empty() {
+    line = lines.read_line() else return
+    if rows.add_line(line) is :invalid(kind) { fail BadInput { message: kind.message().text() } }
+  }
+}
+
+fn check_columns(found: [Text], known: [Text], optional: [Str]) {
+  for column in known {
+    if not optional.has(column) and not found.any(name => name.trim() == column) {
+      fail BadInput { message: "{column}: there's no column with this name" }
+    }
+  }
+}
+
 // Passes each row to `handle`, and adds the file and the line to any complaint about it.
 fn each_row<T: csv.Csv + Owned>(path: Path, optional: [Str], handle: fn(T) fails BadInput) {
   options = csv.RecordOptions { allow_missing: optional, trim_cells: true }
-  var rows = csv.named_line_reader(',')
+  known = csv.column_names<T>()
+  var lines = io.reader(path), rows = csv.named_line_reader(',')
   {
-    io.reader(path).each_line(system.no_limit, line => match rows.add_line(line) {
+    read_header(edit lines, edit rows)
+    if not rows.names.is_empty() { check_columns(rows.names, known, optional) }
+    lines.each_line(system.no_limit, line => match rows.add_line(line) {
       :row => handle(rows.decode<T>(options))
       :need_input => {}
       :invalid(kind) => fail BadInput { message: kind.message().text() }
@@ -40,7 +59,8 @@ fn each_row<T: csv.Csv + Owned>(path: Path, optional: [Str], handle: fn(T) fails
     fail BadInput { message: "{path}:{rows.line}: {message}" }
   }
 
-  warn_of_unknown_columns(path, rows.names, csv.column_names<T>())
+  if rows.names.is_empty() { fail BadInput { message: "{path}: there's no header" } }
+  warn_of_unknown_columns(path, rows.names, known)
 }
 
 fn read_inbox(paths: [Path], local: Zone) -> Inbox {

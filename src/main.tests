@@ -505,7 +505,7 @@ test "a mistake in a file is named with its line" with scenarios {
 
 test "missing input and bad options are refused" with scenarios {
   with_tool(() => {
-    write_file("empty", "")
+    write_file("empty", "meter,start,minutes,import_kwh\n")
     expect run_command("empty -c connections -r ratings") == refusal("there are no readings")
     expect run_command("x {usual}") == refusal("\"x\": no such file or folder")
     expect run_command("{usual} -z Mars") == refusal("--zone: Mars isn't a time zone")

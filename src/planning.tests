@@ -45,7 +45,7 @@ test "a file of sizes that's empty or missing is refused" with scenarios {
   with_tool(Inputs {}, () => {
     expect run_command(planned).exit_code == 0
     write_file("s.csv", "")
-    expect run_command(planned) == refusal("s.csv: there are no sizes")
+    expect run_command(planned) == refusal("s.csv: there's no header")
     expect run_command("{usual} --sizes x") == refusal("\"x\": no such file or folder")
   })
 }
