@@ -124,6 +124,53 @@ test "a correction with no header isn't taken for one" with scenarios {
   })
 }
 
+test "estimates under the heading Quality don't confirm an overload" with scenarios {
+  with_overload(() => {
+    write_file(
+      "m.csv",
+      """
+        Meter,start,minutes,import_kwh,Export_kWh,Quality
+        a,2026-07-14T18:00,60,15,3,estimated
+        a,2026-07-14T19:00,60,15,3,estimated
+        """,
+    )
+    write_file("r.csv", "transformer,season_start,kVA\nT1,01-01,10\n")
+    expect_row(
+      "{usual} --csv league",
+      "1,T1,suspected,40.0,1,2.00,2.00,2026-07-14T18:00:00+00:00,12.00,10.000,120.0,0.00,0.00,0.000,1,100.0,0.0",
+    )
+  })
+}
+
+test "two headings for one column stop the run, with rows or without" with scenarios {
+  heading = each("Quality", " quality")
+  rows = each("", "b,2026-07-14T18:00,60,1,,actual,estimated")
+  with_overload(() => {
+    write_file("x", "{readings_header},{heading}\n{rows}")
+    expect run_command("{usual} x") == refusal("x:1: quality: two headings are for this column")
+  })
+}
+
+test "unknown headings are warned of as they're written, even if only their capitals differ"
+    with scenarios {
+  with_overload(() => {
+    write_file("r.csv", "Note,{ratings_header},NOTE\nold,T1,01-01,10,pole\n")
+    result = run_command(usual)
+    expect result.stdout.contains("T1           confirmed") and result.stderr == """
+      league: warning: r.csv: ignoring the column "Note"
+      league: warning: r.csv: ignoring the column "NOTE"
+
+      """
+  })
+}
+
+test "a mistake is named with its own line, however many the header takes" with scenarios {
+  with_overload(() => {
+    write_file("r.csv", "\u{feff}\n{ratings_header},\"two\nlines\"\n\nT1,01-01,0,\n")
+    expect run_command(usual) == refusal("r.csv:5: kva: must be from 1 to 100,000")
+  })
+}
+
 // One kind of input, and the option that names its files.
 data Input { option: Text, header: Text, rows: List<Text> }
 
