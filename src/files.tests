@@ -264,3 +264,24 @@ test "any file with no rows passes just when its header has the required columns
     }
   })
 }
+
+fn Input.recapitalized(self, edit rng: Rng) -> Input {
+  var header = ""
+  for at in 0..@header.size {
+    letter = @header[at..at + 1]
+    if rng.below(3) == 0 { header.add(letter.upper_ascii()) } else { header.add(letter) }
+  }
+
+  Input { ..self, header }
+}
+
+test "the answer is the same however the headings are capitalized" (seed: u32) with scenarios {
+  job = Job.random(seed)
+  var rng = random.new(seed)
+  inputs = job.inputs.map(input => input.recapitalized(edit rng))
+  scenarios.run(main.main, autostart: false, () => {
+    usual_result = job.run()
+    expect usual_result.exit_code == 0
+    expect Job { ..job, inputs }.run() == usual_result
+  })
+}
