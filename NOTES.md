@@ -13,7 +13,7 @@
 3. A reading counts once, toward the transformer that its meter was connected to at the time.
    Energy that has no transformer is reported.
 4. An overload is confirmed only if it's there both with the estimates and without them. Any other
-   is labeled as suspected.
+   is labeled as suspected, however the headings are capitalized.
 5. Every sustained overload is reported, and nothing shorter or milder is. One that the measured
    readings alone show is always reported, whatever the estimates say.
 6. An estimate fills only a short gap, comes only from measured readings, and never replaces one.

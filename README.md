@@ -108,7 +108,8 @@ number of cars would seem to fit.
 
 ## The input
 Each file is CSV with a header. A file whose header is missing, or lacks a required column, stops the
-run even if it has no rows.
+run even if it has no rows. A heading matches its column whatever its capitals, and two headings for
+one column stop the run.
 
 Rows may be in any order. Times are ISO 8601, such as `2026-07-14T18:30-05:00`. One with no offset is
 local, and a bare date is the start of that day.

@@ -10,37 +10,65 @@ import ./ratings { Ratings }
 import ./stock { Stock }
 import ./warning { warn }
 
-// An optional column whose name is misspelled would otherwise be dropped in silence.
-fn warn_of_unknown_columns(path: Path, found: [Text], known: [Text]) {
-  for name in found {
-    if not known.has(name.trim()) { warn("{path}: ignoring the column \"{name}\"") }
-  }
+// It starts on the line `line`, and the rows come after the file's first `line_count`.
+data Header { headings: List<Text>, line: Int, line_count: Int }
+
+fn bad_line(path: Path, line: Int, message: Str) -> BadInput {
+  BadInput { message: "{path}:{line}: {message}" }
 }
 
-// Passes `rows` the lines up to the end of the header, or all of them if there's none.
-fn read_header(edit lines: io.Reader, edit rows: csv.LineReader) {
-  while rows.names.is_empty() {
-    line = lines.read_line() else return
-    if rows.add_line(line) is :invalid(kind) { fail BadInput { message: kind.message().text() } }
+// Leaves the rows in `lines`.
+fn read_header(path: Path, edit lines: io.Reader) -> Header {
+  var reader = csv.named_line_reader(','), line_count = 0
+  while reader.names.is_empty() {
+    next = lines.read_line()
+    step = if next is some(line) { reader.add_line(line) } else { reader.end() }
+    if step is :invalid(kind) { fail bad_line(path, reader.line, kind.message().text()) }
+    if next is none { fail BadInput { message: "{path}: there's no header" } }
+    line_count += 1
   }
+
+  Header { headings: reader.names, line: reader.line, line_count }
 }
 
-fn check_columns(found: [Text], known: [Text], optional: [Str]) {
+// Returns each heading's column, or none for an unknown one.
+fn Header.columns(self, path: Path, known: [Text], optional: [Str]) -> List<Text?> {
+  columns: List<Text?> = @headings.map(heading => {
+    name = heading.trim().lower_ascii()
+    if known.has(name) { name } else { none }
+  })
+
   for column in known {
-    if not optional.has(column) and not found.any(name => name.trim() == column) {
-      fail BadInput { message: "{column}: there's no column with this name" }
+    count = columns.count(found => found == column)
+    if count > 1 {
+      fail bad_line(path, @line, "{column}: two headings are for this column")
+    }
+
+    if count == 0 and not optional.has(column) {
+      fail bad_line(path, @line, "{column}: there's no column with this name")
     }
   }
+
+  columns
+}
+
+// A reader's columns can't be renamed, so this gives one a header of our own. Any number of its
+// names may be blank.
+fn reader_of(columns: [Text?]) -> csv.LineReader {
+  var rows = csv.named_line_reader(',')
+  :need_input = rows.add_line(columns.map(column => column else "").join(","))
+    else panic("no column is named twice")
+  rows
 }
 
 // Passes each row to `handle`, and adds the file and the line to any complaint about it.
 fn each_row<T: csv.Csv + Owned>(path: Path, optional: [Str], handle: fn(T) fails BadInput) {
+  var lines = io.reader(path)
+  header = read_header(path, edit lines)
+  columns = header.columns(path, csv.column_names<T>(), optional)
   options = csv.RecordOptions { allow_missing: optional, trim_cells: true }
-  known = csv.column_names<T>()
-  var lines = io.reader(path), rows = csv.named_line_reader(',')
+  var rows = reader_of(columns)
   {
-    read_header(edit lines, edit rows)
-    if not rows.names.is_empty() { check_columns(rows.names, known, optional) }
     lines.each_line(system.no_limit, line => match rows.add_line(line) {
       :row => handle(rows.decode<T>(options))
       :need_input => {}
@@ -56,11 +84,14 @@ fn each_row<T: csv.Csv + Owned>(path: Path, optional: [Str], handle: fn(T) fails
       io.Error(unreadable) => fail unreadable
     }
 
-    fail BadInput { message: "{path}:{rows.line}: {message}" }
+    // The header that `rows` was given took one line.
+    fail bad_line(path, header.line_count + rows.line - 1, message)
   }
 
-  if rows.names.is_empty() { fail BadInput { message: "{path}: there's no header" } }
-  warn_of_unknown_columns(path, rows.names, known)
+  // An optional column whose name is misspelled would otherwise be dropped in silence.
+  for index, heading in header.headings {
+    if columns[index] is none { warn("{path}: ignoring the column \"{heading}\"") }
+  }
 }
 
 fn read_inbox(paths: [Path], local: Zone) -> Inbox {
