@@ -1,0 +1,75 @@
+// Runs the real main on periods in which the clocks move oddly, or that have a stray reading.
+import server/scenarios { CommandResult, run_command, write_file }
+import ./main
+
+const header = "meter,start,minutes,import_kwh,export_kwh,quality"
+const usual = "m -c c -r r"
+
+// Meter a is on T1, and b is on T2.
+fn with_readings(rows: Str, scene: fn()) {
+  scenarios.run(main.main, autostart: false, () => {
+    write_file("m", "{header}\n{rows}")
+    write_file("c", "meter,transformer,from,until\na,T1,,\nb,T2,,")
+    write_file("r", "transformer,season_start,kva\nT1,01-01,10\nT2,01-01,10")
+    write_file("s", "size,season_start,kva\n15,01-01,15")
+    scene()
+  })
+}
+
+const overloaded = "a,2026-07-14T18:00,60,12,,\na,2026-07-14T19:00,60,12,,"
+
+fn refusal(message: Str) -> CommandResult {
+  CommandResult { exit_code: 2, stderr: "league: {message}\n" }
+}
+
+fn off_the_clock(start: Str) -> Text {
+  "--interval: the clocks move by part of an interval, so one would start at {start}"
+}
+
+test "another transformer's estimate doesn't move the intervals off a measured overload"
+    with scenarios {
+  with_readings("{overloaded}\nb,2026-04-01T12:00,60,0,,estimated", () => {
+    command = "{usual} -z Australia/Lord_Howe --csv league"
+    expect run_command("{command} --interval 1h {each("", "--sizes s")}")
+      == refusal(off_the_clock("2026-04-05T01:30:00+10:30"))
+    expect run_command("{command} --interval 30m").stdout.lines()[1]
+      == "1,T1,confirmed,40.0,1,2.00,0.00,2026-07-14T18:00:00+10:30,12.00,10.000,120.0,0.00,0.00,0.000,1,0.0,100.0"
+  })
+}
+
+test "an interval is refused if any would start off the clock, and not just the last"
+    with scenarios {
+  (zone, rows, start) = each(
+    ("Asia/Singapore", "{overloaded}\nb,1970-01-01T12:00,60,0,,", "1982-01-01T00:30:00+08:00"),
+    // The clocks have moved back again by the end.
+    (
+      "Australia/Lord_Howe",
+      "b,2026-01-01,60,0,,\nb,2026-12-01,60,0,,",
+      "2026-04-05T01:30:00+10:30",
+    ),
+    // They moved between midnight and the first reading.
+    ("Australia/Lord_Howe", "b,2026-04-05T18:00,60,0,,", "2026-04-05T17:30:00+10:30"),
+    // A day starts within the last interval. Without b, the overload's would start with that day.
+    (
+      "Asia/Pyongyang",
+      "a,2018-05-05T00:00,30,12,,\nb,2018-05-04T22:00,60,0,,",
+      "2018-05-05T00:30:00+09:00",
+    ),
+  )
+  with_readings(rows, () => {
+    result = run_command("{usual} -z {zone} --interval 1h")
+    expect result.exit_code == 2 and result.stdout == ""
+    expect result.stderr.ends_with("league: {off_the_clock(start)}\n")
+  })
+}
+
+test "the clocks may move by part of an interval once the last one has started" with scenarios {
+  (zone, rows) = each(
+    ("Australia/Lord_Howe", "a,2026-04-05T01:00+11:00,60,1,,"),
+    ("America/Caracas", "a,2016-05-01T02:00,60,1,,"),
+    ("Asia/Pyongyang", "a,2018-05-04T23:00,30,1,,"),
+  )
+  with_readings(rows, () => {
+    expect run_command("{usual} -z {zone} --interval 1h").exit_code == 0
+  })
+}
