@@ -1,7 +1,7 @@
 // Converts between instants and the clocks and dates of the service area.
 import time { Date }
 import zone { LocalTime, Zone }
-import ./span { Instant }
+import ./span { Grid, Instant, Step }
 
 pub table BadTime | message: Str {
   malformed       | "isn't a date or a time, such as 2026-07-14 or 2026-07-14T18:30-05:00"
@@ -31,6 +31,19 @@ pub fn clock_at(instant: Instant, local: Zone) -> LocalTime {
 }
 
 pub fn date_at(instant: Instant, local: Zone) -> Date { clock_at(instant, local).date }
+
+// By the local clock, the instant is a whole number of steps past the hour.
+spec fn is_on_the_clock(instant: Int, step: Step, local: Zone) -> Bool {
+  if Moment.checked_from_seconds(instant) is some(moment) {
+    (instant + local.offset_at(moment).seconds) % step == 0
+  }
+}
+
+pub spec fn keeps_to_the_clock(grid: Grid, local: Zone) -> Bool {
+  every index in 0..grid.count {
+    is_on_the_clock(grid.start + index * grid.step, grid.step, local)
+  }
+}
 
 fn is_weekend(date: Date) -> Bool { date.weekday() >= 6 }
 

@@ -110,6 +110,44 @@ test "a longer period doesn't change how much is estimated" (seed: u32) with sce
   })
 }
 
+// A moment at which a zone's clocks moved by part of an hour, and the minutes by which they did.
+const odd_changes = [
+  ("Australia/Lord_Howe", "2026-04-04T15:00:00Z", 30),
+  ("Australia/Lord_Howe", "2026-10-03T15:30:00Z", 30),
+  ("America/Caracas", "2016-05-01T07:00:00Z", 30),
+  ("Asia/Pyongyang", "2015-08-14T15:00:00Z", 30),
+  ("Asia/Pyongyang", "2018-05-04T15:00:00Z", 30),
+  ("Asia/Singapore", "1981-12-31T16:00:00Z", 30),
+  ("Asia/Kathmandu", "1985-12-31T18:30:00Z", 15),
+  ("Pacific/Kiritimati", "1979-10-01T10:40:00Z", 40),
+]
+
+test "a transformer's overloads don't depend on a meter that was never on it" (seed: u32)
+    with scenarios {
+  var rng = random.new(seed)
+  (zone, change, moved) = odd_changes[rng.below(odd_changes.size)]
+  interval = [5, 15, 20, 30, 60, 60][rng.below(6)]
+  start = moment(change) + 15m * [-8, -2, 0, 0, 1, 200][rng.below(6)]
+  own = "meter,start,minutes,import_kwh\na,{start},{15 * (1 + rng.below(4))},30\n"
+  inputs = [
+    ("c", "meter,transformer,from\na,T1,\nb,T2,"),
+    ("r", "transformer,season_start,kva\nT1,01-01,10\nT2,01-01,10"),
+  ]
+  command = "m -c c -r r -z {zone} --interval {interval}m --sustain 15m -t T1 --csv peaks"
+  scenarios.run(main.main, autostart: false, files: inputs.map(x => (x.0, x.1.bytes)), () => {
+    var answers = List<List<Overload>>()
+    for hours in [0, -1, -3, -30, -100, 3, 100] {
+      write_file("m", "{own}b,{start + 1h * hours},15,0")
+      result = run_command(command)
+      if moved % interval != 0 and result.stderr.starts_with("league: --interval:") { continue }
+      expect result.exit_code == 0
+      answers.push(csv.decode<Overload>(result.stdout, ','))
+    }
+
+    expect answers.all(found => found.size == 1 and found == answers[0])
+  })
+}
+
 test "no watt-hour is lost from readings that fit no interval" (seed: u32) with scenarios {
   var rng = random.new(seed), total_wh = 0
   var readings = "meter,start,minutes,import_kwh,export_kwh\n"

@@ -1,5 +1,6 @@
 // Brings the readings, connections and ratings together, one transformer at a time.
-import ./assessment { Settings, assess, is_standing_of }
+import ./assessment { Settings, assess, grid_over, is_standing_of }
+import ./calendar { keeps_to_the_clock }
 import ./connections { Network }
 import ./input { BadInput }
 import ./meters { Meters }
@@ -47,6 +48,11 @@ fn metered_by_transformer(meters: Meters, network: Network) -> Map<Text, Total> 
 }
 
 pub fn League.of(meters: Meters, network: Network, ratings: Ratings, settings: Settings) -> League {
+  // Else a reading on one transformer could move the intervals of another.
+  proved require if meters.period() is some(period) {
+    if grid_over(period, settings) returns grid { keeps_to_the_clock(grid, settings.local) }
+  }
+
   claim if succeeds {
     meters.period() == result.period and is_ranked(result.standings)
   }
