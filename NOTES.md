@@ -27,6 +27,7 @@
 12. Every correction is either applied or reported.
 13. Without `--corrections`, every answer is from the readings files just as they are.
 14. Every file that's named is read, or the run stops and names it.
+15. In a run that finishes, a transformer's overloads don't depend on meters that were never on it.
 
 ## Other rules
 - Two hours is sustained, four hours or less is a short gap, and the power factor is 1, unless an
@@ -65,6 +66,8 @@
 - `estimate left out` takes the place of `incomplete`, for a home that has missing time as well.
 - Missing data doesn't change an overload's label, though a silent home might have offset it.
 - `--sustain` is rounded up to whole intervals, and intervals count from the first day's midnight.
+- `--interval` is also refused if the clocks move by part of one between that midnight and the first
+  reading, or so that the last day starts partway through the last interval.
 - A similar day has to be measured for the whole of the gap. The earlier of two equally near days
   comes first. A gap belongs to the day on which it starts, and holidays are ordinary days.
 - Each interval of a gap is matched by the clock time at which it starts. A day whose clocks skip

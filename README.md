@@ -135,6 +135,11 @@ A gap between two of a meter's readings is filled with the mean of what it measu
 clock time on up to four similar days. Those are the nearest within two weeks, with weekdays for a
 weekday and weekends for a weekend. A gap with no such day stays missing.
 
+The **period** runs from the first reading of any meter to the last. Each of its intervals has to start
+at a whole multiple of `--interval` past the hour, by the local clock. If the zone's clocks move so that
+one wouldn't, the run exits with 2. Those of `Australia/Lord_Howe` move by half an hour, so a period in
+which they do can't have `--interval 1h`, but can have `30m`.
+
 The readings are held in memory. A year of quarter-hours from 1,000 meters (35 million rows) took
 30 seconds and 1.2 GB. A plan adds about a quarter to the time, and a correction for every row about
 doubles both.
@@ -177,6 +182,8 @@ Proved:
   or estimated. Anything else that it gets is an estimate in a short gap, and overlaps no reading.
 - **Aligning** a transformer's readings preserves their net energy exactly. A reading is cut in
   proportion to time, to within a milliwatt-minute at each cut.
+- **Intervals.** Each of the period's starts at a whole multiple of `--interval` past the hour, by the
+  zone's offset at that moment.
 - **Ratings.** A date gets the rating of the season that's in force. The margin is exactly one watt.
 - **Loads.** An interval's load is the sum of what the homes used in that same interval, and its
   measured load is that sum without the estimates. It's judged on the measured load just when that's
@@ -212,8 +219,9 @@ A plan also checks that each transformer's intervals line up with the cars'.
 Only tested:
 - Parsing the files and options, that valid rows aren't refused, and passing them on to the
   calculation.
-- Time zones, which day an interval is in, where the intervals start, and that the period goes no
-  further than the readings.
+- Time zones, which day an interval is in, and that the period goes no further than the readings.
+- That each transformer's intervals are among the period's, that `--interval` is refused only where it
+  has to be, and that a transformer's overloads don't depend on meters that were never on it.
 - Which short gaps get filled, from which days, and with how much. That includes that a similar day
   was measured at the gap's own clock times, and that the plan fills the gaps as the league does.
 - That the margin is enough to keep rounding from inventing an overload or a reverse flow.

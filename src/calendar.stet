@@ -34,7 +34,7 @@ pub fn date_at(instant: Instant, local: Zone) -> Date { clock_at(instant, local)
 
 // By the local clock, the instant is a whole number of steps past the hour.
 spec fn is_on_the_clock(instant: Int, step: Step, local: Zone) -> Bool {
-  if Moment.checked_from_seconds(instant) is some(moment) {
+  if Instant.of(instant) is some(seconds) and Moment.checked_from_seconds(seconds) is some(moment) {
     (instant + local.offset_at(moment).seconds) % step == 0
   }
 }
@@ -43,6 +43,28 @@ pub spec fn keeps_to_the_clock(grid: Grid, local: Zone) -> Bool {
   every index in 0..grid.count {
     is_on_the_clock(grid.start + index * grid.step, grid.step, local)
   }
+}
+
+// Returns the start of the first interval that isn't a whole number of steps past the hour.
+pub fn first_off_the_clock(grid: Grid, local: Zone) -> Instant? {
+  claim (result is none) == keeps_to_the_clock(grid, local)
+
+  var index = 0
+  while index < grid.count {
+    invariant index >= 0 and every earlier in 0..index {
+      is_on_the_clock(grid.start + earlier * grid.step, grid.step, local)
+    }
+
+    start = grid.edge(index)
+    moment = Moment.from_seconds(start)
+    if (start + local.offset_at(moment).seconds) % grid.step != 0 { return start }
+
+    // The intervals that follow are on the clock too, until it's next changed.
+    change = try local.next_change(moment)
+    index = (change.seconds() - grid.start).ceil_div(grid.step)
+  }
+
+  none
 }
 
 fn is_weekend(date: Date) -> Bool { date.weekday() >= 6 }

@@ -172,8 +172,14 @@ test "no watt-hour is lost from readings that fit no interval" (seed: u32) with 
   minutes = [1, 2, 3, 4, 5, 6, 10, 12, 15, 20, 30, 60][rng.below(12)]
   inputs = [("m", readings.bytes), ("c", connections.bytes), ("r", ratings.bytes)]
   scenarios.run(main.main, autostart: false, files: inputs, () => {
-    // On this night, Lord Howe Island's clocks go back by half an hour.
-    report = run_command("m -c c -r r -z Australia/Lord_Howe --max-gap 0s --interval {minutes}m")
+    // On this night, Lord Howe Island's clocks go back by half an hour, and Sydney's by an hour.
+    command = "m -c c -r r --max-gap 0s --interval {minutes}m"
+    var report = run_command("{command} -z Australia/Lord_Howe")
+    if 30 % minutes != 0 {
+      expect report.exit_code == 2 and report.stderr.starts_with("league: --interval:")
+      report = run_command("{command} -z Australia/Sydney")
+    }
+
     supplied = report.stdout.lines().first_where(line => line.starts_with("On the transformers"))
     expect supplied?.words().last() == Thousandths.units(total_wh).text()
   })

@@ -5,7 +5,7 @@ import system
 import tzdata
 import zone { Zone }
 import ./amounts
-import ./assessment { Settings }
+import ./assessment { Settings, misaligned_start }
 import ./calendar
 import ./charging { CarCount, Cars, Charger, Hours }
 import ./corrections { Outcome }
@@ -98,6 +98,16 @@ fn warn_of_corrections(outcomes: Map<Text, Outcome>, local: Zone) {
   if replaced > 0 { warn("replaced {replaced.with_noun("reading", "readings")}") }
 }
 
+fn check_period(meters: Meters, settings: Settings) {
+  period = meters.period() else return
+  if misaligned_start(period, settings) is some(start) {
+    fail BadInput {
+      message: "--interval: the clocks move by part of an interval, so one would start at "
+        + calendar.exact_text(start, settings.local),
+    }
+  }
+}
+
 fn warn_of_unused_readings(meters: Meters, league: League) {
   if meters.repeats > 0 {
     repeats = meters.repeats.with_noun("repeated reading", "repeated readings")
@@ -131,6 +141,7 @@ fn run(options: Options) -> Text {
   sent = files.read_corrections(paths_of(options.corrections), settings.local)
   outcomes = corrections.apply(edit meters, sent)
   warn_of_corrections(outcomes, settings.local)
+  check_period(meters, settings)
   league = League.of(meters, network, rated, settings)
   warn_of_unused_readings(meters, league)
   only: Size? = if options.transformer is some(name) { position_of(name, league) } else { none }
