@@ -73,3 +73,45 @@ test "the clocks may move by part of an interval once the last one has started" 
     expect run_command("{usual} -z {zone} --interval 1h").exit_code == 0
   })
 }
+
+fn silence(before: Str, after: Str) -> Text {
+  "no meter has a reading for more than 1,000 days, between meter {before} and meter {after}"
+}
+
+const misdated = "b,1970-01-01T00:00,60,1,,"
+const since_1970 = silence("b at 1970-01-01T00:00:00+00:00", "a at 2026-07-14T18:00:00+00:00")
+
+test "a misdated reading stops the plan, and is named" with scenarios {
+  with_readings("{overloaded}\n{misdated}", () => {
+    expect run_command("{usual} --sizes s --csv {each("plan", "league")}")
+      == refusal("--sizes: {since_1970}")
+  })
+}
+
+test "without a plan, a misdated reading gets a warning and still counts" with scenarios {
+  with_readings("{overloaded}\n{misdated}", () => {
+    result = run_command("{usual} --csv league")
+    expect result.exit_code == 0 and result.stderr == "league: warning: {since_1970}\n"
+    expect result.stdout.lines()[1..] == [
+      "1,T1,confirmed,40.0,1,2.00,0.00,2026-07-14T18:00:00+00:00,12.00,10.000,120.0,0.00,0.00,0.000,1,0.0,100.0",
+      ",T2,none,0.0,0,0.00,0.00,1970-01-01T00:00:00+00:00,1.00,10.000,10.0,0.00,0.00,0.000,1,0.0,100.0",
+    ]
+  })
+}
+
+test "a misdated correction stops the plan too" with scenarios {
+  with_readings(overloaded, () => {
+    write_file("x", "{header}\n{misdated}")
+    expect run_command("{usual} --corrections x --sizes s") == refusal("--sizes: {since_1970}")
+  })
+}
+
+test "a misdated reading is named even if --interval is refused for it" with scenarios {
+  quiet = silence("b at 1970-01-01T00:00:00+07:30", "a at 2026-07-14T18:00:00+08:00")
+  moved = off_the_clock("1982-01-01T00:30:00+08:00")
+  with_readings("{overloaded}\n{misdated}", () => {
+    command = "{usual} -z Asia/Singapore --interval 1h"
+    expect run_command(command) == refusal("warning: {quiet}\nleague: {moved}")
+    expect run_command("{command} --sizes s") == refusal("--sizes: {quiet}; {moved}")
+  })
+}

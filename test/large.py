@@ -98,6 +98,19 @@ def a_correction_for_every_reading():
     assert result.stderr.endswith(f"replaced {replaced:,} readings\n")
 
 
+def a_misdated_reading_among_many_transformers():
+    numbers = range(1000)
+    day = [f"M{n},2026-07-14T{hour:02}:00,60,5,\n" for n in numbers for hour in range(24)]
+    write("connections", ["meter,transformer,from\n"] + [f"M{n},T{n},\n" for n in numbers])
+    write("ratings", ["transformer,season_start,kva\n"] + [f"T{n},01-01,25\n" for n in numbers])
+    write("readings", [HEADER, *day])
+    assert [row["advice"] for row in plan()] == ["keep"] * 1000
+
+    write("readings", [HEADER, *day, "M7,1970-01-01,60,1,\n"])
+    result = subprocess.run(command("--sizes", "sizes"), capture_output=True, text=True, timeout=20)
+    assert result.returncode == 2 and "meter M7 at 1970-01-01" in result.stderr, result.stderr
+
+
 def the_ends_of_every_range():
     write("connections", ["meter,transformer,from,until\n", "A,T,0001-01-01,9999-12-31\n"])
     write("ratings", ["transformer,season_start,kva\n", "T,02-29,1\n"])
@@ -128,5 +141,6 @@ def register_totals_in_place_of_usage():
 
 a_year_of_readings(int(sys.argv[1]) if len(sys.argv) > 1 else 30)
 a_correction_for_every_reading()
+a_misdated_reading_among_many_transformers()
 the_ends_of_every_range()
 register_totals_in_place_of_usage()
