@@ -1,4 +1,6 @@
 // Runs the real main on periods in which the clocks move oddly, or that have a stray reading.
+import random
+import zone { format }
 import server/scenarios { CommandResult, run_command, write_file }
 import ./main
 
@@ -113,5 +115,65 @@ test "a misdated reading is named even if --interval is refused for it" with sce
     command = "{usual} -z Asia/Singapore --interval 1h"
     expect run_command(command) == refusal("warning: {quiet}\nleague: {moved}")
     expect run_command("{command} --sizes s") == refusal("--sizes: {quiet}; {moved}")
+  })
+}
+
+// Rows that are spread over many years, and the silences that were left between them.
+data Timeline { readings: List<Text> = [], corrections: List<Text> = [], silences: List<Text> = [] }
+
+fn Timeline.random(seed: u32) -> Timeline {
+  var rng = random.new(seed), timeline = Timeline {}
+  var end = Moment.from_seconds(rng.below(100_000)), before: Text? = none
+  limit = 24h * 1000
+  for number in 0..=rng.below(6) {
+    pause = [0s, 1h, limit - 1s, limit, limit + 1s, 24h * rng.below(3000)][rng.below(6)]
+    start = end + pause
+    minutes = [3, 60, 366 * 24 * 60][rng.below(3)]
+    end = start + 1m * minutes
+    meter = ["a", "b", "unconnected"][rng.below(3)]
+    row = "{meter},{start},{minutes},0,,{["actual", "estimated"][rng.below(2)]}"
+    if rng.below(3) == 0 { timeline.corrections.push(row) } else { timeline.readings.push(row) }
+
+    // A correction that's left out doesn't change the next pause.
+    if rng.below(2) == 0 {
+      timeline.readings.push("z{number},{start},1,0,,")
+      timeline.corrections.push("z{number},{start},90,0,,")
+    }
+
+    // Nor does a reading that starts later but ends sooner, or a blank one.
+    if rng.below(2) == 0 { timeline.readings.push("inner,{start + 1m},1,0,,") }
+    if rng.below(2) == 0 { timeline.readings.push("blank,{end + limit / 2},60,,,") }
+
+    after = "{meter} at {format("%FT%T%:z", start)}"
+    if pause > limit and before is some(edge) { timeline.silences.push(silence(edge, after)) }
+    before = after
+  }
+
+  rng.shuffle(edit timeline.readings)
+  timeline
+}
+
+test "each silence is named and stops the plan, and no shorter pause does" (seed: u32)
+    with scenarios {
+  timeline = Timeline.random(seed)
+  command = "{usual} --corrections x --interval 1h --csv league"
+  with_readings(timeline.readings.join("\n"), () => {
+    write_file("x", "{header}\n{timeline.corrections.join("\n")}")
+
+    // Short connections keep the league quick.
+    write_file("c", "meter,transformer,from,until\na,T1,,1970-01-09\nb,T1,,1970-01-09")
+    league = run_command(command)
+    expect league.exit_code == 0
+    expect league.stderr.lines().filter(line => line.contains("1,000 days")).join("\n")
+      == timeline.silences.map(message => "league: warning: {message}").join("\n")
+
+    plan = run_command("{command} --sizes s")
+    if timeline.silences.is_empty() {
+      expect plan == league
+    } else {
+      reasons = timeline.silences.map(message => "--sizes: {message}")
+      expect plan.exit_code == 2 and plan.stdout == ""
+      expect plan.stderr.ends_with("league: {reasons.join("; ")}\n")
+    }
   })
 }

@@ -7,6 +7,7 @@ import ./league { League }
 import ./meters { Meters }
 import ./ratings { Ratings, Seasons }
 import ./remedy { Remedy, is_remedy_for }
+import ./silence { has_no_silence }
 import ./site { Site, is_site_of }
 import ./stock { Stock }
 import ./transformer { Transformer }
@@ -43,6 +44,9 @@ pub fn Plan.of(
   stock: Stock,
   cars: Cars,
 ) -> Plan {
+  // Each transformer is tried in every interval of the period, however few have readings.
+  proved require has_no_silence(league.period, meters)
+
   // Each remedy is for its own row's homes and ratings, and for the cars that were asked for.
   claim if succeeds {
     result.cars == cars and result.remedies.size == league.standings.size and any whole: Timetable {
