@@ -35,6 +35,9 @@
 - The score is depth times duration, so 10% over for ten hours ranks level with 50% for two.
 - The period runs from the first reading of any meter to the last. A connected meter that's silent
   for part of it counts as missing, even before its own first reading or after its last.
+- Any reading ends a silence, even one that's estimated or has no transformer. A blank row doesn't.
+- Where several meters have a reading on the edge of a silence, the first by name is given. A refusal
+  names every silence, and `--interval` too if that's also refused.
 - A reading of more than an hour counts as estimated, since when its energy was used is a guess.
 - A blank `import_kwh` is a gap, and is refused if the row has an export. A blank `export_kwh` is 0.
 - A reading is 0 to 100,000 kWh with at most six decimal places, lasts up to 366 days, and starts in

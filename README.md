@@ -104,7 +104,7 @@ It follows the league's table, and `-t` shows that transformer's row of it:
 | `--csv plan` | | Prints a row for each transformer |
 
 The plan is refused if the period has no unbroken run of charging as long as `--sustain`, since any
-number of cars would seem to fit.
+number of cars would seem to fit. It's also refused if the period has a silence, as described below.
 
 ## The input
 Each file is CSV with a header. A file whose header is missing, or lacks a required column, stops the
@@ -139,6 +139,11 @@ The **period** runs from the first reading of any meter to the last. Each of its
 at a whole multiple of `--interval` past the hour, by the local clock. If the zone's clocks move so that
 one wouldn't, the run exits with 2. Those of `Australia/Lord_Howe` move by half an hour, so a period in
 which they do can't have `--interval 1h`, but can have `30m`.
+
+A **silence** is more than 1,000 days of 24 hours, within the period, in which no meter has a reading,
+once corrections are applied. It may mean that a reading is misdated. With `--sizes`, a silence exits
+with 2. Without it, each gets a warning, and every reading still counts. Both messages name the meter
+and start of a reading on each edge of the silence.
 
 The readings are held in memory. A year of quarter-hours from 1,000 meters (35 million rows) took
 30 seconds and 1.2 GB. A plan adds about a quarter to the time, and a correction for every row about
@@ -184,6 +189,8 @@ Proved:
   proportion to time, to within a milliwatt-minute at each cut.
 - **Intervals.** Each of the period's starts at a whole multiple of `--interval` past the hour, by the
   zone's offset at that moment.
+- **Silences.** The period runs from the first reading to the last. Each silence in it is found, with a
+  reading on each edge, and nothing shorter is. No plan is made over one.
 - **Ratings.** A date gets the rating of the season that's in force. The margin is exactly one watt.
 - **Loads.** An interval's load is the sum of what the homes used in that same interval, and its
   measured load is that sum without the estimates. It's judged on the measured load just when that's
@@ -219,7 +226,7 @@ A plan also checks that each transformer's intervals line up with the cars'.
 Only tested:
 - Parsing the files and options, that valid rows aren't refused, and passing them on to the
   calculation.
-- Time zones, which day an interval is in, and that the period goes no further than the readings.
+- Time zones, and which day an interval is in.
 - That each transformer's intervals are among the period's, that `--interval` is refused only where it
   has to be, and that a transformer's overloads don't depend on meters that were never on it.
 - Which short gaps get filled, from which days, and with how much. That includes that a similar day
@@ -227,10 +234,11 @@ Only tested:
 - That the margin is enough to keep rounding from inventing an overload or a reverse flow.
 - The shares of estimated and missing data, each home's Data label, and the count of meters.
 - The order of ties and of a peak's shares, and which overload the report shows as the worst.
-- The warnings, including one for each correction that's left out, and the total of replaced readings.
+- The warnings, including one for each silence and each correction that's left out, and the total of
+  replaced readings.
 - That added cars change neither the league, the peaks nor the account.
 - Gathering each size's ratings, the plan's peak loading and totals, and that a plan with enough
-  charging isn't refused.
+  charging and no silence isn't refused.
 - Totaling the hours, rounding and printing, including the label that's printed for each overload.
 
 Besides examples, the report, `-t` and the sheets are compared with a slow model on generated

@@ -88,6 +88,13 @@ pub fn History.first_meeting(self, span: Span) -> Reading? {
   if next.span.start < span.end { next } else { none }
 }
 
+pub fn History.count_started_by(self, instant: Instant) -> Size {
+  claim result <= @readings.size
+  claim every index, reading in @readings { (index < result) == (reading.span.start <= instant) }
+
+  @readings.partition_point(reading => reading.span.start <= instant)
+}
+
 // Returns the history with the `newer` readings in place of any that they overlap.
 pub fn History.overlaid(self, newer: History) -> History {
   claim every reading in newer.readings { result.readings.has(reading) }

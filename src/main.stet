@@ -17,6 +17,7 @@ import ./meters { Meters }
 import ./plan { Plan }
 import ./ratings { PowerFactor }
 import ./report
+import ./silence { find_silences, has_no_silence }
 import ./stock { Stock }
 import ./warning { warn }
 
@@ -98,14 +99,29 @@ fn warn_of_corrections(outcomes: Map<Text, Outcome>, local: Zone) {
   if replaced > 0 { warn("replaced {replaced.with_noun("reading", "readings")}") }
 }
 
-fn check_period(meters: Meters, settings: Settings) {
-  period = meters.period() else return
-  if misaligned_start(period, settings) is some(start) {
-    fail BadInput {
-      message: "--interval: the clocks move by part of an interval, so one would start at "
-        + calendar.exact_text(start, settings.local),
-    }
+// One misdated reading can be behind both refusals, so neither hides the other.
+fn check_period(meters: Meters, settings: Settings, is_planning: Bool) {
+  claim if succeeds and is_planning and meters.period() is some(period) {
+    has_no_silence(period, meters)
   }
+
+  period = meters.period() else return
+  var reasons = List<Text>()
+  for done, silence in find_silences(meters) {
+    invariant if is_planning { reasons.size == done }
+
+    message = silence.message(settings.local)
+    if is_planning { reasons.push("--sizes: {message}") } else { warn(message) }
+  }
+
+  if misaligned_start(period, settings) is some(instant) {
+    start = calendar.exact_text(instant, settings.local)
+    reasons.push(
+      "--interval: the clocks move by part of an interval, so one would start at {start}"
+    )
+  }
+
+  if not reasons.is_empty() { fail BadInput { message: reasons.join("; ") } }
 }
 
 fn warn_of_unused_readings(meters: Meters, league: League) {
@@ -141,7 +157,7 @@ fn run(options: Options) -> Text {
   sent = files.read_corrections(paths_of(options.corrections), settings.local)
   outcomes = corrections.apply(edit meters, sent)
   warn_of_corrections(outcomes, settings.local)
-  check_period(meters, settings)
+  check_period(meters, settings, is_planning: stock is not none)
   league = League.of(meters, network, rated, settings)
   warn_of_unused_readings(meters, league)
   only: Size? = if options.transformer is some(name) { position_of(name, league) } else { none }

@@ -135,6 +135,12 @@ pub fn Meters.period(self) -> Span? {
     every reading in history.readings { result is some(period) and is_within(reading.span, period) }
   }
 
+  // It goes no further than they do.
+  claim if result is some(period) {
+    (any _, history in @histories { history.readings.first()?.span.start == period.start })
+      and any _, history in @histories { history.readings.last()?.span.end == period.end }
+  }
+
   var period: Span? = none
   for _, history in @histories {
     covered = history.extent() else continue

@@ -156,7 +156,7 @@ fn Timeline.random(seed: u32) -> Timeline {
 test "each silence is named and stops the plan, and no shorter pause does" (seed: u32)
     with scenarios {
   timeline = Timeline.random(seed)
-  command = "{usual} --corrections x --interval 1h --csv league"
+  command = "{usual} --corrections x --interval 1h --sustain 1h --csv league"
   with_readings(timeline.readings.join("\n"), () => {
     write_file("x", "{header}\n{timeline.corrections.join("\n")}")
 
@@ -175,5 +175,23 @@ test "each silence is named and stops the plan, and no shorter pause does" (seed
       expect plan.exit_code == 2 and plan.stdout == ""
       expect plan.stderr.ends_with("league: {reasons.join("; ")}\n")
     }
+  })
+}
+
+test "of several meters on the edge of a silence, the first by name is given" with scenarios {
+  (one, other) = each(("a", "b"), ("b", "a"))
+  rows = ["1970", "2026"].map(year => "{one},{year}-01-01,60,1,,\n{other},{year}-01-01,60,1,,")
+  quiet = silence("a at 1970-01-01T00:00:00+00:00", "a at 2026-01-01T00:00:00+00:00")
+  with_readings(rows.join("\n"), () => {
+    expect run_command("{usual} --sizes s") == refusal("--sizes: {quiet}")
+  })
+}
+
+test "a refusal names every silence, however many there are" with scenarios {
+  rows = List.filled_by(44, number => "a,{1970 + 3 * number}-01-01,60,1,,")
+  with_readings(rows.join("\n"), () => {
+    result = run_command("{usual} --sizes s")
+    expect result.exit_code == 2 and result.stderr.count("1,000 days") == 43
+    expect result.stderr.ends_with("meter a at 2099-01-01T00:00:00+00:00\n")
   })
 }

@@ -1,4 +1,4 @@
-// Tells the user of input that was left out.
+// Tells the user of input that was left out, or looks wrong.
 import io
 import printf
 

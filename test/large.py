@@ -115,8 +115,12 @@ def the_ends_of_every_range():
     write("connections", ["meter,transformer,from,until\n", "A,T,0001-01-01,9999-12-31\n"])
     write("ratings", ["transformer,season_start,kva\n", "T,02-29,1\n"])
 
-    write("readings", [HEADER, "A,1970-01-01,1,100000,\n", "A,2099-12-31 23:59,527040,0,100000\n"])
+    ends = [HEADER, "A,1970-01-01,1,100000,\n", "A,2099-12-31 23:59,527040,0,100000\n"]
+    write("readings", ends)
     assert account_wh(league("--max-gap", "2000000h"), "On the transformers") == 0
+
+    # A plan needs a period with no silence.
+    write("readings", ends + [f"A,{year}-01-01,1,0,\n" for year in range(1972, 2100, 2)])
     [row] = plan("--cars", "99", "--charger", "1000", "--charging", "23:00-07:00")
     assert (row["advice"], row["room_after"]) == ("100000 kVA", "99"), row
 
