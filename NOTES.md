@@ -1,10 +1,7 @@
 # Notes
 
 ## Open questions about the spec
-- **May an estimated correction replace a measured reading?** Taken as no. The ticket has a
-  correction's quality take the place of the old one, but doesn't name rule 6, and such a correction
-  could clear a measured overload or add room, against rules 5 and 9. So it's left out, with a warning.
-  The cost is that a faulty measurement stays until an `actual` correction comes, or its row is edited.
+None.
 
 ## Rules that must always hold
 1. A peak is what the homes drew at the same time, never the sum of their separate maximums. Its
@@ -17,6 +14,7 @@
 5. Every sustained overload is reported, and nothing shorter or milder is. One that the measured
    readings alone show is always reported, whatever the estimates say.
 6. An estimate fills only a short gap, comes only from measured readings, and never replaces one.
+   An estimated correction never replaces a measured reading.
 7. A transformer never ranks below one whose overloads come to less in depth and duration.
 8. The league bears out the advice. On the advised ratings, no number of cars from none to `--cars`
    brings an overload. Unless the advice is `keep`, some such number does on the present ratings, and
@@ -33,8 +31,8 @@
 - Two hours is sustained, four hours or less is a short gap, and the power factor is 1, unless an
   option says otherwise. Reverse flow overloads a transformer at the same rating as demand.
 - The score is depth times duration, so 10% over for ten hours ranks level with 50% for two.
-- The period runs from the first reading of any meter to the last. A connected meter that's silent
-  for part of it counts as missing, even before its own first reading or after its last.
+- A connected meter that has no reading for part of the period counts as missing, even before its own
+  first reading or after its last.
 - Any reading ends a silence, even one that's estimated or has no transformer. A blank row doesn't.
 - Where several meters have a reading on the edge of a silence, the first by name is given. A refusal
   names every silence, and `--interval` too if that's also refused.
@@ -42,8 +40,8 @@
 - A blank `import_kwh` is a gap, and is refused if the row has an export. A blank `export_kwh` is 0.
 - A reading is 0 to 100,000 kWh with at most six decimal places, lasts up to 366 days, and starts in
   the years 1970 to 2099. A rating is 1 to 100,000 kVA. Anything else is refused.
-- An exact repeat of a reading counts once, with a warning. Any other overlap of a meter's readings
-  stops the run.
+- Two readings are an exact repeat if meter, time and net energy agree, and both count as measured or
+  both as estimated. It counts once, with a warning. Any other overlap of a meter's readings stops the run.
 - A connection, rating or size repeats another if its values are the same, however its times and
   numbers are written. Any other overlap of a meter's connections stops the run, even on one transformer.
 - Repeats among the corrections are counted in the same warning as those among the readings.
@@ -78,11 +76,12 @@
 - Suspected overloads score as confirmed ones do. Ties, and transformers with no overload, are
   ordered by peak loading and then by name. Those with no data come last.
 - The earliest of equal peaks is shown. A home that offsets a peak has a negative share.
+- A steady reading that doesn't divide evenly may peak after its first interval.
 - Scores, loadings and the shares of estimated and missing data are rounded up, so a trace shows.
 - Scores are compared before they're rounded for showing, to a millionth of the rating for one
   second. Each interval's part is rounded down to a billionth of that.
 - In CSV output, a name gets a leading `'` if a spreadsheet would run it as a formula or change it as
-  a number, as it would 007, 3-4 or a number of twelve digits.
+  a number, as it would 007, 3-4 or a number of twelve digits. Names such as `MAR12` aren't marked.
 - Control characters in a name are replaced in the report and in warnings, and kept in CSV output.
 - A size has a rating's limits, and `37.5` and `37.50` are one size. `--sizes` is refused if its files
   have no sizes between them, but one of them may have just a header.
@@ -97,7 +96,7 @@
 - The power factor applies to cars as it does to homes.
 - Room ends at the first number of cars that brings an overload, even if more cars would soak up an
   export and clear it.
-- A period that's shorter than `--sustain` has no plan, and the refusal names `--charging` even if
-  that wasn't given.
+- The plan counts its charging in whole intervals. A period whose intervals come to less than
+  `--sustain` has no plan, and the refusal names `--charging` even if that wasn't given.
 - A transformer whose data is all estimated gets advice, and its `measured_advice` is for the cars
   alone.
