@@ -45,11 +45,23 @@ fn Header.columns(self, path: Path, known: [Text], optional: [Str]) -> List<Text
     }
 
     if count == 0 and not optional.has(column) {
-      fail bad_line(path, @line, "{column}: there's no column with this name")
+      fail bad_line(path, @line, "{column}: there's no column with this name{@hint(columns)}")
     }
   }
 
   columns
+}
+
+// Names the first few unknown headings, as one may be a missing column that's misspelled.
+fn Header.hint(self, columns: [Text?]) -> Text {
+  var unknown = List<Text>()
+  for index, heading in @headings {
+    if columns[index] is none { unknown.push("'{heading}'") }
+  }
+
+  if unknown.is_empty() { return "" }
+  more = if unknown.size > 3 { " or some more" } else { "" }
+  " (no field matches {unknown.first_items(3).join(" or ")}{more})"
 }
 
 // A reader's columns can't be renamed, so this gives one a header of our own. Any number of its

@@ -106,7 +106,10 @@ test "a file of readings that's empty, or cut short in its header, is refused" w
     ("", "lost.csv: there's no header"),
     ("\u{feff}\n\r\n", "lost.csv: there's no header"),
     ("meter,start,minutes", "lost.csv:1: import_kwh: there's no column with this name"),
-    ("\n\nmeter,start,min\n", "lost.csv:3: minutes: there's no column with this name"),
+    (
+      "\n\nmeter,start,min\n",
+      "lost.csv:3: minutes: there's no column with this name (no field matches 'min')",
+    ),
     ("meter,start,minutes,\"import_kwh", "lost.csv:1: a quote isn't closed"),
   )
   with_overload(() => {
@@ -119,8 +122,10 @@ test "a file of readings that's empty, or cut short in its header, is refused" w
 test "a correction with no header isn't taken for one" with scenarios {
   with_overload(() => {
     write_file("bare.csv", "a,2026-07-14T19:00,60,15\n")
-    expect run_command("{usual} --corrections bare.csv --csv league")
-      == refusal("bare.csv:1: meter: there's no column with this name")
+    expect run_command("{usual} --corrections bare.csv --csv league") == refusal(
+      "bare.csv:1: meter: there's no column with this name"
+        + " (no field matches 'a' or '2026-07-14T19:00' or '60' or some more)"
+    )
   })
 }
 
