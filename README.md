@@ -187,8 +187,8 @@ Proved:
   or estimated. Anything else that it gets is an estimate in a short gap, and overlaps no reading.
 - **Aligning** a transformer's readings preserves their net energy exactly. A reading is cut in
   proportion to time, to within a milliwatt-minute at each cut.
-- **Intervals.** Each of the period's starts at a whole multiple of `--interval` past the hour, by the
-  zone's offset at that moment.
+- **Intervals.** Every interval of the period starts at a whole multiple of `--interval` past the hour,
+  by the zone's offset at that moment.
 - **Silences.** The period runs from the first reading to the last. Each silence in it is found, with a
   reading on each edge, and nothing shorter is. No plan is made over one.
 - **Ratings.** A date gets the rating of the season that's in force. The margin is exactly one watt.
@@ -225,7 +225,8 @@ A plan also checks that each transformer's intervals line up with the cars'.
 
 Only tested:
 - Parsing the files and options, that valid rows aren't refused, and passing them on to the
-  calculation.
+  calculation. That includes that every file is read and has its header checked, and that the answer
+  is the same however the rows are spread over files or the headings are capitalized.
 - Time zones, and which day an interval is in.
 - That each transformer's intervals are among the period's, that `--interval` is refused only where it
   has to be, and that a transformer's overloads don't depend on meters that were never on it.
