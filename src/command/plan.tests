@@ -1,6 +1,6 @@
 // Tries the plan's options and output on the real main.
 import server/scenarios { CommandResult, run_command, write_file }
-import ./main
+import ../main
 
 const usual = "m.csv -c c.csv -r r.csv"
 const planned = "{usual} --sizes s.csv"

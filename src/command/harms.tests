@@ -3,7 +3,7 @@ import csv
 import random
 import time
 import server/scenarios { run_command, write_file }
-import ./main
+import ../main
 import ./neighborhood { Neighborhood, Planning, Seasons, Thousandths, tick_count }
 
 type Tenths = Decimal(1)

@@ -2,7 +2,7 @@
 // shares no code with it.
 import csv
 import server/scenarios { run_command, write_file }
-import ./main
+import ../main
 import ./neighborhood {
   Delivery, House, Neighborhood, Planning, Seasons, Thousandths, Tick, day_count, energy_per_kwh,
   is_weekend, tick_count, ticks_per_day,

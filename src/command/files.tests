@@ -1,7 +1,7 @@
 // Runs the real main on input that's spread over several files, or whose headers are odd.
 import random { Rng }
 import server/scenarios { CommandResult, run_command, write_file }
-import ./main
+import ../main
 import ./neighborhood { Delivery, Neighborhood, Planning }
 
 const readings_header = "meter,start,minutes,import_kwh,export_kwh,quality"

@@ -1,6 +1,7 @@
-// These tests run the real main on a simulated machine.
+// Runs the real main on a small neighborhood, for its league, report, sheets and warnings.
 import csv
 import server/scenarios { CommandResult, run_command, start_command, write_file }
+import ../main
 
 const readings_csv = """
   meter,start,minutes,import_kwh,export_kwh,quality
@@ -37,7 +38,7 @@ const usual = "readings -c connections -r ratings"
 
 fn with_tool(scene: fn()) {
   inputs = [("readings", readings_csv), ("connections", connections_csv), ("ratings", ratings_csv)]
-  scenarios.run(main, autostart: false, files: inputs.map(x => (x.0, x.1.bytes)), scene)
+  scenarios.run(main.main, autostart: false, files: inputs.map(x => (x.0, x.1.bytes)), scene)
 }
 
 fn refusal(message: Str) -> CommandResult {

@@ -1,6 +1,6 @@
 // Runs the real main with --corrections.
 import server/scenarios { CommandResult, run_command, write_file }
-import ./main
+import ../main
 
 const header = "meter,start,minutes,import_kwh,export_kwh,quality"
 const plain = "m -c c -r r"

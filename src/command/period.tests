@@ -2,7 +2,7 @@
 import random
 import zone { format }
 import server/scenarios { CommandResult, run_command, write_file }
-import ./main
+import ../main
 
 const header = "meter,start,minutes,import_kwh,export_kwh,quality"
 const usual = "m -c c -r r"
