@@ -1,28 +1,10 @@
 // Runs the real main on input that's spread over several files, or whose headers are odd.
 import random { Rng }
 import server/scenarios { CommandResult, run_command, write_file }
-import ../main
 import ./neighborhood { Delivery, Neighborhood, Planning }
-
-const readings_header = "meter,start,minutes,import_kwh,export_kwh,quality"
-const connections_header = "meter,transformer,from,until"
-const ratings_header = "transformer,season_start,kva"
-const sizes_header = "size,season_start,kva"
-
-const usual = "m.csv -c c.csv -r r.csv"
-
-// Meter a overloads T1 for two hours, until a test writes other files.
-fn with_overload(scene: fn()) {
-  scenarios.run(main.main, autostart: false, () => {
-    write_file(
-      "m.csv",
-      "{readings_header}\na,2026-07-14T18:00,60,12,,\na,2026-07-14T19:00,60,12,,\n",
-    )
-    write_file("c.csv", "{connections_header}\na,T1,,\n")
-    write_file("r.csv", "{ratings_header}\nT1,01-01,10\n")
-    write_file("s.csv", "{sizes_header}\n15,01-01,15\n25,01-01,25\n")
-    scene()
-  })
+import ./rig {
+  Inputs, connections_header, planned, ratings_header, readings_header, refusal, sizes_header,
+  usual, with_inputs,
 }
 
 fn expect_row(arguments: Str, row: Str) {
@@ -31,25 +13,20 @@ fn expect_row(arguments: Str, row: Str) {
   expect result.stdout.lines()[1..] == [row]
 }
 
-fn refusal(message: Str) -> CommandResult {
-  CommandResult { exit_code: 2, stderr: "league: {message}\n" }
-}
-
 test "a second file of connections or ratings adds to the first" with scenarios {
-  with_overload(() => {
-    write_file(
-      "m.csv",
-      """
-        {readings_header}
-        a,2026-07-14T18:00,60,7,,
-        a,2026-07-14T19:00,60,7,,
-        b,2026-07-14T18:00,60,6,,
-        b,2026-07-14T19:00,60,6,,
-        """,
-    )
-    write_file("c.csv", "{connections_header}\na,T1,,\na,T1,,\n")
+  inputs = Inputs {
+    readings: """
+      a,2026-07-14T18:00,60,7,,
+      a,2026-07-14T19:00,60,7,,
+      b,2026-07-14T18:00,60,6,,
+      b,2026-07-14T19:00,60,6,,
+      """,
+    connections: "a,T1,,\na,T1,,\n",
+    ratings: "T1,05-01,10\nT1,11-01,15\n",
+  }
+
+  with_inputs(inputs, () => {
     write_file("c2.csv", "{connections_header}\nb,T1,,\n")
-    write_file("r.csv", "{ratings_header}\nT1,05-01,10\nT1,11-01,15\n")
     write_file("r2.csv", "{ratings_header}\nT1,11-01,15\n")
     expect_row(
       "{usual} -c c2.csv -r r2.csv --csv league",
@@ -62,19 +39,20 @@ const plan_row = "1,T1,confirmed,,15 kVA,0,80.0,15 kVA,0.0,0.0"
 
 test "a second file of sizes adds to the first" with scenarios {
   rows = each("25,01-01,25\n50,01-01,50\n", "")
-  with_overload(() => {
+  with_inputs(Inputs {}, () => {
     write_file("s2.csv", "{sizes_header}\n{rows}")
-    expect_row("{usual} --sizes s.csv --sizes s2.csv --csv plan", plan_row)
+    expect_row("{planned} --sizes s2.csv --csv plan", plan_row)
   })
 }
 
 test "a row that repeats another counts once, however it's written" with scenarios {
-  with_overload(() => {
-    write_file("c.csv", "{connections_header}\na,T1,2026-01-01,\na,T1,2026-01-01T01:00+01:00,\n")
-    write_file("r.csv", "{ratings_header}\nT1,01-01,10\nT1,01-01,10.0\n")
-    write_file("s.csv", "{sizes_header}\n15,01-01,15\n15.0,01-01,15.00\n")
-    expect_row("{usual} --sizes s.csv --csv plan", plan_row)
-  })
+  inputs = Inputs {
+    connections: "a,T1,2026-01-01,\na,T1,2026-01-01T01:00+01:00,\n",
+    ratings: "T1,01-01,10\nT1,01-01,10.0\n",
+    sizes: "15,01-01,15\n15.0,01-01,15.00\n",
+  }
+
+  with_inputs(inputs, () => expect_row("{planned} --csv plan", plan_row))
 }
 
 test "rows that clash between files stop the run" with scenarios {
@@ -88,14 +66,14 @@ test "rows that clash between files stop the run" with scenarios {
     ("-r", "{ratings_header}\nT1,01-01,15", "x:2: T1 already has a season from 01-01"),
     ("--sizes", "{sizes_header}\n15,01-01,16", "x:2: 15 kVA already has a season from 01-01"),
   )
-  with_overload(() => {
+  with_inputs(Inputs {}, () => {
     write_file("x", text)
-    expect run_command("{usual} --sizes s.csv {option} x") == refusal(message)
+    expect run_command("{planned} {option} x") == refusal(message)
   })
 }
 
 test "connections and ratings are needed" with scenarios {
-  with_overload(() => {
+  with_inputs(Inputs {}, () => {
     expect run_command("m.csv -r r.csv") == refusal("--connections is needed (see --help)")
     expect run_command("m.csv -c c.csv") == refusal("--ratings is needed (see --help)")
   })
@@ -112,15 +90,14 @@ test "a file of readings that's empty, or cut short in its header, is refused" w
     ),
     ("meter,start,minutes,\"import_kwh", "lost.csv:1: a quote isn't closed"),
   )
-  with_overload(() => {
-    write_file("m.csv", "{readings_header}\na,2026-07-13T18:00,60,5,,\n")
+  with_inputs(Inputs { readings: "a,2026-07-13T18:00,60,5,,\n" }, () => {
     write_file("lost.csv", text)
     expect run_command("{usual} lost.csv --csv league") == refusal(message)
   })
 }
 
 test "a correction with no header isn't taken for one" with scenarios {
-  with_overload(() => {
+  with_inputs(Inputs {}, () => {
     write_file("bare.csv", "a,2026-07-14T19:00,60,15\n")
     expect run_command("{usual} --corrections bare.csv --csv league") == refusal(
       "bare.csv:1: meter: there's no column with this name"
@@ -130,7 +107,7 @@ test "a correction with no header isn't taken for one" with scenarios {
 }
 
 test "estimates under the heading Quality don't confirm an overload" with scenarios {
-  with_overload(() => {
+  with_inputs(Inputs {}, () => {
     write_file(
       "m.csv",
       """
@@ -150,7 +127,7 @@ test "estimates under the heading Quality don't confirm an overload" with scenar
 test "two headings for one column stop the run, with rows or without" with scenarios {
   heading = each("Quality", " quality")
   rows = each("", "b,2026-07-14T18:00,60,1,,actual,estimated")
-  with_overload(() => {
+  with_inputs(Inputs {}, () => {
     write_file("x", "{readings_header},{heading}\n{rows}")
     expect run_command("{usual} x") == refusal("x:1: quality: two headings are for this column")
   })
@@ -158,7 +135,7 @@ test "two headings for one column stop the run, with rows or without" with scena
 
 test "unknown headings are warned of as they're written, even if only their capitals differ"
     with scenarios {
-  with_overload(() => {
+  with_inputs(Inputs {}, () => {
     write_file("r.csv", "Note,{ratings_header},NOTE\nold,T1,01-01,10,pole\n")
     result = run_command(usual)
     expect result.stdout.contains("T1           confirmed") and result.stderr == """
@@ -170,7 +147,7 @@ test "unknown headings are warned of as they're written, even if only their capi
 }
 
 test "a mistake is named with its own line, however many the header takes" with scenarios {
-  with_overload(() => {
+  with_inputs(Inputs {}, () => {
     write_file("r.csv", "\u{feff}\n{ratings_header},\"two\nlines\"\n\nT1,01-01,0,\n")
     expect run_command(usual) == refusal("r.csv:5: kva: must be from 1 to 100,000")
   })
@@ -234,7 +211,7 @@ test "the answer is the same however the rows are spread over files" (seed: u32)
   var rng = random.new(seed)
   var parts = job.inputs.flat_map(input => input.scattered(edit rng))
   rng.shuffle(edit parts)
-  scenarios.run(main.main, autostart: false, () => {
+  with_inputs(Inputs {}, () => {
     whole = job.run()
     expect whole.exit_code == 0
     expect Job { ..job, inputs: parts }.run() == whole
@@ -254,12 +231,11 @@ test "any file with no rows passes just when its header has the required columns
   // The header is cut short at each of its bytes, and loses each of its columns.
   damaged = List.filled_by(header.size + 1, size => "{header[..size]}")
     + columns.map(lost => columns.filter(name => name != lost).join(","))
-  with_overload(() => {
-    command = "{usual} --sizes s.csv"
-    without = run_command(command)
+  with_inputs(Inputs {}, () => {
+    without = run_command(planned)
     for text in damaged {
       write_file("extra.csv", text)
-      result = run_command("{command} {option} extra.csv")
+      result = run_command("{planned} {option} extra.csv")
       if columns[..required].all(name => text.split(',').has(name)) {
         expect result.exit_code == 0 and result.stdout == without.stdout
       } else {
@@ -284,7 +260,7 @@ test "the answer is the same however the headings are capitalized" (seed: u32) w
   job = Job.random(seed)
   var rng = random.new(seed)
   inputs = job.inputs.map(input => input.recapitalized(edit rng))
-  scenarios.run(main.main, autostart: false, () => {
+  with_inputs(Inputs {}, () => {
     usual_result = job.run()
     expect usual_result.exit_code == 0
     expect Job { ..job, inputs }.run() == usual_result

@@ -1,27 +1,12 @@
 // Runs the real main on periods in which the clocks move oddly, or that have a stray reading.
 import random
 import zone { format }
-import server/scenarios { CommandResult, run_command, write_file }
-import ../main
-
-const header = "meter,start,minutes,import_kwh,export_kwh,quality"
-const usual = "m -c c -r r"
+import server/scenarios { run_command }
+import ./rig { Inputs, corrected, overloaded, planned, refusal, usual, with_inputs }
 
 // Meter a is on T1, and b is on T2.
-fn with_readings(rows: Str, scene: fn()) {
-  scenarios.run(main.main, autostart: false, () => {
-    write_file("m", "{header}\n{rows}")
-    write_file("c", "meter,transformer,from,until\na,T1,,\nb,T2,,")
-    write_file("r", "transformer,season_start,kva\nT1,01-01,10\nT2,01-01,10")
-    write_file("s", "size,season_start,kva\n15,01-01,15")
-    scene()
-  })
-}
-
-const overloaded = "a,2026-07-14T18:00,60,12,,\na,2026-07-14T19:00,60,12,,"
-
-fn refusal(message: Str) -> CommandResult {
-  CommandResult { exit_code: 2, stderr: "league: {message}\n" }
+fn neighbors(readings: Str) -> Inputs {
+  Inputs { readings, connections: "a,T1,,\nb,T2,,", ratings: "T1,01-01,10\nT2,01-01,10" }
 }
 
 fn off_the_clock(start: Str) -> Text {
@@ -30,9 +15,9 @@ fn off_the_clock(start: Str) -> Text {
 
 test "another transformer's estimate doesn't move the intervals off a measured overload"
     with scenarios {
-  with_readings("{overloaded}\nb,2026-04-01T12:00,60,0,,estimated", () => {
+  with_inputs(neighbors("{overloaded}\nb,2026-04-01T12:00,60,0,,estimated"), () => {
     command = "{usual} -z Australia/Lord_Howe --csv league"
-    expect run_command("{command} --interval 1h {each("", "--sizes s")}")
+    expect run_command("{command} --interval 1h {each("", "--sizes s.csv")}")
       == refusal(off_the_clock("2026-04-05T01:30:00+10:30"))
     expect run_command("{command} --interval 30m").stdout.lines()[1]
       == "1,T1,confirmed,40.0,1,2.00,0.00,2026-07-14T18:00:00+10:30,12.00,10.000,120.0,0.00,0.00,0.000,1,0.0,100.0"
@@ -58,7 +43,7 @@ test "an interval is refused if any would start off the clock, and not just the 
       "2018-05-05T00:30:00+09:00",
     ),
   )
-  with_readings(rows, () => {
+  with_inputs(neighbors(rows), () => {
     result = run_command("{usual} -z {zone} --interval 1h")
     expect result.exit_code == 2 and result.stdout == ""
     expect result.stderr.ends_with("league: {off_the_clock(start)}\n")
@@ -71,7 +56,7 @@ test "the clocks may move by part of an interval once the last one has started" 
     ("America/Caracas", "a,2016-05-01T02:00,60,1,,"),
     ("Asia/Pyongyang", "a,2018-05-04T23:00,30,1,,"),
   )
-  with_readings(rows, () => {
+  with_inputs(neighbors(rows), () => {
     expect run_command("{usual} -z {zone} --interval 1h").exit_code == 0
   })
 }
@@ -84,14 +69,14 @@ const misdated = "b,1970-01-01T00:00,60,1,,"
 const since_1970 = silence("b at 1970-01-01T00:00:00+00:00", "a at 2026-07-14T18:00:00+00:00")
 
 test "a misdated reading stops the plan, and is named" with scenarios {
-  with_readings("{overloaded}\n{misdated}", () => {
-    expect run_command("{usual} --sizes s --csv {each("plan", "league")}")
+  with_inputs(neighbors("{overloaded}\n{misdated}"), () => {
+    expect run_command("{planned} --csv {each("plan", "league")}")
       == refusal("--sizes: {since_1970}")
   })
 }
 
 test "without a plan, a misdated reading gets a warning and still counts" with scenarios {
-  with_readings("{overloaded}\n{misdated}", () => {
+  with_inputs(neighbors("{overloaded}\n{misdated}"), () => {
     result = run_command("{usual} --csv league")
     expect result.exit_code == 0 and result.stderr == "league: warning: {since_1970}\n"
     expect result.stdout.lines()[1..] == [
@@ -102,19 +87,18 @@ test "without a plan, a misdated reading gets a warning and still counts" with s
 }
 
 test "a misdated correction stops the plan too" with scenarios {
-  with_readings(overloaded, () => {
-    write_file("x", "{header}\n{misdated}")
-    expect run_command("{usual} --corrections x --sizes s") == refusal("--sizes: {since_1970}")
+  with_inputs(Inputs { ..neighbors(overloaded), corrections: misdated }, () => {
+    expect run_command("{corrected} --sizes s.csv") == refusal("--sizes: {since_1970}")
   })
 }
 
 test "a misdated reading is named even if --interval is refused for it" with scenarios {
   quiet = silence("b at 1970-01-01T00:00:00+07:30", "a at 2026-07-14T18:00:00+08:00")
   moved = off_the_clock("1982-01-01T00:30:00+08:00")
-  with_readings("{overloaded}\n{misdated}", () => {
+  with_inputs(neighbors("{overloaded}\n{misdated}"), () => {
     command = "{usual} -z Asia/Singapore --interval 1h"
     expect run_command(command) == refusal("warning: {quiet}\nleague: {moved}")
-    expect run_command("{command} --sizes s") == refusal("--sizes: {quiet}; {moved}")
+    expect run_command("{command} --sizes s.csv") == refusal("--sizes: {quiet}; {moved}")
   })
 }
 
@@ -156,18 +140,22 @@ fn Timeline.random(seed: u32) -> Timeline {
 test "each silence is named and stops the plan, and no shorter pause does" (seed: u32)
     with scenarios {
   timeline = Timeline.random(seed)
-  command = "{usual} --corrections x --interval 1h --sustain 1h --csv league"
-  with_readings(timeline.readings.join("\n"), () => {
-    write_file("x", "{header}\n{timeline.corrections.join("\n")}")
+  command = "{corrected} --interval 1h --sustain 1h --csv league"
+  inputs = Inputs {
+    readings: timeline.readings.join("\n"),
+    corrections: timeline.corrections.join("\n"),
 
     // Short connections keep the league quick.
-    write_file("c", "meter,transformer,from,until\na,T1,,1970-01-09\nb,T1,,1970-01-09")
+    connections: "a,T1,,1970-01-09\nb,T1,,1970-01-09",
+  }
+
+  with_inputs(inputs, () => {
     league = run_command(command)
     expect league.exit_code == 0
     expect league.stderr.lines().filter(line => line.contains("1,000 days")).join("\n")
       == timeline.silences.map(message => "league: warning: {message}").join("\n")
 
-    plan = run_command("{command} --sizes s")
+    plan = run_command("{command} --sizes s.csv")
     if timeline.silences.is_empty() {
       expect plan == league
     } else {
@@ -182,15 +170,15 @@ test "of several meters on the edge of a silence, the first by name is given" wi
   (one, other) = each(("a", "b"), ("b", "a"))
   rows = ["1970", "2026"].map(year => "{one},{year}-01-01,60,1,,\n{other},{year}-01-01,60,1,,")
   quiet = silence("a at 1970-01-01T00:00:00+00:00", "a at 2026-01-01T00:00:00+00:00")
-  with_readings(rows.join("\n"), () => {
-    expect run_command("{usual} --sizes s") == refusal("--sizes: {quiet}")
+  with_inputs(neighbors(rows.join("\n")), () => {
+    expect run_command(planned) == refusal("--sizes: {quiet}")
   })
 }
 
 test "a refusal names every silence, however many there are" with scenarios {
   rows = List.filled_by(44, number => "a,{1970 + 3 * number}-01-01,60,1,,")
-  with_readings(rows.join("\n"), () => {
-    result = run_command("{usual} --sizes s")
+  with_inputs(neighbors(rows.join("\n")), () => {
+    result = run_command(planned)
     expect result.exit_code == 2 and result.stderr.count("1,000 days") == 43
     expect result.stderr.ends_with("meter a at 2099-01-01T00:00:00+00:00\n")
   })

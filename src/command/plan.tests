@@ -1,32 +1,13 @@
 // Tries the plan's options and output on the real main.
 import server/scenarios { CommandResult, run_command, write_file }
-import ../main
-
-const usual = "m.csv -c c.csv -r r.csv"
-const planned = "{usual} --sizes s.csv"
+import ./rig { Inputs, planned, refusal, usual, with_inputs }
 
 const four_sizes = "100,01-01,100\n25,01-01,25\n37.50,01-01,37.5\n15,01-01,15"
 
-// The rows of each input file.
-data Inputs {
-  readings: Text = "a,2026-07-14T18:00,60,5,,\na,2026-07-14T19:00,60,5,,",
-  connections: Text = "a,T1,,",
-  ratings: Text = "T1,01-01,25",
-  sizes: Text = four_sizes,
-}
-
-fn with_tool(inputs: Inputs, scene: fn()) {
-  scenarios.run(main.main, autostart: false, () => {
-    write_file("m.csv", "meter,start,minutes,import_kwh,export_kwh,quality\n{inputs.readings}")
-    write_file("c.csv", "meter,transformer,from,until\n{inputs.connections}")
-    write_file("r.csv", "transformer,season_start,kva\n{inputs.ratings}")
-    write_file("s.csv", "size,season_start,kva\n{inputs.sizes}")
-    scene()
-  })
-}
-
-fn refusal(message: Str) -> CommandResult {
-  CommandResult { exit_code: 2, stderr: "league: {message}\n" }
+const lightly_loaded = Inputs {
+  readings: "a,2026-07-14T18:00,60,5,,\na,2026-07-14T19:00,60,5,,",
+  ratings: "T1,01-01,25",
+  sizes: four_sizes,
 }
 
 test "sizes follow the rules of other ratings, and are compared as numbers" with scenarios {
@@ -38,11 +19,11 @@ test "sizes follow the rules of other ratings, and are compared as numbers" with
     ("25,02-30,25", "s.csv:2: season_start: must be a month and a day, such as 06-01"),
     ("37.5,01-01,25\n37.50,01-01,30", "s.csv:3: 37.5 kVA already has a season from 01-01"),
   )
-  with_tool(Inputs { sizes }, () => { expect run_command(planned) == refusal(message) })
+  with_inputs(Inputs { sizes }, () => { expect run_command(planned) == refusal(message) })
 }
 
 test "a file of sizes that's empty or missing is refused" with scenarios {
-  with_tool(Inputs {}, () => {
+  with_inputs(lightly_loaded, () => {
     expect run_command(planned).exit_code == 0
     write_file("s.csv", "")
     expect run_command(planned) == refusal("s.csv: there's no header")
@@ -58,14 +39,14 @@ fn expect_refusal(arguments: Str, naming: Str) {
 
 test "the plan's options are refused without sizes, even at their defaults" with scenarios {
   option = each("--cars 0", "--charger 7.2", "--charging 18:00-20:00", "--csv plan")
-  with_tool(Inputs {}, () => {
+  with_inputs(lightly_loaded, () => {
     expect_refusal("{usual} {option}", naming: "{option.cut(' ').0}")
     expect run_command("{planned} {option}").exit_code == 0
   })
 }
 
 test "the plan's options have limits" with scenarios {
-  with_tool(Inputs {}, () => {
+  with_inputs(lightly_loaded, () => {
     for option in ["--cars 99", "--charger 1", "--charger 1000", "--charger 7.125"] {
       expect run_command("{planned} {option}").exit_code == 0
     }
@@ -82,7 +63,7 @@ test "the plan's options have limits" with scenarios {
 }
 
 test "a plan is refused if no car could cause an overload" with scenarios {
-  with_tool(Inputs {}, () => {
+  with_inputs(lightly_loaded, () => {
     expect_refusal("{planned} --charging 18:15-07:00", "--charging")
     expect_refusal("{planned} --sustain 121m", "--charging")
     expect_refusal("{planned} --sustain 121m --csv league", "--charging")
@@ -93,7 +74,7 @@ const plan_header = "rank,transformer,overload,room_now,advice,room_after,peak_l
   + "measured_advice,estimated_percent,missing_percent"
 
 fn expect_plan(inputs: Inputs, options: Str, rows: [Str]) {
-  with_tool(inputs, () => {
+  with_inputs(inputs, () => {
     expect run_command("{planned} {options} --csv plan")
       == CommandResult { stdout: "{plan_header}\n{rows.join("\n")}\n" }
   })
@@ -120,6 +101,7 @@ test "the advice is to keep, to order the smallest size that's enough, or to spl
       """,
     connections: "a,T1,,\nb,T1,,\nc,T2,,\nd,T3,,\ne,T4,,\nf,T5,,",
     ratings: "T1,01-01,10\nT2,01-01,25\nT3,01-01,50\nT4,01-01,10\nT5,01-01,10",
+    sizes: four_sizes,
   }
 
   expect_plan(inputs, "", [
@@ -141,6 +123,7 @@ test "cars may take a load to one watt over the rating, and no further" with sce
       """,
     connections: "a,T1,,\nb,T2,,",
     ratings: "T1,01-01,25\nT2,01-01,25",
+    sizes: four_sizes,
   }
 
   expect_plan(inputs, "--cars 2 --charger 7.5", [
@@ -168,6 +151,7 @@ test "cars charge by the local clock, and may complete an overload that the home
       """,
     connections: "a,T1,,\nb,T2,,",
     ratings: "T1,01-01,25\nT2,01-01,25",
+    sizes: four_sizes,
   }
 
   expect_plan(inputs, "-z America/Chicago --cars 2 --charging 23:00-07:00", [
@@ -194,6 +178,7 @@ test "an estimate may raise the advice, and never adds room" with scenarios {
       """,
     connections: "a,T1,,\nb,T1,,\nc,T2,,\nsun,T2,,\nd,T3,,\ne,T3,,",
     ratings: "T1,01-01,10\nT2,01-01,15\nT3,01-01,10",
+    sizes: four_sizes,
   }
 
   expect_plan(inputs, "", [
@@ -235,6 +220,7 @@ test "cars that soak up an export don't excuse an overload without them" with sc
       """,
     connections: "sun,T1,,",
     ratings: "T1,01-01,10",
+    sizes: four_sizes,
   }
 
   expect_plan(inputs, "--cars 2", ["1,T1,confirmed,,25 kVA,5,72.0,25 kVA,0.0,0.0"])
@@ -250,6 +236,7 @@ test "room stops at 99, and -t narrows the plan" with scenarios {
       """,
     connections: "a,T1,,\nb,T2,,",
     ratings: "T1,01-01,10\nT2,01-01,500",
+    sizes: four_sizes,
   }
 
   expect_plan(inputs, "--cars 40 --charger 1 -t T2", [",T2,none,99,keep,99,18.0,keep,0.0,0.0"])
@@ -265,9 +252,10 @@ test "the charging that's inside the period has to last long enough" with scenar
       """,
     connections: "a,T1,,",
     ratings: "T1,01-01,25",
+    sizes: four_sizes,
   }
 
-  with_tool(
+  with_inputs(
     inputs,
     () => expect_refusal("{planned} --charging 23:00-07:00 --csv plan", "--charging"),
   )
@@ -275,7 +263,13 @@ test "the charging that's inside the period has to last long enough" with scenar
 
 // Each transformer has two steady hours, measured and estimated, but T6 has no data.
 fn every_kind_of_advice() -> Inputs {
-  var inputs = Inputs { readings: "", connections: "silent,T6,,\n", ratings: "T6,01-01,10\n" }
+  var inputs = Inputs {
+    readings: "",
+    connections: "silent,T6,,\n",
+    ratings: "T6,01-01,10\n",
+    sizes: four_sizes,
+  }
+
   for number, (measured, estimated) in [(90, 20), (95, 0), (15, 0), (1, 15), (40, 0), (2, 0)] {
     inputs.connections.add("a{number},T{number},,\nb{number},T{number},,\n")
     inputs.ratings.add("T{number},01-01,10\n")
@@ -289,7 +283,7 @@ fn every_kind_of_advice() -> Inputs {
 }
 
 test "the report has the plan after the league, and totals what there is to do" with scenarios {
-  with_tool(every_kind_of_advice(), () => {
+  with_inputs(every_kind_of_advice(), () => {
     (league, rest) = run_command(usual).stdout.cut_text("Net energy")
     plan = """
       Plan for 1 more car on each transformer, charging at 7.2 kW, all day
@@ -314,7 +308,7 @@ test "the report has the plan after the league, and totals what there is to do" 
 }
 
 test "one transformer's detail has its own row of the plan, and no totals" with scenarios {
-  with_tool(every_kind_of_advice(), () => {
+  with_inputs(every_kind_of_advice(), () => {
     (league, rest) = run_command("{usual} -t T3").stdout.cut_text("T3: highest")
     plan = """
       Plan for 2 more cars on each transformer, charging at 10 kW, 17:30-07:00
@@ -328,7 +322,7 @@ test "one transformer's detail has its own row of the plan, and no totals" with 
 }
 
 test "the report says so when there's nothing to do" with scenarios {
-  with_tool(Inputs {}, () => {
+  with_inputs(lightly_loaded, () => {
     expect run_command(planned).stdout.contains("""
       To do   Transformers  Resting on estimates
       Split              0                     0
