@@ -106,6 +106,17 @@ test "a correction with no header isn't taken for one" with scenarios {
   })
 }
 
+test "each optional column may be left out of a file that has rows" with scenarios {
+  (headings, cells) = each(("", ""), (",export_kwh", ",0"), (",quality", ",actual"))
+  rows = ["18:00", "19:00"].map(time => "a,2026-07-14T{time},60,12{cells}")
+  with_inputs(Inputs {}, () => {
+    with_every_column = run_command(usual)
+    write_file("m.csv", "meter,start,minutes,import_kwh{headings}\n{rows.join("\n")}")
+    write_file("c.csv", "meter,transformer,from\na,T1,")
+    expect with_every_column.exit_code == 0 and run_command(usual) == with_every_column
+  })
+}
+
 test "estimates under the heading Quality don't confirm an overload" with scenarios {
   with_inputs(Inputs {}, () => {
     write_file(

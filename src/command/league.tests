@@ -1,52 +1,39 @@
 // Runs the real main on a small neighborhood, for its league, report, sheets and warnings.
 import csv
 import server/scenarios { CommandResult, run_command, start_command, write_file }
-import ../main
+import ./rig { Inputs, readings_header, refusal, usual, with_inputs }
 
-const readings_csv = """
-  meter,start,minutes,import_kwh,export_kwh,quality
-  A,2026-07-14 18:00,60,8,0,actual
-  A,2026-07-14 19:00,60,8,0,actual
-  B,2026-07-14 18:00,30,2,0,actual
-  B,2026-07-14 18:30,30,2,0,actual
-  B,2026-07-14 19:00,60,7.5,0.5,actual
-  C,2026-07-14 18:00,60,11,0,actual
-  C,2026-07-14 19:00,60,11,0,estimated
-  D,2026-07-14 18:00,60,0.5,3,actual
-  """
-
-const connections_csv = """
-  meter,transformer,from,until
-  A,T1,2020-01-01,
-  B,T2,,2026-07-14
-  B,T1,2026-07-14,
-  C,T2,,
-  D,T3,,
-  E,T4,,
-  """
-
-const ratings_csv = """
-  transformer,season_start,kva
-  T1,05-01,10
-  T1,11-01,15
-  T2,01-01,10
-  T3,01-01,10
-  T4,01-01,10
-  """
-
-const usual = "readings -c connections -r ratings"
-
-fn with_tool(scene: fn()) {
-  inputs = [("readings", readings_csv), ("connections", connections_csv), ("ratings", ratings_csv)]
-  scenarios.run(main.main, autostart: false, files: inputs.map(x => (x.0, x.1.bytes)), scene)
-}
-
-fn refusal(message: Str) -> CommandResult {
-  CommandResult { exit_code: 2, stderr: "league: {message}\n" }
+// T1 is confirmed, T2 is suspected, T3 exports and T4 has no data.
+const street = Inputs {
+  readings: """
+    A,2026-07-14 18:00,60,8,0,actual
+    A,2026-07-14 19:00,60,8,0,actual
+    B,2026-07-14 18:00,30,2,0,actual
+    B,2026-07-14 18:30,30,2,0,actual
+    B,2026-07-14 19:00,60,7.5,0.5,actual
+    C,2026-07-14 18:00,60,11,0,actual
+    C,2026-07-14 19:00,60,11,0,estimated
+    D,2026-07-14 18:00,60,0.5,3,actual
+    """,
+  connections: """
+    A,T1,2020-01-01,
+    B,T2,,2026-07-14
+    B,T1,2026-07-14,
+    C,T2,,
+    D,T3,,
+    E,T4,,
+    """,
+  ratings: """
+    T1,05-01,10
+    T1,11-01,15
+    T2,01-01,10
+    T3,01-01,10
+    T4,01-01,10
+    """,
 }
 
 test "the league table, and who shares the worst overloads" with scenarios {
-  with_tool(() => {
+  with_inputs(street, () => {
     expect run_command("{usual} -z America/Chicago") == CommandResult {
       stdout: """
         Transformer Loading League, 2026-07-14 18:00 to 2026-07-14 20:00 (America/Chicago)
@@ -83,19 +70,15 @@ test "the league table, and who shares the worst overloads" with scenarios {
 }
 
 test "one transformer in detail" with scenarios {
-  with_tool(() => {
-    write_file(
-      "connections",
-      """
-        meter,transformer,from,until
-        A,T3,,2026-07-14 18:30
-        B,T1,,
-        C,T1,2026-07-14 19:00,
-        D,T3,,
-        E,T3,,
-        A,T1,2026-07-14 18:30,2026-07-14 18:45
-        """,
-    )
+  connections = """
+    A,T3,,2026-07-14 18:30
+    B,T1,,
+    C,T1,2026-07-14 19:00,
+    D,T3,,
+    E,T3,,
+    A,T1,2026-07-14 18:30,2026-07-14 18:45
+    """
+  with_inputs(Inputs { ..street, connections }, () => {
     expect run_command("{usual} -t T1 --sustain 15m").stdout.ends_with("""
          1  T1           confirmed   85.0   1.25       1.00   180.0%     0.00     0.00      30.8%     0.0%
 
@@ -136,7 +119,7 @@ fn sheet_rows(options: Str) -> List<Text> {
 }
 
 test "the league and the peaks as CSV" with scenarios {
-  with_tool(() => {
+  with_inputs(street, () => {
     league = sheet_rows("--csv league")
     expect league[0].starts_with("rank,transformer,overload,score,overloads,overload_hours,")
     expect league[1..] == [
@@ -153,10 +136,16 @@ test "the league and the peaks as CSV" with scenarios {
   })
 }
 
+fn street_with_t1_named(name: Str) -> Inputs {
+  Inputs {
+    ..street,
+    connections: street.connections.replace("T1", name),
+    ratings: street.ratings.replace("T1", name),
+  }
+}
+
 test "a name can't run as a formula, or control the terminal" with scenarios {
-  with_tool(() => {
-    write_file("connections", connections_csv.replace("T1", "=T\u{1b}[2J"))
-    write_file("ratings", ratings_csv.replace("T1", "=T\u{1b}[2J"))
+  with_inputs(street_with_t1_named("=T\u{1b}[2J"), () => {
     expect sheet_rows("--csv league")[1].starts_with("1,'=T")
     expect not run_command(usual).stdout.contains("\u{1b}")
   })
@@ -164,17 +153,15 @@ test "a name can't run as a formula, or control the terminal" with scenarios {
 
 test "a name that a spreadsheet would change as a number is marked in CSV" with scenarios {
   (name, shown) = each(("007", "'007"), ("123456789012", "'123456789012"), ("1207", "1207"))
-  with_tool(() => {
-    write_file("connections", connections_csv.replace("T1", name))
-    write_file("ratings", ratings_csv.replace("T1", name))
+  with_inputs(street_with_t1_named(name), () => {
     expect sheet_rows("--csv league")[1].starts_with("1,{shown},")
   })
 }
 
 test "a name can't control the terminal from a warning, or add a line to it" with scenarios {
   name = "\"Z{each("\u{1b}[8m", "\n", "\t")}league: fine\""
-  with_tool(() => {
-    write_file("more", "meter,start,minutes,import_kwh,{name}\n{name},2026-07-14 18:00,60,1,")
+  with_inputs(street, () => {
+    write_file("more", "{readings_header},{name}\n{name},2026-07-14 18:00,60,1,,,")
     warnings = run_command("more {usual}").stderr.lines()
     expect warnings.size == 2
     expect warnings.all(line => not line.chars.any(char => char.is_unsafe_to_print()))
@@ -182,7 +169,7 @@ test "a name can't control the terminal from a warning, or add a line to it" wit
 }
 
 test "the options change what counts as an overload" with scenarios {
-  with_tool(() => {
+  with_inputs(street, () => {
     expect run_command("{usual} --sustain 1h").stdout.contains("T2           confirmed")
     expect not run_command("{usual} --sustain 121m").stdout.contains("confirmed")
     expect run_command("{usual} --power-factor 0.75").stdout.contains("200.0%")
@@ -191,8 +178,8 @@ test "the options change what counts as an overload" with scenarios {
 
 test "a load that's exactly at its rating isn't over it, whatever the interval" with scenarios {
   interval = each("1m", "5m", "10m", "15m", "20m", "1h")
-  with_tool(() => {
-    write_file("readings", "meter,start,minutes,import_kwh\nA,2026-07-14,60,10\nC,2026-07-14,60,15")
+  readings = "A,2026-07-14,60,10,,\nC,2026-07-14,60,15,,"
+  with_inputs(Inputs { ..street, readings }, () => {
     league = sheet_rows("--csv league --interval {interval} --sustain 1m")
     expect league[1].starts_with("1,T2,confirmed,50.0,") and league[1].contains(",150.0,")
     expect league[2].starts_with(",T1,none,0.0,") and league[2].contains(",100.0,")
@@ -201,25 +188,22 @@ test "a load that's exactly at its rating isn't over it, whatever the interval" 
 
 test "a load that's exactly at its rating isn't over it, though its readings don't divide evenly"
     with scenarios {
-  with_tool(() => {
-    write_rows("a,2026-07-14T18:00,45,1,,\nb,2026-07-14T18:00,45,6.5,,", "a,T1,,\nb,T1,,")
+  readings = "a,2026-07-14T18:00,45,1,,\nb,2026-07-14T18:00,45,6.5,,"
+  with_inputs(Inputs { ..street, readings, connections: "a,T1,,\nb,T1,," }, () => {
     expect sheet_rows("--interval 5m --sustain 5m --csv peaks")[1..] == []
   })
 }
 
 test "an overload or a reverse flow takes more than a watt" with scenarios {
-  with_tool(() => {
-    write_rows(
-      """
-        a,2026-07-14T18:00,60,10.001,,
-        a,2026-07-14T19:00,60,10.001,,
-        b,2026-07-14T18:00,60,10.002,,
-        b,2026-07-14T19:00,60,10.002,,
-        a,2026-07-14T20:00,60,0,0.001,
-        b,2026-07-14T20:00,60,0,0.002,
-        """,
-      "a,T1,,\nb,T2,,",
-    )
+  readings = """
+    a,2026-07-14T18:00,60,10.001,,
+    a,2026-07-14T19:00,60,10.001,,
+    b,2026-07-14T18:00,60,10.002,,
+    b,2026-07-14T19:00,60,10.002,,
+    a,2026-07-14T20:00,60,0,0.001,
+    b,2026-07-14T20:00,60,0,0.002,
+    """
+  with_inputs(Inputs { ..street, readings, connections: "a,T1,,\nb,T2,," }, () => {
     expect sheet_rows("--csv league")[1..] == [
       "1,T2,confirmed,0.1,1,2.00,0.00,2026-07-14T18:00:00+00:00,10.00,10.000,100.1,0.00,1.00,0.002,1,0.0,0.0",
       ",T1,none,0.0,0,0.00,0.00,2026-07-14T18:00:00+00:00,10.00,10.000,100.1,0.00,0.00,0.000,1,0.0,0.0",
@@ -229,19 +213,15 @@ test "an overload or a reverse flow takes more than a watt" with scenarios {
 
 test "equal scores tie, though one's depth is a third, and the higher peak goes first"
     with scenarios {
-  with_tool(() => {
-    write_file("ratings", ratings_csv.replace("T1,05-01,10", "T1,05-01,15"))
-    write_file(
-      "readings",
-      """
-        meter,start,minutes,import_kwh
-        A,2026-07-14 18:00,60,20
-        A,2026-07-14 19:00,60,20
-        A,2026-07-14 20:00,60,20
-        C,2026-07-14 18:00,60,15
-        C,2026-07-14 19:00,60,15
-        """,
-    )
+  ratings = street.ratings.replace("T1,05-01,10", "T1,05-01,15")
+  readings = """
+    A,2026-07-14 18:00,60,20,,
+    A,2026-07-14 19:00,60,20,,
+    A,2026-07-14 20:00,60,20,,
+    C,2026-07-14 18:00,60,15,,
+    C,2026-07-14 19:00,60,15,,
+    """
+  with_inputs(Inputs { ..street, readings, ratings }, () => {
     league = sheet_rows("--csv league")
     expect league[1].starts_with("1,T2,confirmed,100.0,")
     expect league[2].starts_with("2,T1,confirmed,100.0,")
@@ -249,18 +229,14 @@ test "equal scores tie, though one's depth is a third, and the higher peak goes 
 }
 
 test "equal scores tie, though one's rating doesn't divide its excess" with scenarios {
-  with_tool(() => {
-    write_file("ratings", ratings_csv.replace("T1,05-01,10", "T1,05-01,7"))
-    write_file(
-      "readings",
-      """
-        meter,start,minutes,import_kwh
-        A,2026-07-14 18:00,60,8
-        A,2026-07-14 19:00,60,13
-        C,2026-07-14 18:00,60,10.1
-        C,2026-07-14 19:00,60,19.9
-        """,
-    )
+  ratings = street.ratings.replace("T1,05-01,10", "T1,05-01,7")
+  readings = """
+    A,2026-07-14 18:00,60,8,,
+    A,2026-07-14 19:00,60,13,,
+    C,2026-07-14 18:00,60,10.1,,
+    C,2026-07-14 19:00,60,19.9,,
+    """
+  with_inputs(Inputs { ..street, readings, ratings }, () => {
     league = sheet_rows("--csv league")
     expect league[1].starts_with("1,T2,confirmed,100.0,")
     expect league[2].starts_with("2,T1,confirmed,100.0,")
@@ -268,20 +244,16 @@ test "equal scores tie, though one's rating doesn't divide its excess" with scen
 }
 
 test "an overload that only a filled gap reveals is suspected" with scenarios {
-  with_tool(() => {
-    // A charges on Monday and B on Tuesday, when A's meter is silent.
-    write_file(
-      "readings",
-      """
-        meter,start,minutes,import_kwh
-        A,2026-07-20 18:00,60,7
-        A,2026-07-20 19:00,60,7
-        A,2026-07-21 17:00,60,1
-        A,2026-07-21 20:00,60,1
-        B,2026-07-21 18:00,60,6
-        B,2026-07-21 19:00,60,6
-        """,
-    )
+  // A charges on Monday and B on Tuesday, when A's meter is silent.
+  readings = """
+    A,2026-07-20 18:00,60,7,,
+    A,2026-07-20 19:00,60,7,,
+    A,2026-07-21 17:00,60,1,,
+    A,2026-07-21 20:00,60,1,,
+    B,2026-07-21 18:00,60,6,,
+    B,2026-07-21 19:00,60,6,,
+    """
+  with_inputs(Inputs { ..street, readings }, () => {
     filled = run_command(usual).stdout
     expect filled.contains("T1           suspected   60.0   2.00       2.00   130.0%")
     expect filled.contains("Plus filled gaps     14.000")
@@ -291,22 +263,18 @@ test "an overload that only a filled gap reveals is suspected" with scenarios {
   })
 }
 
-// Replaces the rows of both files.
-fn write_rows(readings: Str, connections: Str) {
-  write_file("readings", "meter,start,minutes,import_kwh,export_kwh,quality\n{readings}")
-  write_file("connections", "meter,transformer,from,until\n{connections}")
+// The solar home is read once a day, so its export is spread into the night.
+const night_charging = Inputs {
+  readings: """
+    car,2026-07-14T01:00,60,11,,
+    car,2026-07-14T02:00,60,11,,
+    sun,2026-07-14T00:00,1440,2,50,
+    """,
+  connections: "car,T1,,\nsun,T1,,",
 }
 
-// The solar home is read once a day, so its export is spread into the night.
-const night_charging = """
-  car,2026-07-14T01:00,60,11,,
-  car,2026-07-14T02:00,60,11,,
-  sun,2026-07-14T00:00,1440,2,50,
-  """
-
 test "an estimated export doesn't clear a measured overload" with scenarios {
-  with_tool(() => {
-    write_rows(night_charging, "car,T1,,\nsun,T1,,")
+  with_inputs(night_charging, () => {
     overload = "T1,suspected,2026-07-14T01:00:00+00:00,2026-07-14T03:00:00+00:00,20.0"
     peak = "2026-07-14T01:00:00+00:00,11.00,10.000,110.0"
     expect sheet_rows("--csv peaks")[1..] == [
@@ -326,16 +294,13 @@ test "an estimated export doesn't clear a measured overload" with scenarios {
 
 test "a home keeps what it measured of a peak's interval, when its estimate is left out"
     with scenarios {
-  with_tool(() => {
-    // b's last quarter of an hour is missing.
-    write_rows(
-      """
-        a,2026-07-14T15:00,60,10,,
-        b,2026-07-14T15:00,30,2,,
-        b,2026-07-14T15:30,15,0,5,estimated
-        """,
-      "a,T1,,\nb,T1,,",
-    )
+  // b's last quarter of an hour is missing.
+  readings = """
+    a,2026-07-14T15:00,60,10,,
+    b,2026-07-14T15:00,30,2,,
+    b,2026-07-14T15:30,15,0,5,estimated
+    """
+  with_inputs(Inputs { ..street, readings, connections: "a,T1,,\nb,T1,," }, () => {
     peaks = sheet_rows("--csv peaks --interval 1h --sustain 1h")
     expect peaks[1..].map(row => row.cut_text(",120.0,").1)
       == ["a,10.00,83.3,measured", "b,2.00,16.7,estimate left out"]
@@ -343,18 +308,15 @@ test "a home keeps what it measured of a peak's interval, when its estimate is l
 }
 
 test "an estimate doesn't break a measured overload in two" with scenarios {
-  with_tool(() => {
-    write_rows(
-      """
-        a,2026-07-14T15:00,60,12,,
-        a,2026-07-14T16:00,60,12,,
-        a,2026-07-14T17:00,60,12,,
-        b,2026-07-14T15:00,60,0,,
-        b,2026-07-14T16:00,60,0,3,estimated
-        b,2026-07-14T17:00,60,1,,
-        """,
-      "a,T1,,\nb,T1,,",
-    )
+  readings = """
+    a,2026-07-14T15:00,60,12,,
+    a,2026-07-14T16:00,60,12,,
+    a,2026-07-14T17:00,60,12,,
+    b,2026-07-14T15:00,60,0,,
+    b,2026-07-14T16:00,60,0,3,estimated
+    b,2026-07-14T17:00,60,1,,
+    """
+  with_inputs(Inputs { ..street, readings, connections: "a,T1,,\nb,T1,," }, () => {
     overload = "T1,suspected,2026-07-14T15:00:00+00:00,2026-07-14T18:00:00+00:00,70.0"
     peak = "2026-07-14T17:00:00+00:00,13.00,10.000,130.0"
     expect sheet_rows("--csv peaks")[1..]
@@ -363,18 +325,15 @@ test "an estimate doesn't break a measured overload in two" with scenarios {
 }
 
 test "an estimate may raise a measured overload's score, but doesn't lower it" with scenarios {
-  with_tool(() => {
-    write_rows(
-      """
-        a,2026-07-14T15:00,60,15,,
-        a,2026-07-14T16:00,60,15,,
-        a,2026-07-14T17:00,60,12,,
-        b,2026-07-14T15:00,60,0,4,estimated
-        b,2026-07-14T16:00,60,0,4,estimated
-        b,2026-07-14T17:00,60,4,,estimated
-        """,
-      "a,T1,,\nb,T1,,",
-    )
+  readings = """
+    a,2026-07-14T15:00,60,15,,
+    a,2026-07-14T16:00,60,15,,
+    a,2026-07-14T17:00,60,12,,
+    b,2026-07-14T15:00,60,0,4,estimated
+    b,2026-07-14T16:00,60,0,4,estimated
+    b,2026-07-14T17:00,60,4,,estimated
+    """
+  with_inputs(Inputs { ..street, readings, connections: "a,T1,,\nb,T1,," }, () => {
     overload = "T1,confirmed,2026-07-14T15:00:00+00:00,2026-07-14T18:00:00+00:00,160.0"
     peak = "2026-07-14T17:00:00+00:00,16.00,10.000,160.0"
     expect sheet_rows("--csv peaks")[1..]
@@ -384,20 +343,17 @@ test "an estimate may raise a measured overload's score, but doesn't lower it" w
 
 test "an estimate doesn't clear a reverse overload, but still offsets a load under the rating"
     with scenarios {
-  with_tool(() => {
-    write_rows(
-      """
-        a,2026-07-14T11:00,60,0,12,
-        a,2026-07-14T12:00,60,0,12,
-        b,2026-07-14T11:00,60,3,,estimated
-        b,2026-07-14T12:00,60,3,,estimated
-        c,2026-07-14T11:00,60,9,,
-        c,2026-07-14T12:00,60,9,,
-        d,2026-07-14T11:00,60,0,4,estimated
-        d,2026-07-14T12:00,60,0,4,estimated
-        """,
-      "a,T1,,\nb,T1,,\nc,T2,,\nd,T2,,",
-    )
+  readings = """
+    a,2026-07-14T11:00,60,0,12,
+    a,2026-07-14T12:00,60,0,12,
+    b,2026-07-14T11:00,60,3,,estimated
+    b,2026-07-14T12:00,60,3,,estimated
+    c,2026-07-14T11:00,60,9,,
+    c,2026-07-14T12:00,60,9,,
+    d,2026-07-14T11:00,60,0,4,estimated
+    d,2026-07-14T12:00,60,0,4,estimated
+    """
+  with_inputs(Inputs { ..street, readings, connections: "a,T1,,\nb,T1,,\nc,T2,,\nd,T2,," }, () => {
     expect sheet_rows("--csv league")[1..] == [
       "1,T1,suspected,40.0,1,2.00,2.00,2026-07-14T11:00:00+00:00,-12.00,10.000,120.0,9.00,2.00,18.000,2,50.0,0.0",
       ",T2,none,0.0,0,0.00,0.00,2026-07-14T11:00:00+00:00,5.00,10.000,50.0,0.00,0.00,0.000,2,50.0,0.0",
@@ -406,17 +362,14 @@ test "an estimate doesn't clear a reverse overload, but still offsets a load und
 }
 
 test "a stray reading doesn't hide how much is estimated" with scenarios {
-  with_tool(() => {
-    write_rows(
-      """
-        a,2026-07-14T18:00,60,4,,estimated
-        a,2026-07-14T19:00,60,5,,estimated
-        b,1970-01-01T00:00,60,1,,
-        b,2026-07-14T18:00,60,2,,
-        b,2026-07-14T19:00,60,3,,estimated
-        """,
-      "a,T1,,\nb,T2,,",
-    )
+  readings = """
+    a,2026-07-14T18:00,60,4,,estimated
+    a,2026-07-14T19:00,60,5,,estimated
+    b,1970-01-01T00:00,60,1,,
+    b,2026-07-14T18:00,60,2,,
+    b,2026-07-14T19:00,60,3,,estimated
+    """
+  with_inputs(Inputs { ..street, readings, connections: "a,T1,,\nb,T2,," }, () => {
     expect sheet_rows("--interval 60m --csv league")[1..] == [
       ",T1,none,0.0,0,0.00,0.00,2026-07-14T19:00:00+00:00,5.00,10.000,50.0,0.00,0.00,0.000,1,100.0,100.0",
       ",T2,none,0.0,0,0.00,0.00,2026-07-14T19:00:00+00:00,3.00,10.000,30.0,0.00,0.00,0.000,1,33.4,100.0",
@@ -426,8 +379,7 @@ test "a stray reading doesn't hide how much is estimated" with scenarios {
 
 test "estimated data is a share of the data, and missing data of the time connected"
     with scenarios {
-  with_tool(() => {
-    write_rows(night_charging, "car,T1,,\nsun,T1,,")
+  with_inputs(night_charging, () => {
     expect sheet_rows("--csv league")[1..] == [
       "1,T1,suspected,20.0,1,2.00,2.00,2026-07-14T01:00:00+00:00,11.00,10.000,110.0,2.00,22.00,44.000,2,92.4,45.9",
     ]
@@ -436,30 +388,25 @@ test "estimated data is a share of the data, and missing data of the time connec
 }
 
 test "a gap that spans a change of the clocks is filled by the clock" with scenarios {
-  with_tool(() => {
-    // A charges from 03:00 on Saturday. On Sunday, which has no 02:00, B does and A is silent.
-    write_file("connections", "meter,transformer,from\nA,T1,\nB,T1,")
-    write_file(
-      "readings",
-      """
-        meter,start,minutes,import_kwh
-        A,2026-03-07 01:00,60,0
-        A,2026-03-07 02:00,60,0
-        A,2026-03-07 03:00,60,6
-        A,2026-03-07 04:00,60,6
-        A,2026-03-08 00:00,60,0
-        A,2026-03-08 05:00,60,0
-        B,2026-03-08 03:00,60,10
-        B,2026-03-08 04:00,60,10
-        """,
-    )
+  // A charges from 03:00 on Saturday. On Sunday, which has no 02:00, B does and A is silent.
+  readings = """
+    A,2026-03-07 01:00,60,0,,
+    A,2026-03-07 02:00,60,0,,
+    A,2026-03-07 03:00,60,6,,
+    A,2026-03-07 04:00,60,6,,
+    A,2026-03-08 00:00,60,0,,
+    A,2026-03-08 05:00,60,0,,
+    B,2026-03-08 03:00,60,10,,
+    B,2026-03-08 04:00,60,10,,
+    """
+  with_inputs(Inputs { ..street, readings, connections: "A,T1,,\nB,T1,," }, () => {
     expect run_command("{usual} -z America/Chicago").stdout
       .contains("T1: suspected overload from 2026-03-08 03:00 for 2.00 hours")
   })
 }
 
 test "what's left out is warned of, and optional columns may be absent" with scenarios {
-  with_tool(() => {
+  with_inputs(street, () => {
     write_file(
       "more",
       """
@@ -481,33 +428,32 @@ test "what's left out is warned of, and optional columns may be absent" with sce
 
 test "a mistake in a file is named with its line" with scenarios {
   (row, message) = each(
-    ("A,2026-07-15,60,-1,,", "readings:10: import_kwh: must be from 0 to 100,000"),
-    (",2026-07-15,60,1,,", "readings:10: meter: can't be blank"),
+    ("A,2026-07-15,60,-1,,", "m.csv:10: import_kwh: must be from 0 to 100,000"),
+    (",2026-07-15,60,1,,", "m.csv:10: meter: can't be blank"),
     (
       "A,2026-07-15,60,1,,guess",
-      "readings:10: quality: must be one of the allowed values (actual, estimated)",
+      "m.csv:10: quality: must be one of the allowed values (actual, estimated)",
     ),
     (
       "A,7/15/2026,60,1,,",
-      "readings:10: start: \"7/15/2026\" isn't a date or a time, such as 2026-07-14 or 2026-07-14T18:30-05:00",
+      "m.csv:10: start: \"7/15/2026\" isn't a date or a time, such as 2026-07-14 or 2026-07-14T18:30-05:00",
     ),
-    ("A,2026-07-15,60", "readings:10: a row has a different number of cells than the header"),
-    ("\"A,2026-07-15,60,1,,", "readings:10: a quote isn't closed"),
+    ("A,2026-07-15,60", "m.csv:10: a row has a different number of cells than the header"),
+    ("\"A,2026-07-15,60,1,,", "m.csv:10: a quote isn't closed"),
     (
       "A,2026-07-14 19:30,5,1,,",
       "meter A has readings that overlap, at 2026-07-14T19:00:00+00:00 and 2026-07-14T19:30:00+00:00",
     ),
   )
-  with_tool(() => {
-    write_file("readings", "{readings_csv}\n{row}\n")
+  with_inputs(Inputs { ..street, readings: "{street.readings}\n{row}\n" }, () => {
     expect run_command(usual) == refusal(message)
   })
 }
 
 test "missing input and bad options are refused" with scenarios {
-  with_tool(() => {
-    write_file("empty", "meter,start,minutes,import_kwh\n")
-    expect run_command("empty -c connections -r ratings") == refusal("there are no readings")
+  with_inputs(street, () => {
+    write_file("empty", "{readings_header}\n")
+    expect run_command("empty -c c.csv -r r.csv") == refusal("there are no readings")
     expect run_command("x {usual}") == refusal("\"x\": no such file or folder")
     expect run_command("{usual} -z Mars") == refusal("--zone: Mars isn't a time zone")
     for option in ["--interval 7m", "--interval 90s", "--sustain 0s", "--power-factor 1.1"] {
@@ -517,7 +463,7 @@ test "missing input and bad options are refused" with scenarios {
 }
 
 test "a reader that goes away ends the tool with 141" with scenarios {
-  with_tool(() => {
+  with_inputs(street, () => {
     process = start_command(usual)
     process.close_output()
     expect process.wait_for_exit(1m) == 141
