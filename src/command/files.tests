@@ -164,42 +164,38 @@ test "a mistake is named with its own line, however many the header takes" with 
   })
 }
 
-// One kind of input, and the option that names its files.
-data Input { option: Text, header: Text, rows: List<Text> }
+// A file of one kind of input, and the option that names it.
+data InputFile { option: Text, header: Text, rows: List<Text> }
 
-fn input_of(option: Str, lines: [Text]) -> Input {
-  Input { option, header: lines[0], rows: copy lines[1..] }
+fn file_of(option: Str, header: Str, rows: Str) -> InputFile {
+  InputFile { option, header, rows: rows.lines().map(row => "{row}") }
 }
 
 // Every kind of input for a made-up neighborhood, and the rest of its command line.
-data Job { inputs: List<Input>, options: Text }
+data Job { files: List<InputFile>, options: Text }
 
 fn Job.random(seed: u32) -> Job {
   area = Neighborhood.random(seed)
   planning = Planning.random(seed)
-  delivery = Delivery.random(area, seed)
-  files = Map.of(planning.files(area), ((name, bytes)) => {
-    (name, bytes.utf8_lossy().lines().map(line => "{line}"))
-  })
-
+  inputs = Delivery.random(area, seed).inputs(planning.inputs(area))
   Job {
-    inputs: [
-      input_of("", delivery.readings),
-      input_of("--corrections", delivery.corrections),
-      input_of("-c", files["c"]),
-      input_of("-r", files["r"]),
-      input_of("--sizes", files["s"]),
+    files: [
+      file_of("", readings_header, inputs.readings),
+      file_of("--corrections", readings_header, inputs.corrections),
+      file_of("-c", connections_header, inputs.connections),
+      file_of("-r", ratings_header, inputs.ratings),
+      file_of("--sizes", sizes_header, inputs.sizes),
     ],
     options: "{area.options()} --cars {planning.cars}",
   }
 }
 
-// Writes the inputs to the files f0, f1 and so on. The warnings are sorted.
+// The files are named f0, f1 and so on. The warnings are sorted.
 fn Job.run(self) -> CommandResult {
   var arguments = copy @options
-  for number, input in @inputs {
-    write_file("f{number}", "{input.header}\n{input.rows.join("\n")}")
-    arguments.add(" {input.option} f{number}")
+  for number, file in @files {
+    write_file("f{number}", "{file.header}\n{file.rows.join("\n")}")
+    arguments.add(" {file.option} f{number}")
   }
 
   result = run_command(arguments)
@@ -207,8 +203,8 @@ fn Job.run(self) -> CommandResult {
 }
 
 // Deals the rows out among some files. Repeated readings get a warning, so only other rows repeat.
-fn Input.scattered(self, edit rng: Rng) -> List<Input> {
-  var parts = List.filled(1 + rng.below(4), Input { ..self, rows: [] })
+fn InputFile.scattered(self, edit rng: Rng) -> List<InputFile> {
+  var parts = List.filled(1 + rng.below(4), InputFile { ..self, rows: [] })
   most_copies = if @header == readings_header { 1 } else { 3 }
   for row in @rows {
     for _ in 0..=rng.below(most_copies) { parts[rng.below(parts.size)].rows.push(row) }
@@ -220,12 +216,12 @@ fn Input.scattered(self, edit rng: Rng) -> List<Input> {
 test "the answer is the same however the rows are spread over files" (seed: u32) with scenarios {
   job = Job.random(seed)
   var rng = random.new(seed)
-  var parts = job.inputs.flat_map(input => input.scattered(edit rng))
+  var parts = job.files.flat_map(file => file.scattered(edit rng))
   rng.shuffle(edit parts)
   with_inputs(Inputs {}, () => {
     whole = job.run()
     expect whole.exit_code == 0
-    expect Job { ..job, inputs: parts }.run() == whole
+    expect Job { ..job, files: parts }.run() == whole
   })
 }
 
@@ -257,23 +253,23 @@ test "any file with no rows passes just when its header has the required columns
   })
 }
 
-fn Input.recapitalized(self, edit rng: Rng) -> Input {
+fn InputFile.recapitalized(self, edit rng: Rng) -> InputFile {
   var header = ""
   for at in 0..@header.size {
     letter = @header[at..at + 1]
     if rng.below(3) == 0 { header.add(letter.upper_ascii()) } else { header.add(letter) }
   }
 
-  Input { ..self, header }
+  InputFile { ..self, header }
 }
 
 test "the answer is the same however the headings are capitalized" (seed: u32) with scenarios {
   job = Job.random(seed)
   var rng = random.new(seed)
-  inputs = job.inputs.map(input => input.recapitalized(edit rng))
+  files = job.files.map(file => file.recapitalized(edit rng))
   with_inputs(Inputs {}, () => {
     usual_result = job.run()
     expect usual_result.exit_code == 0
-    expect Job { ..job, inputs }.run() == usual_result
+    expect Job { ..job, files }.run() == usual_result
   })
 }

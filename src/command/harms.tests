@@ -3,8 +3,8 @@ import csv
 import random
 import time
 import server/scenarios { run_command, write_file }
-import ../main
 import ./neighborhood { Neighborhood, Planning, Seasons, Thousandths, tick_count }
+import ./rig { Inputs, readings_header, usual, with_inputs, write_inputs }
 
 type Tenths = Decimal(1)
 
@@ -42,9 +42,9 @@ fn Overload.covers(self, other: Overload) -> Bool {
 // Deletes the estimates from the file of readings, and fills no gaps.
 fn arguments_without_estimates(area: Neighborhood) -> Text {
   // A reading of 65 minutes counts as estimated too.
-  measured = area.readings_csv.lines()
-    .filter(row => not row.ends_with("estimated") and not row.contains(",65,"))
-  write_file("m", measured.join("\n"))
+  measured =
+    area.readings.filter(row => not row.ends_with("estimated") and not row.contains(",65,"))
+  write_file("m.csv", "{readings_header}\n{measured.join("\n")}")
   Neighborhood { ..area, max_gap_ticks: 0 }.arguments()
 }
 
@@ -55,7 +55,7 @@ fn overloads_without_estimates(area: Neighborhood) -> List<Overload> {
 test "a confirmed overload is still there when every estimate is deleted" (seed: u32)
     with scenarios {
   area = Neighborhood.random(seed)
-  scenarios.run(main.main, autostart: false, files: area.files().map(x => (x.0, x.1[..])), () => {
+  with_inputs(area.inputs(), () => {
     with_estimates = overloads(area.arguments())
     without = overloads_without_estimates(area)
     expect without.all(it => it.overload == "confirmed")
@@ -67,7 +67,7 @@ test "a confirmed overload is still there when every estimate is deleted" (seed:
 
 test "no estimate makes a measured overload shorter or milder" (seed: u32) with scenarios {
   area = Neighborhood.random(seed)
-  scenarios.run(main.main, autostart: false, files: area.files().map(x => (x.0, x.1[..])), () => {
+  with_inputs(area.inputs(), () => {
     with_estimates = overloads(area.arguments())
     for measured in overloads_without_estimates(area) {
       expect with_estimates.any(it => {
@@ -82,11 +82,9 @@ test "no estimate makes a measured overload shorter or milder" (seed: u32) with 
 test "no estimated correction makes a measured overload shorter or milder" (seed: u32)
     with scenarios {
   area = Neighborhood.random(seed)
-  zeros =
-    area.readings_csv.lines()[1..].map(row => "{row.split(',').list()[..3].join(",")},0,estimated")
-  scenarios.run(main.main, autostart: false, files: area.files().map(x => (x.0, x.1[..])), () => {
-    write_file("x", "meter,start,minutes,import_kwh,quality\n{zeros.join("\n")}")
-    corrected = overloads("{area.arguments()} --corrections x")
+  zeros = area.readings.map(row => "{row.split(',').list()[..3].join(",")},0,,estimated")
+  with_inputs(Inputs { ..area.inputs(), corrections: zeros.join("\n") }, () => {
+    corrected = overloads("{area.arguments()} --corrections x.csv")
     for measured in overloads_without_estimates(area) {
       expect corrected.any(it => it.covers(measured) and it.score >= measured.score)
     }
@@ -102,9 +100,10 @@ test "a longer period doesn't change how much is estimated" (seed: u32) with sce
   var rng = random.new(seed)
   start = moment("1970-01-02T00:00:00Z") + 1h * rng.below(129 * 365 * 24)
   command = "{area.arguments()} --csv league"
-  scenarios.run(main.main, autostart: false, files: area.files().map(x => (x.0, x.1[..])), () => {
+  inputs = area.inputs()
+  with_inputs(inputs, () => {
     before = csv.decode<Trust>(run_command(command).stdout, ',')
-    write_file("m", "{area.readings_csv}\nelsewhere,{start},60,1,,")
+    write_inputs(Inputs { ..inputs, readings: "{inputs.readings}\nelsewhere,{start},60,1,," })
     after = csv.decode<Trust>(run_command(command).stdout, ',')
     expect before.all(row => after.has(row))
   })
@@ -128,16 +127,13 @@ test "a transformer's overloads don't depend on a meter that was never on it" (s
   (zone, change, moved) = odd_changes[rng.below(odd_changes.size)]
   interval = [5, 15, 20, 30, 60, 60][rng.below(6)]
   start = moment(change) + 15m * [-8, -2, 0, 0, 1, 200][rng.below(6)]
-  own = "meter,start,minutes,import_kwh\na,{start},{15 * (1 + rng.below(4))},30\n"
-  inputs = [
-    ("c", "meter,transformer,from\na,T1,\nb,T2,"),
-    ("r", "transformer,season_start,kva\nT1,01-01,10\nT2,01-01,10"),
-  ]
-  command = "m -c c -r r -z {zone} --interval {interval}m --sustain 15m -t T1 --csv peaks"
-  scenarios.run(main.main, autostart: false, files: inputs.map(x => (x.0, x.1.bytes)), () => {
+  own = "a,{start},{15 * (1 + rng.below(4))},30,,"
+  inputs = Inputs { connections: "a,T1,,\nb,T2,,", ratings: "T1,01-01,10\nT2,01-01,10" }
+  command = "{usual} -z {zone} --interval {interval}m --sustain 15m -t T1 --csv peaks"
+  with_inputs(inputs, () => {
     var answers = List<List<Overload>>()
     for hours in [0, -1, -3, -30, -100, 3, 100] {
-      write_file("m", "{own}b,{start + 1h * hours},15,0")
+      write_inputs(Inputs { ..inputs, readings: "{own}\nb,{start + 1h * hours},15,0,," })
       result = run_command(command)
       if moved % interval != 0 and result.stderr.starts_with("league: --interval:") { continue }
       expect result.exit_code == 0
@@ -150,8 +146,7 @@ test "a transformer's overloads don't depend on a meter that was never on it" (s
 
 test "no watt-hour is lost from readings that fit no interval" (seed: u32) with scenarios {
   var rng = random.new(seed), total_wh = 0
-  var readings = "meter,start,minutes,import_kwh,export_kwh\n"
-  var connections = "meter,transformer,from,until\n"
+  var readings = "", connections = ""
   start = moment("2026-04-04T12:00:00Z")
   for meter in 0..3 {
     var at = start + 1s * rng.below(3600)
@@ -159,7 +154,7 @@ test "no watt-hour is lost from readings that fit no interval" (seed: u32) with 
       minutes = 1 + rng.below(97)
       imported = rng.below(9999)
       exported = rng.below(9999)
-      readings.add("M{meter},{at},{minutes},{imported}e-3,{exported}e-3\n")
+      readings.add("M{meter},{at},{minutes},{imported}e-3,{exported}e-3,\n")
       total_wh += imported - exported
       at += 1m * minutes + 1s * rng.below(2)
     }
@@ -168,12 +163,11 @@ test "no watt-hour is lost from readings that fit no interval" (seed: u32) with 
     connections.add("M{meter},T0,,{moves}\nM{meter},T1,{moves},\n")
   }
 
-  ratings = "transformer,season_start,kva\nT0,01-01,7\nT1,01-01,7"
+  ratings = "T0,01-01,7\nT1,01-01,7"
   minutes = [1, 2, 3, 4, 5, 6, 10, 12, 15, 20, 30, 60][rng.below(12)]
-  inputs = [("m", readings.bytes), ("c", connections.bytes), ("r", ratings.bytes)]
-  scenarios.run(main.main, autostart: false, files: inputs, () => {
+  with_inputs(Inputs { readings, connections, ratings }, () => {
     // On this night, Lord Howe Island's clocks go back by half an hour, and Sydney's by an hour.
-    command = "m -c c -r r --max-gap 0s --interval {minutes}m"
+    command = "{usual} --max-gap 0s --interval {minutes}m"
     var report = run_command("{command} -z Australia/Lord_Howe")
     if 30 % minutes != 0 {
       expect report.exit_code == 2 and report.stderr.starts_with("league: --interval:")
@@ -197,11 +191,10 @@ test "overloads that come to the same get the same score, however they're spread
 
   // An hour only counts if it's over by more than a watt-hour.
   least_excess = 1001
-  var readings = "meter,start,minutes,import_kwh\n"
-  var connections = "meter,transformer,from\n", ratings = "transformer,season_start,kva\n"
+  var readings = "", connections = "", ratings = ""
   for number in 0..4 {
     kva = max(1 + rng.below(200), least_excess.ceil_div(tenths * power_factor.units))
-    connections.add("M{number},T{number},\n")
+    connections.add("M{number},T{number},,\n")
     ratings.add("T{number},01-01,{kva}\n")
 
     // A tenth of a point is a thousandth of the rating for an hour. These are in milliwatt-hours.
@@ -210,7 +203,7 @@ test "overloads that come to the same get the same score, however they're spread
     while left > 0 {
       drawn = least_excess + rng.below(left - least_excess + 1)
       excess = if left - drawn < least_excess { left } else { drawn }
-      readings.add("M{number},{at},60,{per_tenth * 1000 + excess}e-6\n")
+      readings.add("M{number},{at},60,{per_tenth * 1000 + excess}e-6,,\n")
       left -= excess
       at += 1h * (1 + rng.below(2))
     }
@@ -218,9 +211,8 @@ test "overloads that come to the same get the same score, however they're spread
 
   minutes = [1, 5, 15, 20, 60][rng.below(5)]
   options = "--power-factor {power_factor} --interval {minutes}m --sustain 1h --max-gap 0s"
-  inputs = [("m", readings.bytes), ("c", connections.bytes), ("r", ratings.bytes)]
-  scenarios.run(main.main, autostart: false, files: inputs, () => {
-    league = csv.decode<Ranked>(run_command("m -c c -r r --csv league {options}").stdout, ',')
+  with_inputs(Inputs { readings, connections, ratings }, () => {
+    league = csv.decode<Ranked>(run_command("{usual} --csv league {options}").stdout, ',')
     expect league.map(row => row.score) == List.filled(4, Tenths.units(tenths))
     expect league.map(row => row.peak_loading_percent).reversed().is_sorted()
   })
@@ -240,23 +232,20 @@ test "rounding neither invents nor hides an overload or a reverse flow" (seed: u
   interval = [1, 2, 3, 5, 15][rng.below(5)]
   minutes = interval * 3 * (1 + rng.below(20))
   whole_time = Hundredths.units(minutes * 100 / 60)
-  inputs = [
-    ("c", "meter,transformer,from\nM0,T,\nM1,T,\nM2,T,\nM3,T,"),
-    ("r", "transformer,season_start,kva\nT,01-01,{kva}"),
-  ]
+  inputs = Inputs { connections: "M0,T,,\nM1,T,,\nM2,T,,\nM3,T,,", ratings: "T,01-01,{kva}" }
   options = "--power-factor {power_factor} --interval {interval}m --sustain 1m"
-  scenarios.run(main.main, autostart: false, files: inputs.map(x => (x.0, x.1.bytes)), () => {
+  with_inputs(inputs, () => {
     for watts in [0, -2, rated_watts, rated_watts + 2, -rated_watts, -rated_watts - 2] {
       // The homes share a steady load unevenly. These are in milliwatt-hours.
       var parts = List.filled_by(3, _ => rng.below(9_000_000) - 3_000_000)
       parts.push(watts * 1000 * minutes / 60 - parts.sum())
-      var readings = "meter,start,minutes,import_kwh,export_kwh\n"
+      var readings = ""
       for number, part in parts {
-        readings.add("M{number},2026-07-14,{minutes},{max(part, 0)}e-6,{max(-part, 0)}e-6\n")
+        readings.add("M{number},2026-07-14,{minutes},{max(part, 0)}e-6,{max(-part, 0)}e-6,\n")
       }
 
-      write_file("m", readings)
-      league = csv.decode<Flagged>(run_command("m -c c -r r --csv league {options}").stdout, ',')
+      write_inputs(Inputs { ..inputs, readings })
+      league = csv.decode<Flagged>(run_command("{usual} --csv league {options}").stdout, ',')
       expect league == [
         Flagged {
           overload_hours: if watts.abs() > rated_watts { whole_time } else { 0 },
@@ -282,7 +271,7 @@ fn advised(arguments: Str, planning: Planning) -> List<Advised> {
 // A meter with no transformer stretches the period over all the days, whatever else is deleted.
 fn with_fixed_period(take area: Neighborhood) -> Neighborhood {
   for tick in [0, tick_count - 1] {
-    area.readings_csv.add("\nelsewhere,{area.place.exact_text(tick)},5,0,0,actual")
+    area.readings.push("elsewhere,{area.place.exact_text(tick)},5,0,0,actual")
   }
 
   area
@@ -297,17 +286,17 @@ fn is_overloaded_with(
   planning: Planning,
 ) -> Bool {
   minutes = area.interval_ticks * 5
-  var readings = "meter,start,minutes,import_kwh\n"
+  var inputs = area.inputs()
   for tick in 0..tick_count by area.interval_ticks {
     watts = if planning.is_charging(area.place, tick) { cars * planning.charger.units } else { 0 }
-    readings.add("cars,{area.place.exact_text(tick)},{minutes},{watts * 1000 * minutes / 60}e-6\n")
+    kwh = "{watts * 1000 * minutes / 60}e-6"
+    inputs.readings.add("\ncars,{area.place.exact_text(tick)},{minutes},{kwh},,")
   }
 
-  write_file("cars", readings)
-  write_file("c", "{area.connections_csv}\ncars,{transformer},,")
-  ratings = ["T0", "T1", "T2"].map(name => seasons.rows(name, area.place))
-  write_file("r", "transformer,season_start,kva\n{ratings.join("")}")
-  peaks = run_command("cars {area.arguments()} -t {transformer} --csv peaks")
+  inputs.connections.add("\ncars,{transformer},,")
+  inputs.ratings = ["T0", "T1", "T2"].map(name => seasons.rows(name, area.place)).join("")
+  write_inputs(inputs)
+  peaks = run_command("{area.arguments()} -t {transformer} --csv peaks")
   expect peaks.exit_code == 0
   peaks.stdout.lines().size > 1
 }
@@ -315,8 +304,7 @@ fn is_overloaded_with(
 test "the league bears out the advice, when the cars are really there" (seed: u32) with scenarios {
   area = with_fixed_period(Neighborhood.random(seed))
   planning = Planning.random(seed)
-  inputs = planning.files(area)
-  scenarios.run(main.main, autostart: false, files: inputs.map(x => (x.0, x.1[..])), () => {
+  with_inputs(planning.inputs(area), () => {
     rows = advised(area.arguments(), planning).filter(row => row.advice != "no data")
     var rng = random.new(seed)
     row = rng.choice(rows) else return
@@ -339,8 +327,7 @@ test "no estimate adds room, or makes the advised size smaller" (seed: u32) with
   area = with_fixed_period(Neighborhood.random(seed))
   planning = Planning.random(seed)
   ladder: List<Text> = ["keep", "7.5 kVA", "10 kVA", "15 kVA", "100 kVA", "split"]
-  inputs = planning.files(area)
-  scenarios.run(main.main, autostart: false, files: inputs.map(x => (x.0, x.1[..])), () => {
+  with_inputs(planning.inputs(area), () => {
     with_estimates = advised(area.arguments(), planning)
     for measured in advised(arguments_without_estimates(area), planning) {
       if measured.advice == "no data" { continue }
@@ -356,8 +343,7 @@ test "no estimate adds room, or makes the advised size smaller" (seed: u32) with
 test "added cars change neither the league, the peaks nor the account" (seed: u32) with scenarios {
   area = Neighborhood.random(seed)
   planning = Planning.random(seed)
-  inputs = planning.files(area)
-  scenarios.run(main.main, autostart: false, files: inputs.map(x => (x.0, x.1[..])), () => {
+  with_inputs(planning.inputs(area), () => {
     first = advised(area.arguments(), planning).first() else return
     for output in ["", "-t {first.transformer}", "--csv league", "--csv peaks"] {
       planned = run_command("{area.arguments()} {planning.arguments()} {output}")

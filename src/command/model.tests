@@ -1,12 +1,12 @@
 // Compares the whole program with a slow model, which follows each home five minutes at a time and
 // shares no code with it.
 import csv
-import server/scenarios { run_command, write_file }
-import ../main
+import server/scenarios { run_command }
 import ./neighborhood {
   Delivery, House, Neighborhood, Planning, Seasons, Thousandths, Tick, day_count, energy_per_kwh,
   is_weekend, tick_count, ticks_per_day,
 }
+import ./rig { with_inputs, write_inputs }
 
 fn numbers(first: Int, end: Int) -> List<Int> { List.filled_by(end - first, k => first + k) }
 
@@ -306,7 +306,7 @@ fn account_in(report: Str) -> List<Text> {
 test "both sheets, the warnings and the energy account match the model" (seed: u32) with scenarios {
   area = Neighborhood.random(seed)
   expected = Model.of(area).expected()
-  scenarios.run(main.main, autostart: false, files: area.files().map(x => (x.0, x.1[..])), () => {
+  with_inputs(area.inputs(), () => {
     report = run_command(area.arguments())
     expect report.stderr.lines().sorted().map(line => "{line}") == expected.warnings
     expect account_in(report.stdout) == expected.account
@@ -322,12 +322,10 @@ test "faulty readings with their corrections match the model of the true ones" (
   delivery = Delivery.random(area, seed)
   expected = Model.of(area).expected()
   warnings = expected.warnings + delivery.warnings.map(warning => "league: warning: {warning}")
-  command = "{area.arguments()} --corrections x"
-  inputs = planning.files(area)
-  scenarios.run(main.main, autostart: false, files: inputs.map(x => (x.0, x.1[..])), () => {
+  command = "{area.arguments()} --corrections x.csv"
+  with_inputs(planning.inputs(area), () => {
     true_plan = run_command("{area.arguments()} {planning.arguments()} --csv plan").stdout
-    write_file("m", delivery.readings.join("\n"))
-    write_file("x", delivery.corrections.join("\n"))
+    write_inputs(delivery.inputs(planning.inputs(area)))
     report = run_command(command)
     expect report.stderr.lines().sorted().map(line => "{line}") == warnings.sorted()
     expect account_in(report.stdout) == expected.account
@@ -372,7 +370,7 @@ test "the report and each transformer's detail match the model" (seed: u32) with
   area = Neighborhood.random(seed)
   model = Model.of(area)
   table = model.expected().league.map(row => as_in_table(row))
-  scenarios.run(main.main, autostart: false, files: area.files().map(x => (x.0, x.1[..])), () => {
+  with_inputs(area.inputs(), () => {
     var worst = List<Text>()
     for row in table {
       number = row.cut('T').1?.first_bytes(1).to_int() else panic("a row names its transformer")
@@ -511,8 +509,7 @@ test "the plan's sheet, table and totals match the model" (seed: u32) with scena
   planning = Planning.random(seed)
   expected = Model.of(area).plan(planning)
   command = "{area.arguments()} {planning.arguments()}"
-  inputs = planning.files(area)
-  scenarios.run(main.main, autostart: false, files: inputs.map(x => (x.0, x.1[..])), () => {
+  with_inputs(planning.inputs(area), () => {
     sheet = run_command("{command} --csv plan")
     some(plan) = expected else {
       expect sheet.exit_code == 2 and sheet.stderr.contains("--charging")

@@ -1,6 +1,7 @@
 // Makes up a neighborhood and its input files, for the model. Time is counted in five-minute ticks
 // from the local midnight that starts the first day. This shares no code with the program.
 import random { Rng }
+import ./rig { Inputs, usual }
 
 pub const ticks_per_day = 288
 pub const day_count = 10
@@ -79,6 +80,7 @@ pub type Thousandths = Decimal(3)
 // The second season starts on the day `turn`.
 pub data Seasons { first_kva: Thousandths, turn: Int, second_kva: Thousandths }
 
+// `readings` and `connections` are the rows of those files.
 pub data Neighborhood {
   place: Place,
   houses: List<House>,
@@ -87,8 +89,8 @@ pub data Neighborhood {
   sustain_minutes: Int,
   max_gap_ticks: Int,
   power_factor: Thousandths,
-  readings_csv: Text,
-  connections_csv: Text,
+  readings: List<Text>,
+  connections: List<Text>,
 }
 
 const transformer_count = 3
@@ -176,8 +178,8 @@ pub fn Neighborhood.random(seed: u32) -> Neighborhood {
     sustain_minutes: one_of(edit rng, [1, 25, 30, 60, 120]),
     max_gap_ticks: one_of(edit rng, [0, 6, 6, 12, 48]),
     power_factor: one_of<Thousandths>(edit rng, [1, 1, 0.95, 0.8, 0.625]),
-    readings_csv: "meter,start,minutes,import_kwh,export_kwh,quality\n{readings.join("\n")}",
-    connections_csv: "meter,transformer,from,until\n{connections.join("\n")}",
+    readings,
+    connections,
   }
 }
 
@@ -185,14 +187,14 @@ pub fn Seasons.rows(self, name: Str, place: Place) -> Text {
   "{name},{place.dates[@turn]},{@second_kva}\n{name},12-01,{@first_kva}\n"
 }
 
-pub fn Neighborhood.files(self) -> List<(Text, List<u8>)> {
-  var ratings = "transformer,season_start,kva\n"
+pub fn Neighborhood.inputs(self) -> Inputs {
+  var ratings = ""
   for number, seasons in @transformers { ratings.add(seasons.rows("T{number}", @place)) }
 
-  [("m", copy @readings_csv.bytes), ("c", copy @connections_csv.bytes), ("r", copy ratings.bytes)]
+  Inputs { readings: @readings.join("\n"), connections: @connections.join("\n"), ratings }
 }
 
-pub fn Neighborhood.arguments(self) -> Text { "m -c c -r r {@options()}" }
+pub fn Neighborhood.arguments(self) -> Text { "{usual} {@options()}" }
 
 pub fn Neighborhood.options(self) -> Text {
   "-z {@place.zone} --interval {@interval_ticks * 5}m --sustain {@sustain_minutes}m"
@@ -235,13 +237,13 @@ pub fn Planning.is_charging(self, place: Place, tick: Int) -> Bool {
   (place.clock(tick) - from).floor_mod(ticks_per_day) < (until - from).floor_mod(ticks_per_day)
 }
 
-pub fn Planning.files(self, area: Neighborhood) -> List<(Text, List<u8>)> {
+pub fn Planning.inputs(self, area: Neighborhood) -> Inputs {
   rows = @sizes.reversed().map(((name, seasons)) => seasons.rows(name, area.place))
-  area.files() + [("s", copy "size,season_start,kva\n{rows.join("")}".bytes)]
+  Inputs { ..area.inputs(), sizes: rows.join("") }
 }
 
 pub fn Planning.arguments(self) -> Text {
-  all_day = "--sizes s --cars {@cars} --charger {@charger}"
+  all_day = "--sizes s.csv --cars {@cars} --charger {@charger}"
   (from, until) = @hours else return all_day
   "{all_day} --charging {clock_text(from)}-{clock_text(until)}"
 }
@@ -259,8 +261,7 @@ pub fn Delivery.random(area: Neighborhood, seed: u32) -> Delivery {
     List.filled_by(tick_count, tick => (area.place.input_text(tick), area.place.exact_text(tick)))
   )
   late_meter = "M{rng.below(8)}"
-  rows = area.readings_csv.lines()
-  for row in rows[1..] {
+  for row in area.readings {
     cells = row.split(',').list()
     [meter, start, minutes, imported, exported, quality] = cells else panic("a row has six cells")
     exact_start = exact_starts.get(start) else panic("a row starts on a tick")
@@ -304,9 +305,12 @@ pub fn Delivery.random(area: Neighborhood, seed: u32) -> Delivery {
     delivery.warnings.push("replaced {replaced.with_noun("reading")}")
   }
 
-  delivery.readings.insert(0, rows[0])
-  delivery.corrections.insert(0, rows[0])
   delivery
+}
+
+// Puts the faulty readings and their corrections in place of the true ones.
+pub fn Delivery.inputs(self, true_inputs: Inputs) -> Inputs {
+  Inputs { ..true_inputs, readings: @readings.join("\n"), corrections: @corrections.join("\n") }
 }
 
 type Fate = late | misread | first_estimated | later_estimated | mismatched | blanked | left_alone
