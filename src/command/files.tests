@@ -158,8 +158,12 @@ test "unknown headings are warned of as they're written, even if only their capi
 }
 
 test "a mistake is named with its own line, however many the header takes" with scenarios {
+  text = each(
+    "\u{feff}\n{ratings_header},\"two\nlines\"\n\nT1,01-01,0,\n",
+    "\nTransformer,season_start,kVA,\"pole\nnumber\"\nT2,01-01,10,7\nT1,01-01,0,8\n",
+  )
   with_inputs(Inputs {}, () => {
-    write_file("r.csv", "\u{feff}\n{ratings_header},\"two\nlines\"\n\nT1,01-01,0,\n")
+    write_file("r.csv", text)
     expect run_command(usual) == refusal("r.csv:5: kva: must be from 1 to 100,000")
   })
 }

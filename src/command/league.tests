@@ -113,6 +113,105 @@ test "one transformer in detail" with scenarios {
   })
 }
 
+test "a transformer's detail keeps its rank in the whole league" with scenarios {
+  inputs = Inputs {
+    readings: """
+      a,2026-07-14T14:00,60,0,14,
+      a,2026-07-14T15:00,60,0,13,
+      a,2026-07-14T16:00,60,1,,
+      a,2026-07-14T17:00,60,18,,
+      a,2026-07-14T18:00,60,1,,
+      a,2026-07-14T19:00,60,9,,estimated
+      a,2026-07-14T20:00,60,11,,estimated
+      b,2026-07-14T14:00,60,2,,
+      b,2026-07-14T15:00,60,2,,
+      b,2026-07-14T16:00,60,2,,
+      b,2026-07-14T17:00,60,2,,
+      b,2026-07-14T18:00,60,2,,
+      b,2026-07-14T19:00,60,2,,
+      b,2026-07-14T20:00,60,2,,
+      c,2026-07-14T14:00,60,30,,
+      c,2026-07-14T15:00,60,30,,
+      """,
+    connections: "a,T1,,\nb,T1,,\nc,T2,,",
+    ratings: "T1,01-01,10\nT2,01-01,10",
+  }
+
+  with_inputs(inputs, () => {
+    expect run_command("{usual} -t T1") == CommandResult {
+      stdout: """
+        Transformer Loading League, 2026-07-14 14:00 to 2026-07-14 21:00 (UTC)
+        15-minute intervals, power factor 1.000
+        Overloads count from 2.00 hours. Gaps of up to 4.00 hours are filled.
+
+                                             Total  Suspected     Peak  Reverse  Reverse  Estimated  Missing
+        Rank  Transformer  Overload   Score  hours      hours  loading  peak kW    hours       data     data
+           2  T1           confirmed   70.0   4.00       2.00   200.0%    12.00     2.00      14.3%     0.0%
+
+        T1: highest loading
+        Peak of 20.00 kW at 2026-07-14 17:00, 200.0% of 10 kVA
+          Meter     kW  Share  Data
+          a      18.00  90.0%  measured
+          b       2.00  10.0%  measured
+
+        T1: confirmed overload from 2026-07-14 14:00 for 2.00 hours, score 30.0
+        Peak of -12.00 kW (reverse flow) at 2026-07-14 14:00, 120.0% of 10 kVA
+          Meter      kW   Share  Data
+          a      -14.00  116.7%  measured
+          b        2.00  -16.7%  measured
+
+        T1: suspected overload from 2026-07-14 19:00 for 2.00 hours, score 40.0
+        Peak of 13.00 kW at 2026-07-14 20:00, 130.0% of 10 kVA
+          Meter     kW  Share  Data
+          a      11.00  84.6%  estimated
+          b       2.00  15.4%  measured
+
+        """,
+    }
+  })
+}
+
+test "a meter that moves partway through a reading leaves each transformer its part"
+    with scenarios {
+  inputs = Inputs {
+    readings: """
+      a,2026-07-14T18:00,60,12,,
+      a,2026-07-14T19:00,60,12,,
+      a,2026-07-14T20:00,60,16,,
+      """,
+    connections: "a,T1,,2026-07-14T20:15\na,T2,2026-07-14T20:30,",
+    ratings: "T1,01-01,10\nT2,01-01,10",
+  }
+
+  with_inputs(inputs, () => {
+    expect run_command(usual) == CommandResult {
+      stdout: """
+        Transformer Loading League, 2026-07-14 18:00 to 2026-07-14 21:00 (UTC)
+        15-minute intervals, power factor 1.000
+        Overloads count from 2.00 hours. Gaps of up to 4.00 hours are filled.
+
+                                             Total  Suspected     Peak  Reverse  Reverse  Estimated  Missing
+        Rank  Transformer  Overload   Score  hours      hours  loading  peak kW    hours       data     data
+           1  T1           confirmed   55.0   2.25       0.00   160.0%     0.00     0.00       0.0%     0.0%
+           -  T2           none           -      -          -   160.0%     0.00     0.00       0.0%     0.0%
+
+        Net energy              kWh
+        In the readings      40.000
+        Plus filled gaps      0.000
+        Less unconnected      4.000
+        On the transformers  36.000
+
+        T1: confirmed overload from 2026-07-14 18:00 for 2.25 hours, score 55.0
+        Peak of 16.00 kW at 2026-07-14 20:00, 160.0% of 10 kVA
+          Meter     kW   Share  Data
+          a      16.00  100.0%  measured
+
+        """,
+      stderr: "league: warning: meter a has 4.000 kWh with no transformer\n",
+    }
+  })
+}
+
 // Returns the rows without their quotes.
 fn sheet_rows(options: Str) -> List<Text> {
   csv.rows(run_command("{usual} {options}").stdout, ',').map(row => row.join(","))
@@ -263,6 +362,31 @@ test "an overload that only a filled gap reveals is suspected" with scenarios {
   })
 }
 
+test "a filled gap has its share of the peak, and is marked as estimated" with scenarios {
+  inputs = Inputs {
+    readings: """
+      a,2026-07-14T18:00,60,6,,
+      a,2026-07-14T19:00,60,8,,
+      a,2026-07-15T17:00,60,1,,
+      a,2026-07-15T20:00,60,1,,
+      a,2026-07-16T18:00,60,8,,
+      a,2026-07-16T19:00,60,10,,
+      a,2026-07-18T18:00,60,1,,
+      a,2026-07-18T19:00,60,1,,
+      b,2026-07-15T18:00,60,5,,
+      b,2026-07-15T19:00,60,5,,
+      """,
+    connections: "a,T1,,\nb,T1,,",
+  }
+
+  with_inputs(inputs, () => {
+    expect sheet_rows("--csv peaks")[1..] == [
+      "T1,suspected,2026-07-15T18:00:00+00:00,2026-07-15T20:00:00+00:00,60.0,2026-07-15T19:00:00+00:00,14.00,10.000,140.0,a,9.00,64.3,estimated",
+      "T1,suspected,2026-07-15T18:00:00+00:00,2026-07-15T20:00:00+00:00,60.0,2026-07-15T19:00:00+00:00,14.00,10.000,140.0,b,5.00,35.7,measured",
+    ]
+  })
+}
+
 // The solar home is read once a day, so its export is spread into the night.
 const night_charging = Inputs {
   readings: """
@@ -405,6 +529,25 @@ test "a gap that spans a change of the clocks is filled by the clock" with scena
   })
 }
 
+test "an overload may span the hour that the clocks repeat, on the new season's rating"
+    with scenarios {
+  inputs = Inputs {
+    readings: """
+      a,2026-10-31T23:00,60,12,,
+      a,2026-11-01T00:00,60,12,,
+      a,2026-11-01T01:00-05:00,60,18,,
+      a,2026-11-01T01:00-06:00,60,21,,
+      """,
+    ratings: "T1,05-01,10\nT1,11-01,15",
+  }
+
+  with_inputs(inputs, () => {
+    expect sheet_rows("-z America/Chicago --csv peaks")[1..] == [
+      "T1,confirmed,2026-11-01T01:00:00-05:00,2026-11-01T02:00:00-06:00,60.0,2026-11-01T01:00:00-06:00,21.00,15.000,140.0,a,21.00,100.0,measured",
+    ]
+  })
+}
+
 test "what's left out is warned of, and optional columns may be absent" with scenarios {
   with_inputs(street, () => {
     write_file(
@@ -447,6 +590,12 @@ test "a mistake in a file is named with its line" with scenarios {
   )
   with_inputs(Inputs { ..street, readings: "{street.readings}\n{row}\n" }, () => {
     expect run_command(usual) == refusal(message)
+  })
+}
+
+test "a transformer with no rating is refused, even if its meter has no readings" with scenarios {
+  with_inputs(Inputs { connections: "a,T1,,\nb,T9,," }, () => {
+    expect run_command("{usual} --csv league") == refusal("transformer T9 has meters but no rating")
   })
 }
 

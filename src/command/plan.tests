@@ -17,6 +17,7 @@ test "sizes follow the rules of other ratings, and are compared as numbers" with
     ("100000.001,01-01,25", "s.csv:2: size: must be from 1 to 100,000"),
     ("25,01-01,0", "s.csv:2: kva: must be from 1 to 100,000"),
     ("25,02-30,25", "s.csv:2: season_start: must be a month and a day, such as 06-01"),
+    ("37.5,01-01,37.5\n37.50,01-01,40", "s.csv:3: 37.5 kVA already has a season from 01-01"),
     ("37.5,01-01,25\n37.50,01-01,30", "s.csv:3: 37.5 kVA already has a season from 01-01"),
   )
   with_inputs(Inputs { sizes }, () => { expect run_command(planned) == refusal(message) })
@@ -304,6 +305,64 @@ test "the report has the plan after the league, and totals what there is to do" 
       In all                    5                     2
       """
     expect run_command("{planned} --cars 1").stdout == "{league}{plan}\n\nNet energy{rest else ""}"
+  })
+}
+
+test "a transformer that isn't overloaded may still need a split, and has no rank" with scenarios {
+  inputs = Inputs {
+    readings: """
+      a,2026-07-14T18:00,60,12,,estimated
+      a,2026-07-14T19:00,60,12,,estimated
+      b,2026-07-14T18:00,60,48,,
+      b,2026-07-14T19:00,60,48,,
+      c,2026-07-14T18:00,60,2,,
+      c,2026-07-14T19:00,60,2,,
+      """,
+    connections: "a,T1,,\nb,T2,,\nc,T3,,\nd,T4,,",
+    ratings: "T1,01-01,10\nT2,01-01,50\nT3,01-01,10\nT4,01-01,10",
+    sizes: "15,01-01,15\n25,01-01,25\n50,01-01,50",
+  }
+
+  with_inputs(inputs, () => {
+    expect run_command("{planned} --cars 1 --charger 5 --charging 17:00-23:00") == CommandResult {
+      stdout: """
+        Transformer Loading League, 2026-07-14 18:00 to 2026-07-14 20:00 (UTC)
+        15-minute intervals, power factor 1.000
+        Overloads count from 2.00 hours. Gaps of up to 4.00 hours are filled.
+
+                                             Total  Suspected     Peak  Reverse  Reverse  Estimated  Missing
+        Rank  Transformer  Overload   Score  hours      hours  loading  peak kW    hours       data     data
+           1  T1           suspected   40.0   2.00       2.00   120.0%     0.00     0.00     100.0%     0.0%
+           -  T2           none           -      -          -    96.0%     0.00     0.00       0.0%     0.0%
+           -  T3           none           -      -          -    20.0%     0.00     0.00       0.0%     0.0%
+           -  T4           no data        -      -          -        -        -        -       0.0%   100.0%
+
+        Plan for 1 more car on each transformer, charging at 5 kW, 17:00-23:00
+                                      Room            Room     Peak  Measured  Estimated  Missing
+        Rank  Transformer  Overload    now  Advice   after  loading  advice         data     data
+           1  T1           suspected     -  25 kVA       2    68.0%  keep         100.0%     0.0%
+           -  T2           none          0  split        -        -  split          0.0%     0.0%
+           -  T3           none          1  keep         1    70.0%  keep           0.0%     0.0%
+           -  T4           no data       -  no data      -        -  no data        0.0%   100.0%
+
+        To do         Transformers  Resting on estimates
+        Order 25 kVA             1                     1
+        Split                    1                     0
+        In all                   2                     1
+
+        Net energy               kWh
+        In the readings      124.000
+        Plus filled gaps       0.000
+        Less unconnected       0.000
+        On the transformers  124.000
+
+        T1: suspected overload from 2026-07-14 18:00 for 2.00 hours, score 40.0
+        Peak of 12.00 kW at 2026-07-14 18:00, 120.0% of 10 kVA
+          Meter     kW   Share  Data
+          a      12.00  100.0%  estimated
+
+        """,
+    }
   })
 }
 
