@@ -117,20 +117,6 @@ spec fn is_rated_by(transformer: Transformer, seasons: Seasons, settings: Settin
     }
 }
 
-fn loaded_by(
-  take homes: List<Home>,
-  grid: Grid,
-  seasons: Seasons,
-  settings: Settings,
-) -> Transformer? {
-  Transformer.of(
-    homes,
-    grid,
-    settings.power_factor,
-    instant => rating_at(instant, seasons, settings.local),
-  )
-}
-
 pub spec fn have_no_data(connections: [Connection], meters: Meters) -> Bool {
   every own in connections {
     if meters.histories.get(own.meter) is some(recorded) {
@@ -150,23 +136,24 @@ pub spec fn is_transformer_of(
     and is_rated_by(transformer, seasons, settings)
 }
 
-// Returns the load that `assess` judges, or none if there's no data. It's too large to keep for
-// every transformer.
+// The league and the plan both judge this load.
 pub fn transformer_of(
   connections: [Connection],
   meters: Meters,
   seasons: Seasons,
   period: Span,
   settings: Settings,
-) -> Transformer? {
-  claim if result is some(made) {
-    is_transformer_of(made, connections, meters, seasons, settings)
-  } else {
-    have_no_data(connections, meters)
-  }
+) -> Transformer {
+  claim is_transformer_of(result, connections, meters, seasons, settings)
+  claim result.has_data() or have_no_data(connections, meters)
 
   grid = grid_over(period, settings)
-  loaded_by(homes_of(connections, meters, grid, settings), grid, seasons, settings)
+  Transformer.of(
+    homes_of(connections, meters, grid, settings),
+    grid,
+    settings.power_factor,
+    instant => rating_at(instant, seasons, settings.local),
+  )
 }
 
 // The findings are those of the homes that the connections give, or there's none to find.
@@ -199,18 +186,20 @@ pub fn assess(
   claim result.standing.transformer == name
   claim is_standing_of(result.standing, connections, meters, seasons, settings)
 
-  grid = grid_over(period, settings)
-  homes = homes_of(connections, meters, grid, settings)
-  filled = homes.sum(home => home.filled)
-  meter_count = homes.size
+  transformer = transformer_of(connections, meters, seasons, period, settings)
+  homes = transformer.homes
   var coverage = Coverage {}
   for home in homes { coverage.add(home.coverage(period)) }
 
-  transformer = loaded_by(homes, grid, seasons, settings)
-  findings = transformer.map(loaded => Findings.of(loaded, settings.sustain_seconds))
+  findings: Findings? = if transformer.has_data() {
+    Findings.of(transformer, settings.sustain_seconds)
+  } else {
+    none
+  }
+
   Assessment {
-    standing: Standing { transformer: name, meters: meter_count, coverage, findings },
-    supplied: transformer?.energy() else 0,
-    filled,
+    standing: Standing { transformer: name, meters: homes.size, coverage, findings },
+    supplied: transformer.energy(),
+    filled: homes.sum(home => home.filled),
   }
 }

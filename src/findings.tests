@@ -9,7 +9,7 @@ fn findings_of(usage: [List<Int>], sustain_seconds: Int = 7200) -> Findings {
   })
 
   transformer = Transformer.of(homes, Grid { start: 0, step: 900, count: 1 }, 1, _ => 10)
-  Findings.of(transformer else panic("it has readings"), sustain_seconds)
+  Findings.of(transformer, sustain_seconds)
 }
 
 test "the peak is of simultaneous demand" {

@@ -73,8 +73,8 @@ pub fn Plan.of(
   remedies = league.standings.map(standing => {
     name = standing.transformer
     present = ratings.by_transformer[name]
-    transformer =
-      transformer_of(groups[name], meters, present, league.period, settings) else return none
+    transformer = transformer_of(groups[name], meters, present, league.period, settings)
+    if not transformer.has_data() { return none }
     Remedy.of(Site.of(transformer, timetable, cars.charger), present, stock, cars.count)
   })
 

@@ -35,7 +35,7 @@ fn with_site(measured: [Int], estimated: [Int] = [], hours: Str = "", check: fn(
     Home.of("A", [all_time], history_of(hourly("2026-07-14 21:00", measured))),
     Home.of("B", [all_time], history_of(guesses)),
   ]
-  transformer = Transformer.of(homes, timetable.grid, 1, _ => 1) else panic("it has readings")
+  transformer = Transformer.of(homes, timetable.grid, 1, _ => 1)
   check(Site.of(transformer, timetable, 1))
 }
 

@@ -79,23 +79,22 @@ fn all_readings(homes: [Home]) -> List<Reading> {
   readings
 }
 
-// The intervals line up with those of `alignment`. Returns none if no home has any readings.
+// The intervals line up with those of `alignment`. There are none if no home has any readings.
 pub fn Transformer.of(
   take homes: List<Home>,
   alignment: Grid,
   power_factor: PowerFactor,
   rating_at: fn(Instant) -> Rating,
-) -> Transformer? {
-  claim (result is none) == every home in old homes { home.history.readings.is_empty() }
-  claim if result is some(made) {
-    identical(made.homes, old homes)
-      and made.power_factor == power_factor
-      and made.grid.step == alignment.step
-      and every i in 0..made.ratings.size { made.ratings[i] == rating_at(made.grid.edge(i)) }
-  }
+) -> Transformer {
+  claim result.has_data() == any home in old homes { not home.history.readings.is_empty() }
+  claim identical(result.homes, old homes)
+    and result.power_factor == power_factor
+    and result.grid.step == alignment.step
+    and every i in 0..result.ratings.size { result.ratings[i] == rating_at(result.grid.edge(i)) }
 
   readings = all_readings(homes)
-  grid = alignment.aligned_over(try extent(readings))
+  grid = extent(readings).map(span => alignment.aligned_over(span))
+    else Grid { ..alignment, count: 0 }
   loads = add_up(readings, grid)
   in_force = List.filled_by(grid.count, index => rating_at(grid.edge(index)))
   slots = List.filled_by(grid.count, index => Slot {
@@ -106,6 +105,8 @@ pub fn Transformer.of(
 
   Transformer { homes, grid, power_factor, ratings: in_force, slots }
 }
+
+pub fn Transformer.has_data(self) -> Bool { not @slots.is_empty() }
 
 spec fn counted_at_home(home: Home, grid: Grid, index: Int, is_measured_only: Bool) -> Int {
   if is_measured_only {
