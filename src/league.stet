@@ -1,29 +1,42 @@
 // Brings the readings, connections and ratings together, one transformer at a time.
-import ./assessment { Settings, assess, grid_over, is_standing_of }
+import ./assessment { Settings, assess, grid_over, is_standing_of, transformer_of }
 import ./calendar { keeps_to_the_clock }
-import ./connections { Network }
+import ./connections { Connection, Network }
 import ./input { BadInput }
 import ./meters { Meters }
 import ./ratings { Ratings }
 import ./reading { Total, total_energy }
 import ./span { Span }
 import ./standing { Standing, is_ranked, ranked }
+import ./transformer { Transformer }
 
 // What a meter recorded while it had no transformer.
 pub data Stray { meter: Text, energy: Total }
 
+// All that a league is worked out from.
+pub data Sources { meters: Meters, network: Network, ratings: Ratings, settings: Settings }
+
 // `metered` is the net energy of all the readings, `filled` is what was estimated for their gaps,
 // and `supplied` is that of all the transformers.
-pub data League {
-  period: Span,
-  standings: List<Standing>,
-  strays: List<Stray>,
-  metered: Total,
-  filled: Total,
-  supplied: Total,
+pub type League {
+  pub readonly sources: Sources,
+  pub readonly period: Span,
+  groups: Map<Text, List<Connection>>,
+  pub readonly standings: List<Standing>,
+  pub readonly strays: List<Stray>,
+  pub readonly metered: Total,
+  pub readonly filled: Total,
+  pub readonly supplied: Total,
 }
+  claim identical(@groups, @sources.network.by_transformer(@period))
 
 pub fn League.stray_energy(self) -> Total { @strays.sum(stray => stray.energy) }
+
+// Returns the load that a standing was judged on. It's too large to keep for every transformer.
+pub fn League.transformer(self, name: Str) -> Transformer {
+  seasons = @sources.ratings.by_transformer[name]
+  transformer_of(@groups[name], @sources.meters, seasons, @period, @sources.settings)
+}
 
 fn find_strays(meters: Meters, network: Network) -> List<Stray> {
   meters.histories.filter_map((meter, history) => {
@@ -47,18 +60,23 @@ fn metered_by_transformer(meters: Meters, network: Network) -> Map<Text, Total> 
   totals
 }
 
-pub fn League.of(meters: Meters, network: Network, ratings: Ratings, settings: Settings) -> League {
+pub fn League.of(take sources: Sources) -> League {
   // Else a reading on one transformer could move the intervals of another.
-  proved require if meters.period() is some(period) {
-    if grid_over(period, settings) returns grid { keeps_to_the_clock(grid, settings.local) }
+  proved require if sources.meters.period() is some(period) {
+    if grid_over(period, sources.settings) returns grid {
+      keeps_to_the_clock(grid, sources.settings.local)
+    }
   }
 
   claim if succeeds {
-    meters.period() == result.period and is_ranked(result.standings)
+    identical(result.sources, old sources)
+      and result.sources.meters.period() == result.period
+      and is_ranked(result.standings)
   }
 
   // Each transformer that has meters in the period is listed once, with its own findings.
   claim if succeeds {
+    Sources { meters, network, ratings, settings } = old sources
     groups = network.by_transformer(result.period)
     result.standings.size == groups.size and every name, connections in groups {
       ratings.by_transformer.get(name) is some(seasons) and any standing in result.standings {
@@ -70,11 +88,13 @@ pub fn League.of(meters: Meters, network: Network, ratings: Ratings, settings: S
 
   // It's refused only for want of readings or of a rating.
   claim if fails {
+    Sources { meters, network, ratings, .. } = old sources
     if meters.period() is some(period) {
       any name, _ in network.by_transformer(period) { not ratings.by_transformer.has(name) }
     }
   }
 
+  Sources { meters, network, ratings, settings } = sources
   period = meters.period() else fail BadInput { message: "there are no readings" }
   groups = network.by_transformer(period)
   metered = metered_by_transformer(meters, network)
@@ -92,11 +112,15 @@ pub fn League.of(meters: Meters, network: Network, ratings: Ratings, settings: S
     standings.push(assessed.standing)
   }
 
+  strays = find_strays(meters, network)
+  in_readings = meters.energy()
   league = League {
+    sources,
     period,
+    groups,
     standings: ranked(standings),
-    strays: find_strays(meters, network),
-    metered: meters.energy(),
+    strays,
+    metered: in_readings,
     filled,
     supplied,
   }

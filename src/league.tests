@@ -29,7 +29,12 @@ fn league_of(usage: [(Text, List<Int>)], links: Str) -> League {
     power_factor: 1,
   }
 
-  League.of(meters_of(usage), network_of(links), rated, settings)
+  League.of(Sources {
+    meters: meters_of(usage),
+    network: network_of(links),
+    ratings: rated,
+    settings,
+  })
 }
 
 test "long and deep overloads outrank a higher spike, and no data comes last" {

@@ -12,7 +12,7 @@ import ./corrections { Outcome }
 import ./export
 import ./files
 import ./input { BadInput }
-import ./league { League }
+import ./league { League, Sources }
 import ./meters { Meters }
 import ./plan { Plan }
 import ./ratings { PowerFactor }
@@ -124,10 +124,10 @@ fn check_period(meters: Meters, settings: Settings, is_planning: Bool) {
   if not reasons.is_empty() { fail BadInput { message: reasons.join("; ") } }
 }
 
-fn warn_of_unused_readings(meters: Meters, league: League) {
-  if meters.repeats > 0 {
-    repeats = meters.repeats.with_noun("repeated reading", "repeated readings")
-    warn("ignoring {repeats}")
+fn warn_of_unused_readings(league: League) {
+  repeats = league.sources.meters.repeats
+  if repeats > 0 {
+    warn("ignoring {repeats.with_noun("repeated reading", "repeated readings")}")
   }
 
   for stray in league.strays {
@@ -158,11 +158,11 @@ fn run(options: Options) -> Text {
   outcomes = corrections.apply(edit meters, sent)
   warn_of_corrections(outcomes, settings.local)
   check_period(meters, settings, is_planning: stock is not none)
-  league = League.of(meters, network, rated, settings)
-  warn_of_unused_readings(meters, league)
+  league = League.of(Sources { meters, network, ratings: rated, settings })
+  warn_of_unused_readings(league)
   only: Size? = if options.transformer is some(name) { position_of(name, league) } else { none }
   plan: Plan? = if stock is some(sizes) {
-    Plan.of(league, meters, network, rated, settings, sizes, options.added_cars())
+    Plan.of(league, sizes, options.added_cars())
   } else {
     none
   }

@@ -1,11 +1,11 @@
 // Works out a remedy for each transformer. This starts from a finished league, so that the added
 // cars can't change it.
-import ./assessment { Settings, have_no_data, is_transformer_of, transformer_of }
+import ./assessment { Settings, have_no_data, is_transformer_of }
 import ./charging { Cars, Timetable, is_timetable_of }
-import ./connections { Connection, Network }
-import ./league { League }
+import ./connections { Connection }
+import ./league { League, Sources }
 import ./meters { Meters }
-import ./ratings { Ratings, Seasons }
+import ./ratings { Seasons }
 import ./remedy { Remedy, is_remedy_for }
 import ./silence { has_no_silence }
 import ./site { Site, is_site_of }
@@ -34,21 +34,13 @@ spec fn is_planned(
   }
 }
 
-// The league has to be that of the same meters, network, ratings and settings.
-pub fn Plan.of(
-  league: League,
-  meters: Meters,
-  network: Network,
-  ratings: Ratings,
-  settings: Settings,
-  stock: Stock,
-  cars: Cars,
-) -> Plan {
+pub fn Plan.of(league: League, stock: Stock, cars: Cars) -> Plan {
   // Each transformer is tried in every interval of the period, however few have readings.
-  proved require has_no_silence(league.period, meters)
+  proved require has_no_silence(league.period, league.sources.meters)
 
   // Each remedy is for its own row's homes and ratings, and for the cars that were asked for.
   claim if succeeds {
+    Sources { meters, network, ratings, settings } = league.sources
     result.cars == cars and result.remedies.size == league.standings.size and any whole: Timetable {
       is_timetable_of(whole, league.period, cars.hours, settings)
         and every index, standing in league.standings {
@@ -68,13 +60,11 @@ pub fn Plan.of(
     }
   }
 
-  timetable = Timetable.of(league.period, cars.hours, settings)
-  groups = network.by_transformer(league.period)
+  timetable = Timetable.of(league.period, cars.hours, league.sources.settings)
   remedies = league.standings.map(standing => {
-    name = standing.transformer
-    present = ratings.by_transformer[name]
-    transformer = transformer_of(groups[name], meters, present, league.period, settings)
+    transformer = league.transformer(standing.transformer)
     if not transformer.has_data() { return none }
+    present = league.sources.ratings.by_transformer[standing.transformer]
     Remedy.of(Site.of(transformer, timetable, cars.charger), present, stock, cars.count)
   })
 
