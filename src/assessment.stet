@@ -9,17 +9,10 @@ import ./home { Coverage, Home, are_all_kept, comes_from }
 import ./meters { Meters }
 import ./ratings { PowerFactor, Rating, Seasons }
 import ./reading { Total }
+import ./settings { Settings }
 import ./span { Grid, Instant, Span, Step, is_within, meets }
 import ./standing { Standing }
 import ./transformer { Transformer }
-
-pub data Settings {
-  local: Zone,
-  step: Step,
-  sustain_seconds: Int,
-  max_gap_seconds: Int,
-  power_factor: PowerFactor,
-}
 
 // The home has all that its meter recorded during its stays, marked as it was recorded. Anything
 // else is marked as estimated, and lies in a short gap during a stay.
@@ -192,7 +185,7 @@ pub fn assess(
   for home in homes { coverage.add(home.coverage(period)) }
 
   findings: Findings? = if transformer.has_data() {
-    Findings.of(transformer, settings.sustain_seconds)
+    Findings.of(transformer, settings)
   } else {
     none
   }

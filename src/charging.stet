@@ -1,11 +1,12 @@
 // The cars that a plan adds, and the intervals in which they charge.
 import time { Date, TimeOfDay }
 import zone { LocalTime }
-import ./assessment { Settings, grid_over }
+import ./assessment { grid_over }
 import ./calendar
 import ./input { BadInput }
 import ./reading { energy_per_kwh }
 import ./runs { long_runs }
+import ./settings { Settings }
 import ./span { Grid, Instant, Span, Step }
 
 pub const most_cars = 99
@@ -117,7 +118,7 @@ pub fn Timetable.of(period: Span, hours: Hours?, settings: Settings) -> Timetabl
   }
 
   grid = grid_over(period, settings)
-  min_slots = settings.sustain_seconds.ceil_div(grid.step)
+  min_slots = settings.min_slots()
   entries = List.filled_by(grid.count, index => {
     entry_at(calendar.clock_at(grid.edge(index), settings.local), hours)
   })

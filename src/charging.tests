@@ -1,15 +1,8 @@
-import ./helpers { between, chicago, wh }
+import ./helpers { between, settings_of, wh }
 
 // Has a # for each interval in which the cars charge.
 fn marks(start: Str, end: Str, hours: Str, step: Step = 3600, sustain_seconds: Int = 60) -> Text {
-  settings = Settings {
-    local: chicago(),
-    step,
-    sustain_seconds,
-    max_gap_seconds: 0,
-    power_factor: 1,
-  }
-
+  settings = settings_of(step, sustain_seconds)
   timetable = Timetable.of(between(start, end), Hours.read(hours), settings)
   timetable.entries.map(entry => if entry.is_charging { "#" } else { "." }).join("")
 }

@@ -1,12 +1,12 @@
 // The results as CSV, for a spreadsheet.
 import csv
 import ./amounts { Hours, Kw, Kwh, Percent, Score }
-import ./assessment { Settings }
 import ./calendar { exact_text }
 import ./league { League }
 import ./plan { Plan }
 import ./ratings { Rating }
 import ./remedy { Remedy }
+import ./settings { Settings }
 import ./standing { Standing, Status, is_label_of }
 
 // `league` and `plan` have a row for each transformer, and `peaks` one for each meter in each

@@ -7,6 +7,7 @@ import ./overload {
 import ./ratings { Rating }
 import ./reading { Total }
 import ./runs { Run }
+import ./settings { Settings }
 import ./span { Grid, Span, Step }
 import ./transformer { Transformer, are_shares_of }
 
@@ -206,16 +207,16 @@ pub spec fn are_findings_of(
     and is_reverse_flow_of(findings.reverse_flow, transformer.slots, transformer.grid.step)
 }
 
-// An overload is sustained if it lasts for at least `sustain_seconds`.
-pub fn Findings.of(transformer: Transformer, sustain_seconds: Int) -> Findings {
-  claim are_findings_of(result, transformer, sustain_seconds)
+pub fn Findings.of(transformer: Transformer, settings: Settings) -> Findings {
+  require transformer.grid.step == settings.step
+  claim are_findings_of(result, transformer, settings.sustain_seconds)
 
   // No spike is passed off as sustained, and no overload adds nothing to the score.
   claim every episode in result.episodes {
-    episode.span.end - episode.span.start >= sustain_seconds and episode.severity > 0
+    episode.span.end - episode.span.start >= settings.sustain_seconds and episode.severity > 0
   }
 
-  min_slots = sustain_seconds.ceil_div(transformer.grid.step)
+  min_slots = settings.min_slots()
   overloads = find_overloads(transformer.slots, min_slots)
   episodes = overloads.map(overload => episode_of(transformer, overload))
   prove every k in 0..episodes.size {
@@ -228,7 +229,7 @@ pub fn Findings.of(transformer: Transformer, sustain_seconds: Int) -> Findings {
   prove are_all_reported(episodes, transformer, min_slots)
   prove every k in 0..episodes.size { episodes[k].severity > 0 }
   prove every k in 0..episodes.size {
-    episodes[k].span.end - episodes[k].span.start >= sustain_seconds
+    episodes[k].span.end - episodes[k].span.start >= settings.sustain_seconds
   }
 
   Findings {

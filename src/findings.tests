@@ -1,4 +1,4 @@
-import ./helpers { between, history_of, hourly, wh }
+import ./helpers { between, history_of, hourly, settings_of, wh }
 import ./home { Home }
 import ./span { Grid, all_time }
 
@@ -9,7 +9,7 @@ fn findings_of(usage: [List<Int>], sustain_seconds: Int = 7200) -> Findings {
   })
 
   transformer = Transformer.of(homes, Grid { start: 0, step: 900, count: 1 }, 1, _ => 10)
-  Findings.of(transformer, sustain_seconds)
+  Findings.of(transformer, settings_of(step: 900, sustain_seconds))
 }
 
 test "the peak is of simultaneous demand" {

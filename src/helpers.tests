@@ -4,10 +4,16 @@ import zone { Zone }
 import ./calendar
 import ./history { History }
 import ./reading { Reading }
-import ./span { Instant, Span }
+import ./settings { Settings }
+import ./span { Instant, Span, Step }
 
 // In 2026, its clocks go forward on March 8 and back on November 1.
 pub fn chicago() -> Zone { tzdata.load("America/Chicago") else panic("that's a zone") }
+
+// These fill no gaps.
+pub fn settings_of(step: Step, sustain_seconds: Int) -> Settings {
+  Settings { local: chicago(), step, sustain_seconds, max_gap_seconds: 0, power_factor: 1 }
+}
 
 pub fn at(text: Str) -> Instant {
   calendar.read_instant(text, chicago()) catch _ { panic("a test's time is valid") }

@@ -1,11 +1,12 @@
 // Brings the readings, connections and ratings together, one transformer at a time.
-import ./assessment { Settings, assess, grid_over, is_standing_of, transformer_of }
+import ./assessment { assess, grid_over, is_standing_of, transformer_of }
 import ./calendar { keeps_to_the_clock }
 import ./connections { Connection, Network }
 import ./input { BadInput }
 import ./meters { Meters }
 import ./ratings { Ratings }
 import ./reading { Total, total_energy }
+import ./settings { Settings }
 import ./span { Span }
 import ./standing { Standing, is_ranked, ranked }
 import ./transformer { Transformer }

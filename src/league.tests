@@ -1,6 +1,6 @@
 import csv
 import ./connections
-import ./helpers { chicago, history_of, hourly, wh }
+import ./helpers { chicago, history_of, hourly, settings_of, wh }
 import ./ratings
 
 // Each meter has hourly kilowatt-hours from noon.
@@ -21,14 +21,7 @@ fn league_of(usage: [(Text, List<Int>)], links: Str) -> League {
     rated.add(ratings.Row { transformer: "T{n}", season_start: "01-01", kva: 10 })
   }
 
-  settings = Settings {
-    local: chicago(),
-    step: 900,
-    sustain_seconds: 7200,
-    max_gap_seconds: 14_400,
-    power_factor: 1,
-  }
-
+  settings = Settings { ..settings_of(step: 900, sustain_seconds: 7200), max_gap_seconds: 14_400 }
   League.of(Sources {
     meters: meters_of(usage),
     network: network_of(links),

@@ -5,7 +5,7 @@ import system
 import tzdata
 import zone { Zone }
 import ./amounts
-import ./assessment { Settings, misaligned_start }
+import ./assessment { misaligned_start }
 import ./calendar
 import ./charging { CarCount, Cars, Charger, Hours }
 import ./corrections { Outcome }
@@ -17,6 +17,7 @@ import ./meters { Meters }
 import ./plan { Plan }
 import ./ratings { PowerFactor }
 import ./report
+import ./settings { Settings }
 import ./silence { find_silences, has_no_silence }
 import ./stock { Stock }
 import ./warning { warn }

@@ -1,12 +1,13 @@
 // Works out a remedy for each transformer. This starts from a finished league, so that the added
 // cars can't change it.
-import ./assessment { Settings, have_no_data, is_transformer_of }
+import ./assessment { have_no_data, is_transformer_of }
 import ./charging { Cars, Timetable, is_timetable_of }
 import ./connections { Connection }
 import ./league { League, Sources }
 import ./meters { Meters }
 import ./ratings { Seasons }
 import ./remedy { Remedy, is_remedy_for }
+import ./settings { Settings }
 import ./silence { has_no_silence }
 import ./site { Site, is_site_of }
 import ./stock { Stock }

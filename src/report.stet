@@ -2,7 +2,6 @@
 import printf
 import unicode
 import ./amounts
-import ./assessment { Settings }
 import ./calendar { clock_text }
 import ./charging { Cars }
 import ./findings { Episode, Peak, comparable }
@@ -10,6 +9,7 @@ import ./league { League }
 import ./plan { Plan }
 import ./ratings { kva_text }
 import ./remedy { Remedy }
+import ./settings { Settings }
 import ./standing { Standing, Status, is_label_of }
 
 // Lines up a table whose `words` columns are on the left, and whose others are numbers.

@@ -1,7 +1,6 @@
 import random
-import ./assessment { Settings }
 import ./charging { Hours }
-import ./helpers { between, chicago, history_of, hourly }
+import ./helpers { between, history_of, hourly, settings_of }
 import ./home { Home }
 import ./overload { find_overloads }
 import ./ratings { Rating, with_season }
@@ -20,14 +19,7 @@ fn rated(kva: Rating, from_july_15: Rating? = none) -> Seasons {
 // The period is from 20:00 to 04:00, and the lists are of hourly kilowatt-hours from 21:00. A car
 // draws 1 kW, and an overload takes two hours.
 fn with_site(measured: [Int], estimated: [Int] = [], hours: Str = "", check: fn(Site)) {
-  settings = Settings {
-    local: chicago(),
-    step: 1800,
-    sustain_seconds: 7200,
-    max_gap_seconds: 0,
-    power_factor: 1,
-  }
-
+  settings = settings_of(step: 1800, sustain_seconds: 7200)
   period = between("2026-07-14 20:00", "2026-07-15 04:00")
   timetable = Timetable.of(period, Hours.read(hours), settings)
   guesses = hourly("2026-07-14 21:00", estimated).map(it => Reading { ..it, is_estimated: true })
