@@ -1,12 +1,13 @@
 // Takes one transformer from its meters' readings to its standing.
 import zone { Zone }
-import ./calendar { keeps_to_the_clock }
+import ./calendar
 import ./connections { Connection }
 import ./findings { Findings, are_findings_of }
 import ./gaps { estimate_gaps, is_in_short_gap }
 import ./history { History }
 import ./home { Coverage, Home, are_all_kept, comes_from }
 import ./meters { Meters }
+import ./period { grid_over }
 import ./ratings { PowerFactor, Rating, Seasons }
 import ./reading { Total }
 import ./settings { Settings }
@@ -75,24 +76,6 @@ fn homes_of(
   connections.group_by(connection => connection.meter).map((meter, own) => {
     home_of(meter, own.map(connection => connection.span), meters, grid, settings)
   })
-}
-
-// Counting from local midnight keeps hours whole in a zone that's half an hour from UTC.
-pub fn grid_over(period: Span, settings: Settings) -> Grid {
-  midnight = calendar.start_of_day(calendar.date_at(period.start, settings.local), settings.local)
-  Grid { start: midnight, step: settings.step, count: 0 }.aligned_over(period)
-}
-
-// Returns where an interval would start off the local clock, or none if the period can be aligned.
-pub fn misaligned_start(period: Span, settings: Settings) -> Instant? {
-  claim if result is none {
-    if grid_over(period, settings) returns grid { keeps_to_the_clock(grid, settings.local) }
-  }
-
-  // The last day has to start an interval too, as it would if there were no earlier readings.
-  last_day = calendar.date_at(period.end - 1, settings.local)
-  end = max(period.end, calendar.start_of_day(last_day, settings.local) + settings.step)
-  calendar.first_off_the_clock(grid_over(Span { ..period, end }, settings), settings.local)
 }
 
 fn rating_at(instant: Instant, seasons: Seasons, local: Zone) -> Rating {

@@ -1,9 +1,9 @@
 // The cars that a plan adds, and the intervals in which they charge.
 import time { Date, TimeOfDay }
 import zone { LocalTime }
-import ./assessment { grid_over }
 import ./calendar
 import ./input { BadInput }
+import ./period { grid_over }
 import ./reading { energy_per_kwh }
 import ./runs { long_runs }
 import ./settings { Settings }

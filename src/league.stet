@@ -1,9 +1,9 @@
 // Brings the readings, connections and ratings together, one transformer at a time.
-import ./assessment { assess, grid_over, is_standing_of, transformer_of }
-import ./calendar { keeps_to_the_clock }
+import ./assessment { assess, is_standing_of, transformer_of }
 import ./connections { Connection, Network }
 import ./input { BadInput }
 import ./meters { Meters }
+import ./period { is_aligned }
 import ./ratings { Ratings }
 import ./reading { Total, total_energy }
 import ./settings { Settings }
@@ -63,11 +63,7 @@ fn metered_by_transformer(meters: Meters, network: Network) -> Map<Text, Total> 
 
 pub fn League.of(take sources: Sources) -> League {
   // Else a reading on one transformer could move the intervals of another.
-  proved require if sources.meters.period() is some(period) {
-    if grid_over(period, sources.settings) returns grid {
-      keeps_to_the_clock(grid, sources.settings.local)
-    }
-  }
+  proved require if sources.meters.period() is some(period) { is_aligned(period, sources.settings) }
 
   claim if succeeds {
     identical(result.sources, old sources)

@@ -5,7 +5,6 @@ import system
 import tzdata
 import zone { Zone }
 import ./amounts
-import ./assessment { misaligned_start }
 import ./calendar
 import ./charging { CarCount, Cars, Charger, Hours }
 import ./corrections { Outcome }
@@ -13,12 +12,11 @@ import ./export
 import ./files
 import ./input { BadInput }
 import ./league { League, Sources }
-import ./meters { Meters }
+import ./period { Flaws }
 import ./plan { Plan }
 import ./ratings { PowerFactor }
 import ./report
 import ./settings { Settings }
-import ./silence { find_silences, has_no_silence }
 import ./stock { Stock }
 import ./warning { warn }
 
@@ -100,31 +98,6 @@ fn warn_of_corrections(outcomes: Map<Text, Outcome>, local: Zone) {
   if replaced > 0 { warn("replaced {replaced.with_noun("reading", "readings")}") }
 }
 
-// One misdated reading can be behind both refusals, so neither hides the other.
-fn check_period(meters: Meters, settings: Settings, is_planning: Bool) {
-  claim if succeeds and is_planning and meters.period() is some(period) {
-    has_no_silence(period, meters)
-  }
-
-  period = meters.period() else return
-  var reasons = List<Text>()
-  for done, silence in find_silences(meters) {
-    invariant if is_planning { reasons.size == done }
-
-    message = silence.message(settings.local)
-    if is_planning { reasons.push("--sizes: {message}") } else { warn(message) }
-  }
-
-  if misaligned_start(period, settings) is some(instant) {
-    start = calendar.exact_text(instant, settings.local)
-    reasons.push(
-      "--interval: the clocks move by part of an interval, so one would start at {start}"
-    )
-  }
-
-  if not reasons.is_empty() { fail BadInput { message: reasons.join("; ") } }
-}
-
 fn warn_of_unused_readings(league: League) {
   repeats = league.sources.meters.repeats
   if repeats > 0 {
@@ -158,7 +131,14 @@ fn run(options: Options) -> Text {
   sent = files.read_corrections(paths_of(options.corrections), settings.local)
   outcomes = corrections.apply(edit meters, sent)
   warn_of_corrections(outcomes, settings.local)
-  check_period(meters, settings, is_planning: stock is not none)
+  flaws = Flaws.of(meters, settings)
+  if stock is none {
+    for silence in flaws.silences { warn(silence.message(settings.local)) }
+    flaws.check_for_league(settings.local)
+  } else {
+    flaws.check_for_plan(settings.local)
+  }
+
   league = League.of(Sources { meters, network, ratings: rated, settings })
   warn_of_unused_readings(league)
   only: Size? = if options.transformer is some(name) { position_of(name, league) } else { none }

@@ -55,13 +55,21 @@ pub fn Grid.interval(self, index: Int) -> Span {
 
 pub fn Grid.span(self) -> Span { Span { start: @start, end: @edge(@count) } }
 
+// Returns the fewest intervals that cover `span`, and start a whole number of steps from `origin`.
+pub fn Grid.over(span: Span, step: Step, origin: Instant) -> Grid {
+  claim result.step == step and (result.start - origin) % step == 0
+  claim result.start <= span.start and span.end <= result.start + result.count * result.step
+
+  start = span.start - (span.start - origin).floor_mod(step)
+  Grid { start, step, count: (span.end - start).ceil_div(step) }
+}
+
 // Returns the fewest intervals that cover `span` and line up with this grid's.
 pub fn Grid.aligned_over(self, span: Span) -> Grid {
   claim result.step == @step and (result.start - @start) % @step == 0
   claim result.start <= span.start and span.end <= result.start + result.count * result.step
 
-  start = span.start - (span.start - @start).floor_mod(@step)
-  Grid { start, step: @step, count: (span.end - start).ceil_div(@step) }
+  Grid.over(span, @step, origin: @start)
 }
 
 test "spans that only touch don't overlap" {
