@@ -141,6 +141,8 @@ pub fn sheet_text(
   only: Size?,
   settings: Settings,
 ) -> Text {
+  proved require sheet != :plan or plan is not none
+
   var out = csv.Writer.for_people(',', line_ending: :lf)
   match sheet {
     :league => out.write_header<LeagueRow>()
@@ -154,7 +156,7 @@ pub fn sheet_text(
       :league => write(edit out, league_row(index + 1, standing, settings))
       :peaks => for row in share_rows(standing, settings) { write(edit out, row) }
       :plan => {
-        made = plan else panic("--csv plan is refused without --sizes")
+        made = plan else never
         write(edit out, plan_row(league_row(index + 1, standing, settings), made.remedies[index]))
       }
     }

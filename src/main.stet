@@ -13,11 +13,10 @@ import ./files
 import ./input { BadInput }
 import ./league { League, Sources }
 import ./period { Flaws }
-import ./plan { Plan }
+import ./plan { Plan, PlanRequest }
 import ./ratings { PowerFactor }
 import ./report
 import ./settings { Settings }
-import ./stock { Stock }
 import ./warning { warn }
 
 type ReadingFiles = List<cli.File> where not it.is_empty(), "name at least one file of readings"
@@ -81,8 +80,15 @@ fn Options.settings(self) -> Settings {
   }
 }
 
-fn Options.added_cars(self) -> Cars {
-  Cars { count: @cars else 0, charger: @charger else 7.2, hours: @charging }
+// Reads the sizes. There's a plan just when this returns a request.
+fn Options.plan_request(self) -> PlanRequest? {
+  claim if succeeds and @csv == :plan { result is not none }
+
+  if @sizes.is_empty() { return none }
+  PlanRequest {
+    stock: files.read_stock(paths_of(@sizes)),
+    cars: Cars { count: @cars else 0, charger: @charger else 7.2, hours: @charging },
+  }
 }
 
 fn warn_of_corrections(outcomes: Map<Text, Outcome>, local: Zone) {
@@ -121,18 +127,13 @@ fn run(options: Options) -> Text {
   settings = options.settings()
   network = files.read_network(paths_of(options.connections), settings.local)
   rated = files.read_ratings(paths_of(options.ratings))
-  stock: Stock? = if options.sizes.is_empty() {
-    none
-  } else {
-    files.read_stock(paths_of(options.sizes))
-  }
-
+  request = options.plan_request()
   var meters = files.read_meters(paths_of(options.readings), settings.local)
   sent = files.read_corrections(paths_of(options.corrections), settings.local)
   outcomes = corrections.apply(edit meters, sent)
   warn_of_corrections(outcomes, settings.local)
   flaws = Flaws.of(meters, settings)
-  if stock is none {
+  if request is none {
     for silence in flaws.silences { warn(silence.message(settings.local)) }
     flaws.check_for_league(settings.local)
   } else {
@@ -142,12 +143,7 @@ fn run(options: Options) -> Text {
   league = League.of(Sources { meters, network, ratings: rated, settings })
   warn_of_unused_readings(league)
   only: Size? = if options.transformer is some(name) { position_of(name, league) } else { none }
-  plan: Plan? = if stock is some(sizes) {
-    Plan.of(league, sizes, options.added_cars())
-  } else {
-    none
-  }
-
+  plan = request.map(asked => Plan.of(league, asked))
   if options.csv is some(sheet) {
     return export.sheet_text(sheet, league, plan, only, settings)
   }

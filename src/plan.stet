@@ -13,6 +13,9 @@ import ./site { Site, is_site_of }
 import ./stock { Stock }
 import ./transformer { Transformer }
 
+// The sizes that can be ordered, and the cars that each transformer should have room for.
+pub data PlanRequest { stock: Stock, cars: Cars }
+
 // `remedies` are in the league's order, with none for a transformer that has no data.
 pub data Plan { cars: Cars, remedies: List<Remedy?> }
 
@@ -35,13 +38,14 @@ spec fn is_planned(
   }
 }
 
-pub fn Plan.of(league: League, stock: Stock, cars: Cars) -> Plan {
+pub fn Plan.of(league: League, request: PlanRequest) -> Plan {
   // Each transformer is tried in every interval of the period, however few have readings.
   proved require has_no_silence(league.period, league.sources.meters)
 
   // Each remedy is for its own row's homes and ratings, and for the cars that were asked for.
   claim if succeeds {
     Sources { meters, network, ratings, settings } = league.sources
+    PlanRequest { stock, cars } = request
     result.cars == cars and result.remedies.size == league.standings.size and any whole: Timetable {
       is_timetable_of(whole, league.period, cars.hours, settings)
         and every index, standing in league.standings {
@@ -61,6 +65,7 @@ pub fn Plan.of(league: League, stock: Stock, cars: Cars) -> Plan {
     }
   }
 
+  PlanRequest { stock, cars } = request
   timetable = Timetable.of(league.period, cars.hours, league.sources.settings)
   remedies = league.standings.map(standing => {
     transformer = league.transformer(standing.transformer)
