@@ -1,5 +1,5 @@
 // Brings the readings, connections and ratings together, one transformer at a time.
-import ./assessment { assess, is_standing_of, transformer_of }
+import ./assessment { assess, have_no_data, is_standing_of, is_transformer_of, transformer_of }
 import ./connections { Connection, Network }
 import ./input { BadInput }
 import ./meters { Meters }
@@ -17,12 +17,13 @@ pub data Stray { meter: Text, energy: Total }
 // All that a league is worked out from.
 pub data Sources { meters: Meters, network: Network, ratings: Ratings, settings: Settings }
 
-// `metered` is the net energy of all the readings, `filled` is what was estimated for their gaps,
-// and `supplied` is that of all the transformers.
+// `groups` has each transformer's connections in the period. `metered` is the net energy of all the
+// readings, `filled` is what was estimated for their gaps, and `supplied` is that of all the
+// transformers.
 pub type League {
   pub readonly sources: Sources,
   pub readonly period: Span,
-  groups: Map<Text, List<Connection>>,
+  pub readonly groups: Map<Text, List<Connection>>,
   pub readonly standings: List<Standing>,
   pub readonly strays: List<Stray>,
   pub readonly metered: Total,
@@ -35,6 +36,11 @@ pub fn League.stray_energy(self) -> Total { @strays.sum(stray => stray.energy) }
 
 // Returns the load that a standing was judged on. It's too large to keep for every transformer.
 pub fn League.transformer(self, name: Str) -> Transformer {
+  claim @groups.get(name) is some(own)
+    and @sources.ratings.by_transformer.get(name) is some(present)
+    and is_transformer_of(result, own, @sources.meters, present, @sources.settings)
+    and (result.has_data() or have_no_data(own, @sources.meters))
+
   seasons = @sources.ratings.by_transformer[name]
   transformer_of(@groups[name], @sources.meters, seasons, @period, @sources.settings)
 }

@@ -2,12 +2,8 @@
 // cars can't change it.
 import ./assessment { have_no_data, is_transformer_of }
 import ./charging { Cars, Timetable, is_timetable_of }
-import ./connections { Connection }
 import ./league { League, Sources }
-import ./meters { Meters }
-import ./ratings { Seasons }
 import ./remedy { Remedy, is_remedy_for }
-import ./settings { Settings }
 import ./silence { has_no_silence }
 import ./site { Site, is_site_of }
 import ./stock { Stock }
@@ -19,23 +15,32 @@ pub data PlanRequest { stock: Stock, cars: Cars }
 // `remedies` are in the league's order, with none for a transformer that has no data.
 pub data Plan { cars: Cars, remedies: List<Remedy?> }
 
-// The remedy is for the load of the homes that the connections give, or they have no data.
+// The remedy is for the load of the named transformer's own homes, or they have no data.
 spec fn is_planned(
   remedy: Remedy?,
-  connections: [Connection],
-  meters: Meters,
-  seasons: Seasons,
-  settings: Settings,
+  name: Str,
+  league: League,
   timetable: Timetable,
-  stock: Stock,
-  cars: Cars,
+  request: PlanRequest,
 ) -> Bool {
+  Sources { meters, ratings, settings, .. } = league.sources
+  connections = league.groups.get(name) else return false
+  seasons = ratings.by_transformer.get(name) else return false
   made = remedy else return have_no_data(connections, meters)
   any transformer: Transformer, site: Site {
     is_transformer_of(transformer, connections, meters, seasons, settings)
-      and is_site_of(site, transformer, timetable, cars.charger)
-      and is_remedy_for(made, site, seasons, stock, cars.count)
+      and is_site_of(site, transformer, timetable, request.cars.charger)
+      and is_remedy_for(made, site, seasons, request.stock, request.cars.count)
   }
+}
+
+fn remedy_for(name: Str, league: League, timetable: Timetable, request: PlanRequest) -> Remedy? {
+  claim is_planned(result, name, league, timetable, request)
+
+  transformer = league.transformer(name)
+  if not transformer.has_data() { return none }
+  site = Site.of(transformer, timetable, request.cars.charger)
+  Remedy.of(site, league.sources.ratings.by_transformer[name], request.stock, request.cars.count)
 }
 
 pub fn Plan.of(league: League, request: PlanRequest) -> Plan {
@@ -44,35 +49,20 @@ pub fn Plan.of(league: League, request: PlanRequest) -> Plan {
 
   // Each remedy is for its own row's homes and ratings, and for the cars that were asked for.
   claim if succeeds {
-    Sources { meters, network, ratings, settings } = league.sources
-    PlanRequest { stock, cars } = request
-    result.cars == cars and result.remedies.size == league.standings.size and any whole: Timetable {
-      is_timetable_of(whole, league.period, cars.hours, settings)
-        and every index, standing in league.standings {
-          network.by_transformer(league.period).get(standing.transformer) is some(own)
-            and ratings.by_transformer.get(standing.transformer) is some(seasons)
-            and is_planned(
-              result.remedies[index],
-              own,
-              meters,
-              seasons,
-              settings,
-              whole,
-              stock,
-              cars,
-            )
-        }
-    }
+    result.cars == request.cars
+      and result.remedies.size == league.standings.size
+      and any whole: Timetable {
+        is_timetable_of(whole, league.period, request.cars.hours, league.sources.settings)
+          and every index, standing in league.standings {
+            is_planned(result.remedies[index], standing.transformer, league, whole, request)
+          }
+      }
   }
 
-  PlanRequest { stock, cars } = request
-  timetable = Timetable.of(league.period, cars.hours, league.sources.settings)
+  timetable = Timetable.of(league.period, request.cars.hours, league.sources.settings)
   remedies = league.standings.map(standing => {
-    transformer = league.transformer(standing.transformer)
-    if not transformer.has_data() { return none }
-    present = league.sources.ratings.by_transformer[standing.transformer]
-    Remedy.of(Site.of(transformer, timetable, cars.charger), present, stock, cars.count)
+    remedy_for(standing.transformer, league, timetable, request)
   })
 
-  Plan { cars, remedies }
+  Plan { cars: request.cars, remedies }
 }
