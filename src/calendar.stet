@@ -87,7 +87,7 @@ pub fn same_clock_time(instant: Instant, days: Int, local: Zone) -> Instant? {
 }
 
 // Returns the local time, for people to read.
-pub fn clock_text(instant: Instant, local: Zone) -> Text {
+pub fn local_text(instant: Instant, local: Zone) -> Text {
   local.format("%F %H:%M", Moment.from_seconds(instant))
 }
 

@@ -14,7 +14,7 @@ test "a time that isn't one whole second is refused" {
 
 test "dates and clocks are local" {
   expect date_at(at("2026-07-15T01:00Z"), chicago()).text() == "2026-07-14"
-  expect clock_text(at("2026-07-15T01:00Z"), chicago()) == "2026-07-14 20:00"
+  expect local_text(at("2026-07-15T01:00Z"), chicago()) == "2026-07-14 20:00"
 }
 
 test "the dates that databases use for 'always' can be read" {

@@ -13,24 +13,24 @@ pub const most_cars = 99
 pub type CarCount = Int where 0 <= it <= most_cars, "must be from 0 to 99"
 
 // A unit of this type is a watt.
-pub type Kw = Decimal(3)
-pub type Charger = Kw where 1 <= it <= 1000, "must be from 1 to 1,000"
+pub type ExactKw = Decimal(3)
+pub type Charger = ExactKw where 1 <= it <= 1000, "must be from 1 to 1,000"
 
 // From one time on the clock up to another, which may be on the next day.
-pub data Hours { from: TimeOfDay, until: TimeOfDay } where from != until
+pub data ChargingHours { from: TimeOfDay, until: TimeOfDay } where from != until
 
-pub Hours is Shown {
+pub ChargingHours is Shown {
   fn text(self) -> Text { "{clock_text(@from)}-{clock_text(@until)}" }
 }
 
-pub Hours is FromText {
+pub ChargingHours is FromText {
   misfit = "must be two different times, such as 23:00-07:00"
 
-  fn read(text: Str) -> Hours? {
+  fn read(text: Str) -> ChargingHours? {
     (first, some(second)) = text.cut('-') else return none
     from = try read_clock(first)
     until = try read_clock(second)
-    if from == until { none } else { Hours { from, until } }
+    if from == until { none } else { ChargingHours { from, until } }
   }
 }
 
@@ -45,14 +45,14 @@ spec fn ms_between(earlier: TimeOfDay, later: TimeOfDay) -> Int {
   (later.ms_since_midnight() - earlier.ms_since_midnight()).floor_mod(86_400_000)
 }
 
-fn Hours.include(self, time: TimeOfDay) -> Bool {
+fn ChargingHours.include(self, time: TimeOfDay) -> Bool {
   claim result == (ms_between(@from, time) < ms_between(@from, @until))
 
   if @from < @until { @from <= time and time < @until } else { @from <= time or time < @until }
 }
 
 // With no `hours`, they charge all day.
-pub data Cars { count: CarCount, charger: Charger, hours: Hours? }
+pub data Cars { count: CarCount, charger: Charger, hours: ChargingHours? }
 
 // What one car draws in an interval.
 pub fn energy_per_car(charger: Charger, step: Step) -> Size {
@@ -72,7 +72,7 @@ pub type Timetable {
   pub readonly min_slots: Int,
 } where min_slots >= 1
 
-fn entry_at(start: LocalTime, hours: Hours?) -> Entry {
+fn entry_at(start: LocalTime, hours: ChargingHours?) -> Entry {
   Entry { date: start.date, is_charging: hours?.include(start.time) else true }
 }
 
@@ -80,7 +80,7 @@ fn entry_at(start: LocalTime, hours: Hours?) -> Entry {
 pub spec fn is_timetable_of(
   timetable: Timetable,
   period: Span,
-  hours: Hours?,
+  hours: ChargingHours?,
   settings: Settings,
 ) -> Bool {
   grid = timetable.grid
@@ -109,7 +109,7 @@ spec fn keeps_charging(entries: [Entry], first: Int, count: Int) -> Bool {
     and every i in first..first + count { entries[i].is_charging }
 }
 
-pub fn Timetable.of(period: Span, hours: Hours?, settings: Settings) -> Timetable {
+pub fn Timetable.of(period: Span, hours: ChargingHours?, settings: Settings) -> Timetable {
   claim if succeeds { is_timetable_of(result, period, hours, settings) }
 
   // There's always a stretch in which enough cars would bring an overload.

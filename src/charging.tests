@@ -3,15 +3,16 @@ import ./helpers { between, settings_of, wh }
 // Has a # for each interval in which the cars charge.
 fn marks(start: Str, end: Str, hours: Str, step: Step = 3600, sustain_seconds: Int = 60) -> Text {
   settings = settings_of(step, sustain_seconds)
-  timetable = Timetable.of(between(start, end), Hours.read(hours), settings)
+  timetable = Timetable.of(between(start, end), ChargingHours.read(hours), settings)
   timetable.entries.map(entry => if entry.is_charging { "#" } else { "." }).join("")
 }
 
 test "hours are two different times of day" {
   text = each("23:00-07:00", "00:00-23:59", "09:05-00:00")
-  expect Hours.read(text)?.text() == text
-  expect Hours.read(each("07:00-07:00", "23:00", "7:00-9:00", "23:00-24:00", "01:00:30-02:00", ""))
-    is none
+  expect ChargingHours.read(text)?.text() == text
+  expect ChargingHours.read(
+    each("07:00-07:00", "23:00", "7:00-9:00", "23:00-24:00", "01:00:30-02:00", "")
+  ) is none
 }
 
 test "an interval charges if it starts from the first time and before the second" {

@@ -1,4 +1,4 @@
-// What the three kinds of input have in common.
+// What every kind of input has in common.
 import zone { Zone }
 import ./calendar
 import ./span { Instant }

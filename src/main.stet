@@ -6,9 +6,8 @@ import tzdata
 import zone { Zone }
 import ./amounts
 import ./calendar
-import ./charging { CarCount, Cars, Charger, Hours }
+import ./charging { CarCount, Cars, Charger, ChargingHours }
 import ./corrections { Outcome }
-import ./export
 import ./files
 import ./input { BadInput }
 import ./league { League, Sources }
@@ -17,6 +16,7 @@ import ./plan { Plan, PlanRequest }
 import ./ratings { PowerFactor }
 import ./report
 import ./settings { Settings }
+import ./sheets
 import ./warning { warn }
 
 type ReadingFiles = List<cli.File> where not it.is_empty(), "name at least one file of readings"
@@ -39,7 +39,7 @@ data Options {
   ratings: List<cli.File>,        // CSV of transformer,season_start,kva, required
   corrections: List<cli.File>,    // CSV of corrected and late readings, in the form of READINGS
   transformer: Text?,             // show every overload of this one transformer
-  csv: export.Sheet?,             // print this table as CSV, in place of the report
+  csv: sheets.Sheet?,             // print this table as CSV, in place of the report
   zone: Text = "UTC",             // the local time zone, such as America/Chicago
   interval: Interval = 15m,       // the length of the intervals that readings are aligned to
   sustain: Sustain = 2h,          // how long an overload has to last
@@ -48,7 +48,7 @@ data Options {
   sizes: List<cli.File>,          // CSV of size,season_start,kva, to plan each transformer's size
   cars: CarCount?,                // how many more cars each should have room for (0 by default)
   charger: Charger?,              // the kW that each car draws (7.2 by default)
-  charging: Hours?,               // when the cars charge, such as 23:00-07:00 (all day by default)
+  charging: ChargingHours?,       // when the cars charge, such as 23:00-07:00 (all day by default)
 }
   where not connections.is_empty(), "--connections is needed",
     not ratings.is_empty(), "--ratings is needed",
@@ -145,7 +145,7 @@ fn run(options: Options) -> Text {
   only: Size? = if options.transformer is some(name) { position_of(name, league) } else { none }
   plan = request.map(asked => Plan.of(league, asked))
   if options.csv is some(sheet) {
-    return export.sheet_text(sheet, league, plan, only, settings)
+    return sheets.sheet_text(sheet, league, plan, only, settings)
   }
 
   if only is some(index) {

@@ -8,10 +8,10 @@ import ./reading { Reading, Total, energy_per_kwh, total_energy }
 import ./span { Span, is_within }
 
 // A unit of this type is a milliwatt-hour.
-pub type Kwh = Decimal(6)
+pub type ExactKwh = Decimal(6)
 
 // These ranges are far beyond any household. They catch placeholders such as -9999.
-pub type MeteredKwh = Kwh where 0 <= it <= 100_000, "must be from 0 to 100,000"
+pub type MeteredKwh = ExactKwh where 0 <= it <= 100_000, "must be from 0 to 100,000"
 pub type Minutes = Int where 1 <= it <= 366 * 24 * 60
 const first_year = 1970
 const last_year = 2099

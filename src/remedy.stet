@@ -15,10 +15,15 @@ pub fn Advice.label(self) -> Text {
 }
 
 // How the transformer would fare on the advised ratings. `loading` is in millionths.
-pub data Outcome { room: CarCount, loading: i128 }
+pub data Forecast { room: CarCount, loading: i128 }
 
-// `room_now` is none if it's overloaded as it is, and `outcome` is none for a split.
-pub data Remedy { room_now: CarCount?, advice: Advice, outcome: Outcome?, measured_advice: Advice }
+// `room_now` is none if it's overloaded as it is, and `forecast` is none for a split.
+pub data Remedy {
+  room_now: CarCount?,
+  advice: Advice,
+  forecast: Forecast?,
+  measured_advice: Advice,
+}
 
 pub fn Remedy.rests_on_estimates(self) -> Bool { @advice != @measured_advice }
 
@@ -60,8 +65,8 @@ fn advise(site: Site, present: Seasons, stock: Stock, cars: CarCount) -> Advice 
   :split
 }
 
-fn outcome_on(seasons: Seasons, site: Site, cars: CarCount) -> Outcome {
-  Outcome {
+fn forecast_on(seasons: Seasons, site: Site, cars: CarCount) -> Forecast {
+  Forecast {
     room: site.room(seasons) else panic("the advised ratings have room"),
     loading: site.peak_loading(seasons, cars),
   }
@@ -78,11 +83,11 @@ pub spec fn is_remedy_for(
     and is_advice_for(remedy.advice, site, present, stock, cars)
     and is_advice_for(remedy.measured_advice, site.without_estimates(), present, stock, cars)
     and match remedy.advice {
-      :keep => remedy.outcome is some(after) and is_room_of(after.room, site, present)
-      :order(size) => remedy.outcome is some(after)
+      :keep => remedy.forecast is some(after) and is_room_of(after.room, site, present)
+      :order(size) => remedy.forecast is some(after)
         and stock.by_size.get(size) is some(advised)
         and is_room_of(after.room, site, advised)
-      :split => remedy.outcome is none
+      :split => remedy.forecast is none
     }
 }
 
@@ -90,7 +95,7 @@ pub fn Remedy.of(site: Site, present: Seasons, stock: Stock, cars: CarCount) -> 
   claim is_remedy_for(result, site, present, stock, cars)
 
   // Nobody is told to keep or order a transformer with too little room.
-  claim if result.outcome is some(after) { after.room >= cars }
+  claim if result.forecast is some(after) { after.room >= cars }
 
   // No estimate talks the advice down.
   claim asks_as_much(result.advice, result.measured_advice)
@@ -104,9 +109,9 @@ pub fn Remedy.of(site: Site, present: Seasons, stock: Stock, cars: CarCount) -> 
   Remedy {
     room_now: site.room(present),
     advice,
-    outcome: match advice {
-      :keep => outcome_on(present, site, cars)
-      :order(size) => outcome_on(stock.by_size[size], site, cars)
+    forecast: match advice {
+      :keep => forecast_on(present, site, cars)
+      :order(size) => forecast_on(stock.by_size[size], site, cars)
       :split => none
     },
     measured_advice: advise(site.without_estimates(), present, stock, cars),

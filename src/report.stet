@@ -2,7 +2,7 @@
 import printf
 import unicode
 import ./amounts
-import ./calendar { clock_text }
+import ./calendar { local_text }
 import ./charging { Cars }
 import ./findings { Episode, Peak, comparable }
 import ./league { League }
@@ -25,8 +25,8 @@ fn titled(titles: [Str], rows: [List<Text>], words: [Int]) -> Text {
 }
 
 fn heading(league: League, settings: Settings) -> Text {
-  start = clock_text(league.period.start, settings.local)
-  end = clock_text(league.period.end, settings.local)
+  start = local_text(league.period.start, settings.local)
+  end = local_text(league.period.end, settings.local)
   sustain = amounts.hours(settings.sustain_seconds)
   max_gap = amounts.hours(settings.max_gap_seconds)
   """
@@ -70,15 +70,15 @@ fn league_table(rows: [List<Text>]) -> Text {
 }
 
 fn plan_row(rank: Int, standing: Standing, remedy: Remedy?) -> List<Text> {
-  outcome = remedy?.outcome
+  forecast = remedy?.forecast
   [
     if standing.episodes().is_empty() { "-" } else { "{rank}" },
     standing.transformer,
     standing.status().label,
     cell(remedy?.room_now),
     remedy?.advice.label() else Status.no_data.label,
-    cell(outcome?.room),
-    cell(outcome.map(it => amounts.loading_percent(it.loading)), "%"),
+    cell(forecast?.room),
+    cell(forecast.map(it => amounts.loading_percent(it.loading)), "%"),
     remedy?.measured_advice.label() else Status.no_data.label,
     "{amounts.estimated_percent(standing.coverage)}%",
     "{amounts.missing_percent(standing.coverage)}%",
@@ -143,13 +143,13 @@ fn peak_section(title: Str, peak: Peak, settings: Settings) -> Text {
   direction = if peak.energy < 0 { " (reverse flow)" } else { "" }
   loading = amounts.loading_percent(peak.loading)
   rating = kva_text(peak.rating)
-  when = clock_text(peak.interval.start, settings.local)
+  when = local_text(peak.interval.start, settings.local)
   "{printf.replace_control_chars(title)}\nPeak of {power} kW{direction} at {when}, {loading}% of {rating}\n"
     + aligned(rows, words: [0, 1, 4])
 }
 
 fn episode_section(transformer: Str, episode: Episode, settings: Settings) -> Text {
-  start = clock_text(episode.span.start, settings.local)
+  start = local_text(episode.span.start, settings.local)
   hours = amounts.hours(episode.span.seconds())
   score = amounts.score(episode.severity)
   title =

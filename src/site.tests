@@ -1,5 +1,5 @@
 import random
-import ./charging { Hours }
+import ./charging { ChargingHours }
 import ./helpers { between, history_of, hourly, settings_of }
 import ./home { Home }
 import ./overload { find_overloads }
@@ -21,7 +21,7 @@ fn rated(kva: Rating, from_july_15: Rating? = none) -> Seasons {
 fn with_site(measured: [Int], estimated: [Int] = [], hours: Str = "", check: fn(Site)) {
   settings = settings_of(step: 1800, sustain_seconds: 7200)
   period = between("2026-07-14 20:00", "2026-07-15 04:00")
-  timetable = Timetable.of(period, Hours.read(hours), settings)
+  timetable = Timetable.of(period, ChargingHours.read(hours), settings)
   guesses = hourly("2026-07-14 21:00", estimated).map(it => Reading { ..it, is_estimated: true })
   homes = [
     Home.of("A", [all_time], history_of(hourly("2026-07-14 21:00", measured))),

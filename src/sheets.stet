@@ -114,15 +114,15 @@ data PlanRow {
 PlanRow is csv.Csv
 
 fn plan_row(in_league: LeagueRow, remedy: Remedy?) -> PlanRow {
-  outcome = remedy?.outcome
+  forecast = remedy?.forecast
   PlanRow {
     rank: in_league.rank,
     transformer: in_league.transformer,
     overload: in_league.overload,
     room_now: remedy?.room_now,
     advice: remedy?.advice.label() else Status.no_data.label,
-    room_after: outcome?.room,
-    peak_loading_percent: outcome.map(it => amounts.loading_percent(it.loading)),
+    room_after: forecast?.room,
+    peak_loading_percent: forecast.map(it => amounts.loading_percent(it.loading)),
     measured_advice: remedy?.measured_advice.label() else Status.no_data.label,
     estimated_percent: in_league.estimated_percent,
     missing_percent: in_league.missing_percent,
