@@ -1,7 +1,7 @@
 // What a planner needs to know about one transformer's load.
 import ./home { Share }
 import ./overload {
-  Certainty, Overload, Slot, find_overloads, find_peak, is_highest, is_judged_as_measured,
+  Certainty, OverloadRun, Slot, find_overload_runs, find_peak, is_highest, is_judged_as_measured,
   judged_load, magnitude, shows_with_and_without_estimates, stays_over, stays_over_as_measured,
 }
 import ./ratings { Rating }
@@ -29,13 +29,13 @@ pub fn comparable(severity: Severity) -> i128 {
 // most to the peak come first.
 pub data Peak { interval: Span, energy: Total, rating: Rating, loading: i128, shares: List<Share> }
 
-pub data Episode { span: Span, certainty: Certainty, severity: Severity, peak: Peak }
+pub data Overload { span: Span, certainty: Certainty, severity: Severity, peak: Peak }
 
 // The intervals in which the homes together sent back more than a watt, counting every estimate.
 // The amounts are positive.
 pub data ReverseFlow { seconds: Int = 0, energy: Total = 0, most_in_an_interval: Total = 0 }
 
-pub data Findings { peak: Peak, episodes: List<Episode>, reverse_flow: ReverseFlow }
+pub data Findings { peak: Peak, overloads: List<Overload>, reverse_flow: ReverseFlow }
 
 const full_loading = 1_000_000
 
@@ -112,28 +112,26 @@ fn peak_of(transformer: Transformer, run: Run) -> Peak {
   peak
 }
 
-// The episode has the run's time, its peak, and the depth times the duration of all its intervals.
-spec fn is_episode_of(episode: Episode, transformer: Transformer, run: Run) -> Bool {
+// The overload has the run's time, its peak, and the depth times the duration of all its intervals.
+spec fn is_overload_of(overload: Overload, transformer: Transformer, run: Run) -> Bool {
   run.end <= transformer.slots.size
-    and is_span_of(episode.span, transformer.grid, run.first, run.end)
-    and is_peak_of(episode.peak, transformer, run)
-    and episode.severity == transformer.slots[run.first..run.end].sum(
+    and is_span_of(overload.span, transformer.grid, run.first, run.end)
+    and is_peak_of(overload.peak, transformer, run)
+    and overload.severity == transformer.slots[run.first..run.end].sum(
       slot => depth_times_duration(slot, transformer.grid.step)
     )
 }
 
-fn episode_of(transformer: Transformer, overload: Overload) -> Episode {
-  claim is_episode_of(result, transformer, overload.run)
-  claim result.certainty == overload.certainty
-  claim if stays_over(transformer.slots, overload.run.first, overload.run.end) {
-    result.severity > 0
-  }
+fn overload_of(transformer: Transformer, found: OverloadRun) -> Overload {
+  claim is_overload_of(result, transformer, found.run)
+  claim result.certainty == found.certainty
+  claim if stays_over(transformer.slots, found.run.first, found.run.end) { result.severity > 0 }
 
-  run = overload.run
+  run = found.run
   slots = transformer.slots[run.first..run.end]
-  Episode {
+  Overload {
     span: Span { start: transformer.grid.edge(run.first), end: transformer.grid.edge(run.end) },
-    certainty: overload.certainty,
+    certainty: found.certainty,
     severity: slots.sum(slot => severity_of(slot, transformer.grid.step)),
     peak: peak_of(transformer, run),
   }
@@ -165,28 +163,28 @@ fn reverse_flow_of(transformer: Transformer) -> ReverseFlow {
   flow
 }
 
-// The episode is over the rating for `min_slots` or more. It's confirmed just when that's so
+// The overload is over the rating for `min_slots` or more. It's confirmed just when that's so
 // both with the estimates and without them.
-spec fn is_sustained(episode: Episode, transformer: Transformer, min_slots: Int) -> Bool {
+spec fn is_sustained(overload: Overload, transformer: Transformer, min_slots: Int) -> Bool {
   any run: Run {
-    is_episode_of(episode, transformer, run)
+    is_overload_of(overload, transformer, run)
       and run.end - run.first >= min_slots
       and stays_over(transformer.slots, run.first, run.end)
-      and (episode.certainty is :confirmed)
+      and (overload.certainty is :confirmed)
         == shows_with_and_without_estimates(transformer.slots, run, min_slots)
   }
 }
 
-// Every stretch of `min_slots` over the rating lies in one of the episodes. So does every one that
+// Every stretch of `min_slots` over the rating lies in one of the overloads. So does every one that
 // the measured readings alone show, whatever the estimates say.
-spec fn are_all_reported(episodes: [Episode], transformer: Transformer, min_slots: Int) -> Bool {
+spec fn are_all_reported(overloads: [Overload], transformer: Transformer, min_slots: Int) -> Bool {
   grid = transformer.grid
   every first in 0..transformer.slots.size {
     if stays_over(transformer.slots, first, first + min_slots)
         or stays_over_as_measured(transformer.slots, first, first + min_slots) {
-      any episode in episodes {
-        episode.span.start <= grid.start + first * grid.step
-          and grid.start + (first + min_slots) * grid.step <= episode.span.end
+      any overload in overloads {
+        overload.span.start <= grid.start + first * grid.step
+          and grid.start + (first + min_slots) * grid.step <= overload.span.end
       }
     }
   }
@@ -197,11 +195,11 @@ pub spec fn are_findings_of(
   transformer: Transformer,
   sustain_seconds: Int,
 ) -> Bool {
-  episodes = findings.episodes
+  overloads = findings.overloads
   min_slots = sustain_seconds.ceil_div(transformer.grid.step)
-  (every episode in episodes { is_sustained(episode, transformer, min_slots) })
-    and are_all_reported(episodes, transformer, min_slots)
-    and (every k in 1..episodes.size { episodes[k - 1].span.end < episodes[k].span.start })
+  (every overload in overloads { is_sustained(overload, transformer, min_slots) })
+    and are_all_reported(overloads, transformer, min_slots)
+    and (every k in 1..overloads.size { overloads[k - 1].span.end < overloads[k].span.start })
     and transformer.slots.size > 0
     and is_peak_of(findings.peak, transformer, Run { first: 0, end: transformer.slots.size })
     and is_reverse_flow_of(findings.reverse_flow, transformer.slots, transformer.grid.step)
@@ -212,29 +210,29 @@ pub fn Findings.of(transformer: Transformer, settings: Settings) -> Findings {
   claim are_findings_of(result, transformer, settings.sustain_seconds)
 
   // No spike is passed off as sustained, and no overload adds nothing to the score.
-  claim every episode in result.episodes {
-    episode.span.end - episode.span.start >= settings.sustain_seconds and episode.severity > 0
+  claim every overload in result.overloads {
+    overload.span.end - overload.span.start >= settings.sustain_seconds and overload.severity > 0
   }
 
   min_slots = settings.min_slots()
-  overloads = find_overloads(transformer.slots, min_slots)
-  episodes = overloads.map(overload => episode_of(transformer, overload))
-  prove every k in 0..episodes.size {
-    is_episode_of(episodes[k], transformer, overloads[k].run)
-      and episodes[k].certainty == overloads[k].certainty
+  runs = find_overload_runs(transformer.slots, min_slots)
+  overloads = runs.map(found => overload_of(transformer, found))
+  prove every k in 0..overloads.size {
+    is_overload_of(overloads[k], transformer, runs[k].run)
+      and overloads[k].certainty == runs[k].certainty
   }
 
-  prove every k in 0..episodes.size { is_sustained(episodes[k], transformer, min_slots) }
-  prove every k in 1..episodes.size { episodes[k - 1].span.end < episodes[k].span.start }
-  prove are_all_reported(episodes, transformer, min_slots)
-  prove every k in 0..episodes.size { episodes[k].severity > 0 }
-  prove every k in 0..episodes.size {
-    episodes[k].span.end - episodes[k].span.start >= settings.sustain_seconds
+  prove every k in 0..overloads.size { is_sustained(overloads[k], transformer, min_slots) }
+  prove every k in 1..overloads.size { overloads[k - 1].span.end < overloads[k].span.start }
+  prove are_all_reported(overloads, transformer, min_slots)
+  prove every k in 0..overloads.size { overloads[k].severity > 0 }
+  prove every k in 0..overloads.size {
+    overloads[k].span.end - overloads[k].span.start >= settings.sustain_seconds
   }
 
   Findings {
     peak: peak_of(transformer, Run { first: 0, end: transformer.slots.size }),
-    episodes,
+    overloads,
     reverse_flow: reverse_flow_of(transformer),
   }
 }

@@ -16,15 +16,16 @@ test "the peak is of simultaneous demand" {
   findings = findings_of([[9, 9, 1, 1], [0, 0, 7, 7]])
   expect findings.peak.loading == 900_000
   expect findings.peak.interval == between("2026-07-14 12:00", "2026-07-14 12:15")
-  expect findings.episodes.is_empty()
+  expect findings.overloads.is_empty()
 }
 
-test "an episode has its own peak, and a severity of depth times duration" {
+test "an overload has its own peak, and a severity of depth times duration" {
   findings = findings_of([[30, 5, 11, 15, 5]])
   expect findings.peak.loading == 3_000_000
   severity: Severity = severity_per_second / 10 * 6 * 3600
-  expect findings.episodes.map(episode => (episode.span, episode.severity, episode.peak.loading))
-    == [(between("2026-07-14 14:00", "2026-07-14 16:00"), severity, 1_500_000)]
+  expect findings.overloads.map(
+    overload => (overload.span, overload.severity, overload.peak.loading)
+  ) == [(between("2026-07-14 14:00", "2026-07-14 16:00"), severity, 1_500_000)]
 }
 
 test "shares are of the peak's own interval, and the largest in its direction comes first" {
@@ -35,7 +36,7 @@ test "shares are of the peak's own interval, and the largest in its direction co
 }
 
 test "an overload isn't sustained until it has lasted the whole time" {
-  expect findings_of([[11, 11]], 7201).episodes.is_empty()
+  expect findings_of([[11, 11]], 7201).overloads.is_empty()
 }
 
 test "flow is reversed only when exports exceed the neighbors' demand" {

@@ -15,7 +15,9 @@ pub data Slot { load: Load, capacity: Capacity, margin: Size }
 pub fn margin_for(step: Step) -> Size { energy_per_kwh / 1000 * step / 3600 }
 
 pub type Certainty = confirmed | suspected
-pub data Overload { run: Run, certainty: Certainty }
+
+// Which intervals an overload takes up. findings.Overload adds its time, severity and peak.
+pub data OverloadRun { run: Run, certainty: Certainty }
 
 // Unlike `abs`, this has an answer for every Total.
 pub spec fn magnitude(energy: Total) -> Int { max(energy, -energy) }
@@ -103,13 +105,13 @@ fn certainty_of(slots: [Slot], run: Run, min_slots: Int) -> Certainty {
 }
 
 // Returns the overloads that last for `min_slots` intervals or more, in order.
-pub fn find_overloads(slots: [Slot], min_slots: Int) -> List<Overload> {
+pub fn find_overload_runs(slots: [Slot], min_slots: Int) -> List<OverloadRun> {
   require min_slots >= 1
 
   // Nothing shorter or milder is reported, and nothing is reported twice.
-  claim every overload in result {
-    overload.run.end - overload.run.first >= min_slots
-      and stays_over(slots, overload.run.first, overload.run.end)
+  claim every found in result {
+    found.run.end - found.run.first >= min_slots
+      and stays_over(slots, found.run.first, found.run.end)
   }
 
   claim every k in 1..result.size { result[k - 1].run.end < result[k].run.first }
@@ -118,20 +120,19 @@ pub fn find_overloads(slots: [Slot], min_slots: Int) -> List<Overload> {
   claim every first in 0..slots.size {
     if stays_over(slots, first, first + min_slots)
         or stays_over_as_measured(slots, first, first + min_slots) {
-      any overload in result {
-        overload.run.first <= first and first + min_slots <= overload.run.end
+      any found in result {
+        found.run.first <= first and first + min_slots <= found.run.end
       }
     }
   }
 
   // An overload is confirmed just when it's there both with the estimates and without them.
-  claim every overload in result {
-    (overload.certainty is :confirmed)
-      == shows_with_and_without_estimates(slots, overload.run, min_slots)
+  claim every found in result {
+    (found.certainty is :confirmed) == shows_with_and_without_estimates(slots, found.run, min_slots)
   }
 
   long_runs(slots.map(slot => slot.is_over()), min_slots)
-    .map(run => Overload { run, certainty: certainty_of(slots, run, min_slots) })
+    .map(run => OverloadRun { run, certainty: certainty_of(slots, run, min_slots) })
 }
 
 fn Slot.is_more_loaded_than(self, other: Slot) -> Bool {

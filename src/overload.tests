@@ -6,12 +6,12 @@ fn slots_of(loads: [(Int, Int)], margin: Size = 0) -> List<Slot> {
 fn measured(loads: [Int]) -> List<Slot> { slots_of(loads.map(net => (net, net))) }
 
 fn labels(loads: [(Int, Int)], margin: Size = 0) -> List<Certainty> {
-  find_overloads(slots_of(loads, margin), 2).map(overload => overload.certainty)
+  find_overload_runs(slots_of(loads, margin), 2).map(overload => overload.certainty)
 }
 
 test "a spike isn't sustained, and a load at the rating isn't over it" {
-  expect find_overloads(measured([900, 100, 100, 101, 101, 0]), 2)
-    == [Overload { run: Run { first: 3, end: 5 }, certainty: :confirmed }]
+  expect find_overload_runs(measured([900, 100, 100, 101, 101, 0]), 2)
+    == [OverloadRun { run: Run { first: 3, end: 5 }, certainty: :confirmed }]
 }
 
 test "reverse flow can overload a transformer" {

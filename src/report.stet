@@ -4,7 +4,7 @@ import unicode
 import ./amounts
 import ./calendar { local_text }
 import ./charging { Cars }
-import ./findings { Episode, Peak, comparable }
+import ./findings { Overload, Peak, comparable }
 import ./league { League }
 import ./plan { Plan }
 import ./ratings { kva_text }
@@ -44,7 +44,7 @@ fn cell<T: Shown>(amount: T?, unit: Str = "") -> Text {
 fn league_row(rank: Int, standing: Standing, settings: Settings) -> List<Text> {
   claim result[1] == standing.transformer and is_label_of(result[2], standing)
 
-  is_ranked = not standing.episodes().is_empty()
+  is_ranked = not standing.overloads().is_empty()
   flow = standing.findings?.reverse_flow
   [
     if is_ranked { "{rank}" } else { "-" },
@@ -72,7 +72,7 @@ fn league_table(rows: [List<Text>]) -> Text {
 fn plan_row(rank: Int, standing: Standing, remedy: Remedy?) -> List<Text> {
   forecast = remedy?.forecast
   [
-    if standing.episodes().is_empty() { "-" } else { "{rank}" },
+    if standing.overloads().is_empty() { "-" } else { "{rank}" },
     standing.transformer,
     standing.status().label,
     cell(remedy?.room_now),
@@ -148,13 +148,13 @@ fn peak_section(title: Str, peak: Peak, settings: Settings) -> Text {
     + aligned(rows, words: [0, 1, 4])
 }
 
-fn episode_section(transformer: Str, episode: Episode, settings: Settings) -> Text {
-  start = local_text(episode.span.start, settings.local)
-  hours = amounts.hours(episode.span.seconds())
-  score = amounts.score(episode.severity)
+fn overload_section(transformer: Str, overload: Overload, settings: Settings) -> Text {
+  start = local_text(overload.span.start, settings.local)
+  hours = amounts.hours(overload.span.seconds())
+  score = amounts.score(overload.severity)
   title =
-    "{transformer}: {episode.certainty} overload from {start} for {hours} hours, score {score}"
-  peak_section(title, episode.peak, settings)
+    "{transformer}: {overload.certainty} overload from {start} for {hours} hours, score {score}"
+  peak_section(title, overload.peak, settings)
 }
 
 // The whole league and any plan, and then who shares the peak of each transformer's worst overload.
@@ -175,8 +175,8 @@ pub fn summary(league: League, plan: Plan?, settings: Settings) -> Text {
 
   sections.push(energy_account(league))
   for standing in league.standings {
-    worst = standing.episodes().min_by(episode => -comparable(episode.severity)) else continue
-    sections.push(episode_section(standing.transformer, worst, settings))
+    worst = standing.overloads().min_by(overload => -comparable(overload.severity)) else continue
+    sections.push(overload_section(standing.transformer, worst, settings))
   }
 
   sections.join("\n")
@@ -198,8 +198,8 @@ pub fn detail(league: League, plan: Plan?, index: Size, settings: Settings) -> T
     sections.push(peak_section("{transformer}: highest loading", findings.peak, settings))
   }
 
-  for episode in standing.episodes() {
-    sections.push(episode_section(transformer, episode, settings))
+  for overload in standing.overloads() {
+    sections.push(overload_section(transformer, overload, settings))
   }
 
   sections.join("\n")

@@ -42,11 +42,11 @@ fn league_row(rank: Int, standing: Standing, settings: Settings) -> LeagueRow {
   peak = standing.findings?.peak
   flow = standing.findings?.reverse_flow
   LeagueRow {
-    rank: if standing.episodes().is_empty() { none } else { rank },
+    rank: if standing.overloads().is_empty() { none } else { rank },
     transformer: standing.transformer,
     overload: standing.status().label,
     score: amounts.score(standing.severity()),
-    overloads: standing.episodes().size,
+    overloads: standing.overloads().size,
     overload_hours: amounts.hours(standing.overload_seconds()),
     suspected_hours: amounts.hours(standing.suspected_seconds()),
     peak_start: peak.map(it => exact_text(it.interval.start, settings.local)),
@@ -81,19 +81,19 @@ data ShareRow {
 ShareRow is csv.Csv
 
 fn share_rows(standing: Standing, settings: Settings) -> List<ShareRow> {
-  standing.episodes().flat_map(episode => episode.peak.shares.map(share => ShareRow {
+  standing.overloads().flat_map(overload => overload.peak.shares.map(share => ShareRow {
     transformer: standing.transformer,
-    overload: episode.certainty.name,
-    start: exact_text(episode.span.start, settings.local),
-    end: exact_text(episode.span.end, settings.local),
-    score: amounts.score(episode.severity),
-    peak_start: exact_text(episode.peak.interval.start, settings.local),
-    peak_kw: amounts.kw(episode.peak.energy, settings.step),
-    rating_kva: episode.peak.rating,
-    loading_percent: amounts.loading_percent(episode.peak.loading),
+    overload: overload.certainty.name,
+    start: exact_text(overload.span.start, settings.local),
+    end: exact_text(overload.span.end, settings.local),
+    score: amounts.score(overload.severity),
+    peak_start: exact_text(overload.peak.interval.start, settings.local),
+    peak_kw: amounts.kw(overload.peak.energy, settings.step),
+    rating_kva: overload.peak.rating,
+    loading_percent: amounts.loading_percent(overload.peak.loading),
     meter: share.meter,
     meter_kw: amounts.kw(share.energy, settings.step),
-    share_percent: amounts.share_percent(share.energy, episode.peak.energy),
+    share_percent: amounts.share_percent(share.energy, overload.peak.energy),
     meter_data: share.label(),
   }))
 }

@@ -2,7 +2,7 @@
 import ./charging { CarCount, Charger, Entry, Timetable, energy_per_car, most_cars }
 import ./findings { loading }
 import ./load { Load }
-import ./overload { Slot, find_overloads, margin_for, stays_over }
+import ./overload { Slot, find_overload_runs, margin_for, stays_over }
 import ./ratings { PowerFactor, Seasons, capacity }
 import ./transformer { Transformer }
 
@@ -121,7 +121,7 @@ pub spec fn is_room_of(room: CarCount?, site: Site, seasons: Seasons) -> Bool {
 pub proof fn the_league_agrees(slots: [Slot], site: Site, seasons: Seasons, cars: CarCount) {
   require slots.size == site.timetable.entries.size
   require every index, slot in slots { is_slot_of(slot, site, seasons, cars, index) }
-  claim if find_overloads(slots, site.timetable.min_slots) returns found {
+  claim if find_overload_runs(slots, site.timetable.min_slots) returns found {
     (found.size > 0) == is_overloaded_with(site, seasons, cars)
   }
 

@@ -2,7 +2,7 @@ import random
 import ./charging { ChargingHours }
 import ./helpers { between, history_of, hourly, settings_of }
 import ./home { Home }
-import ./overload { find_overloads }
+import ./overload { find_overload_runs }
 import ./ratings { Rating, with_season }
 import ./reading { Reading }
 import ./span { all_time }
@@ -84,7 +84,7 @@ test "halving finds the first overload, however exports and demands are mixed" (
   with_site(measured, estimated, hours: each("", "22:30-02:00"), check: site => {
     overloads = List.filled_by(100, cars => {
       slots = List.filled_by(16, index => site.slot(index, rated(30, 40), cars))
-      find_overloads(slots, 4).size
+      find_overload_runs(slots, 4).size
     })
 
     expect site.first_overload(rated(30, 40), 0, 99) == overloads.find_where(count => count > 0)

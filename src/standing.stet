@@ -1,5 +1,5 @@
 // A transformer's place in the league.
-import ./findings { Episode, Findings, Severity, comparable }
+import ./findings { Overload, Findings, Severity, comparable }
 import ./home { Coverage }
 
 // `findings` is none if none of the transformer's meters has a reading.
@@ -12,23 +12,28 @@ pub table Status | label: Str {
   no_data        | "no data"
 }
 
-pub fn Standing.episodes(self) -> [Episode] { @findings?.episodes else [] }
+pub fn Standing.overloads(self) -> [Overload] { @findings?.overloads else [] }
 
 pub fn Standing.status(self) -> Status {
-  claim (result is :confirmed) == any episode in @episodes() { episode.certainty is :confirmed }
+  claim (result is :confirmed) == any overload in @overloads() { overload.certainty is :confirmed }
   claim (result is :suspected)
-    == (@episodes().size > 0 and every episode in @episodes() { episode.certainty is :suspected })
+    == (@overloads().size > 0
+      and every overload in @overloads() { overload.certainty is :suspected })
 
   if @findings is none { return :no_data }
-  if @episodes().is_empty() { return :not_overloaded }
-  if @episodes().any(episode => episode.certainty is :confirmed) { :confirmed } else { :suspected }
+  if @overloads().is_empty() { return :not_overloaded }
+  if @overloads().any(overload => overload.certainty is :confirmed) {
+    :confirmed
+  } else {
+    :suspected
+  }
 }
 
 // What a planner has to be told of the transformer.
 pub spec fn is_label_of(label: Str, standing: Standing) -> Bool {
   found = standing.findings else return label == "no data"
-  if found.episodes.size == 0 { return label == "none" }
-  if every episode in found.episodes { episode.certainty is :suspected } {
+  if found.overloads.size == 0 { return label == "none" }
+  if every overload in found.overloads { overload.certainty is :suspected } {
     return label == "suspected"
   }
 
@@ -38,14 +43,16 @@ pub spec fn is_label_of(label: Str, standing: Standing) -> Bool {
 pub fn Standing.severity(self) -> Severity {
   claim result == total_severity(self)
 
-  @episodes().sum(episode => episode.severity)
+  @overloads().sum(overload => overload.severity)
 }
 
-pub fn Standing.overload_seconds(self) -> Int { @episodes().sum(episode => episode.span.seconds()) }
+pub fn Standing.overload_seconds(self) -> Int {
+  @overloads().sum(overload => overload.span.seconds())
+}
 
 pub fn Standing.suspected_seconds(self) -> Int {
-  @episodes()
-    .sum(episode => if episode.certainty is :suspected { episode.span.seconds() } else { 0 })
+  @overloads()
+    .sum(overload => if overload.certainty is :suspected { overload.span.seconds() } else { 0 })
 }
 
 // Lower keys come first. A transformer with no data follows even one with no load.
@@ -54,7 +61,11 @@ fn Standing.order(self) -> (i128, i128, Text) {
 }
 
 spec fn total_severity(standing: Standing) -> Int {
-  if standing.findings is some(found) { found.episodes.sum(episode => episode.severity) } else { 0 }
+  if standing.findings is some(found) {
+    found.overloads.sum(overload => overload.severity)
+  } else {
+    0
+  }
 }
 
 // None is above one whose overloads come to more in depth and duration, when that's rounded up to a
