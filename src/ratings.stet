@@ -63,18 +63,18 @@ spec fn seasons_of(ratings: Ratings, transformer: Str) -> [Season] {
 }
 
 // 2000 is a leap year, so it has every day.
-fn date_of(row: Row) -> Date? { Date.parse("2000-{row.season_start}") }
+fn date_of(season_start: Str) -> Date? { Date.parse("2000-{season_start}") }
 
-// Returns the seasons that the row's transformer had, if any, and the row's own. An exact
-// repeat counts once.
-pub fn with_season(had: read Seasons?, row: Row) -> Seasons {
-  date = date_of(row)
+// Returns the seasons that a transformer or a size had, if any, and one more. An exact repeat
+// counts once. `owner` is what a refusal calls it.
+pub fn with_season(had: read Seasons?, owner: Str, season_start: Str, rating: Rating) -> Seasons {
+  date = date_of(season_start)
     else fail BadInput { message: "season_start: must be a month and a day, such as 06-01" }
-  season = Season { start: day_of_year(date), rating: row.kva }
+  season = Season { start: day_of_year(date), rating }
   var seasons = copy had?.seasons else []
   if seasons.has(season) { return Seasons { seasons } }
   if seasons.any(other => other.start == season.start) {
-    fail BadInput { message: "{row.transformer} already has a season from {row.season_start}" }
+    fail BadInput { message: "{owner} already has a season from {season_start}" }
   }
 
   seasons.push(season)
@@ -90,7 +90,7 @@ pub fn Ratings.add(edit self, row: Row) {
     own = seasons_of(self, row.transformer)
     any added in own {
       added.rating == row.kva
-        and date_of(row) is some(date)
+        and date_of(row.season_start) is some(date)
         and added.start == (date.month, date.day)
         and if had.has(added) { own == had } else { is_permutation(own, had + [added]) }
     }
@@ -100,7 +100,8 @@ pub fn Ratings.add(edit self, row: Row) {
     other == row.transformer or seasons_of(self, other) == seasons_of(old self, other)
   }
 
-  @by_transformer[row.transformer] = with_season(@by_transformer.get(row.transformer), row)
+  @by_transformer[row.transformer] =
+    with_season(@by_transformer.get(row.transformer), row.transformer, row.season_start, row.kva)
 }
 
 // Returns the most energy that a transformer can carry in one interval within its rating.

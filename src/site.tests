@@ -8,12 +8,7 @@ import ./reading { Reading }
 import ./span { all_time }
 
 fn rated(kva: Rating, from_july_15: Rating? = none) -> Seasons {
-  first = with_season(none, ratings.Row { transformer: "T", season_start: "01-01", kva })
-  with_season(first, ratings.Row {
-    transformer: "T",
-    season_start: "07-15",
-    kva: from_july_15 else kva,
-  })
+  with_season(with_season(none, "T", "01-01", kva), "T", "07-15", from_july_15 else kva)
 }
 
 // The period is from 20:00 to 04:00, and the lists are of hourly kilowatt-hours from 21:00. A car

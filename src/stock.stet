@@ -14,11 +14,6 @@ pub type Stock { pub readonly by_size: Map<Nameplate, Seasons> = Map() }
 pub fn Stock.new() -> Stock { Stock {} }
 
 pub fn Stock.add(edit self, row: Row) {
-  rated = ratings.Row {
-    transformer: kva_text(row.size),
-    season_start: row.season_start,
-    kva: row.kva,
-  }
-
-  @by_size[row.size] = with_season(@by_size.get(row.size), rated)
+  @by_size[row.size] =
+    with_season(@by_size.get(row.size), kva_text(row.size), row.season_start, row.kva)
 }
