@@ -168,6 +168,24 @@ test "a mistake is named with its own line, however many the header takes" with 
   })
 }
 
+test "a mistake in a row of several lines is named with the first of them" with scenarios {
+  (rest, message) = each(
+    ("0,\"two\nlines\"", "kva: must be from 1 to 100,000"),
+    ("10,\"never\nclosed", "a quote isn't closed"),
+  )
+  with_inputs(Inputs {}, () => {
+    write_file("r.csv", "{ratings_header},note\nT2,01-01,10,\"two\nlines\"\n\nT1,01-01,{rest}\n")
+    expect run_command(usual) == refusal("r.csv:5: {message}")
+  })
+}
+
+test "a heading matches its column even if its cell ends in a line break" with scenarios {
+  with_inputs(Inputs {}, () => {
+    write_file("r.csv", "transformer,season_start,\"kVA\n\"\nT1,01-01,10\n")
+    expect_row("{planned} --csv plan", plan_row)
+  })
+}
+
 // A file of one kind of input, and the option that names it.
 data InputFile { option: Text, header: Text, rows: List<Text> }
 
