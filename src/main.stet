@@ -11,6 +11,7 @@ import ./corrections { Outcome }
 import ./files
 import ./input { BadInput }
 import ./league { League, Sources }
+import ./listing { Listing }
 import ./period { Flaws }
 import ./plan { Plan, PlanRequest }
 import ./ratings { PowerFactor }
@@ -116,8 +117,11 @@ fn warn_of_unused_readings(league: League) {
   }
 }
 
-fn position_of(name: Str, league: League) -> Size {
-  league.standings.find_where(standing => standing.transformer == name)
+fn listing_of(league: League, transformer: Text?) -> Listing {
+  from league
+
+  name = transformer else return Listing.whole(league)
+  Listing.only(league, name)
     else fail BadInput { message: "--transformer: {name} has no meters during the readings" }
 }
 
@@ -142,16 +146,13 @@ fn run(options: Options) -> Text {
 
   league = League.of(Sources { meters, network, ratings: rated, settings })
   warn_of_unused_readings(league)
-  only: Size? = if options.transformer is some(name) { position_of(name, league) } else { none }
+  listing = listing_of(league, options.transformer)
   plan = request.map(asked => Plan.of(league, asked))
-  if options.csv is some(sheet) {
-    return sheets.sheet_text(sheet, league, plan, only, settings)
-  }
-
-  if only is some(index) {
-    report.detail(league, plan, index, settings)
+  if options.csv is some(sheet) { return sheets.sheet_text(sheet, listing, plan) }
+  if options.transformer is none {
+    report.summary(listing, plan)
   } else {
-    report.summary(league, plan, settings)
+    report.detail(listing, plan)
   }
 }
 

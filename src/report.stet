@@ -6,11 +6,11 @@ import ./calendar { local_text }
 import ./charging { Cars }
 import ./findings { Overload, Peak, comparable }
 import ./league { League }
+import ./listing { LeagueRow, Listing, PlanRow }
 import ./plan { Plan }
 import ./ratings { kva_text }
 import ./remedy { Remedy }
 import ./settings { Settings }
-import ./standing { Standing, Status, is_label_of }
 
 // Lines up a table whose `words` columns are on the left, and whose others are numbers.
 fn aligned(rows: [List<Text>], words: [Int]) -> Text {
@@ -24,7 +24,8 @@ fn titled(titles: [Str], rows: [List<Text>], words: [Int]) -> Text {
   aligned(titles.map(line => line.split(',').map(title => "{title}")) + rows, words)
 }
 
-fn heading(league: League, settings: Settings) -> Text {
+fn heading(league: League) -> Text {
+  settings = league.sources.settings
   start = local_text(league.period.start, settings.local)
   end = local_text(league.period.end, settings.local)
   sustain = amounts.hours(settings.sustain_seconds)
@@ -41,51 +42,49 @@ fn cell<T: Shown>(amount: T?, unit: Str = "") -> Text {
   if amount is some(known) { "{known}{unit}" } else { "-" }
 }
 
-fn league_row(rank: Int, standing: Standing, settings: Settings) -> List<Text> {
-  claim result[1] == standing.transformer and is_label_of(result[2], standing)
+fn league_cells(row: LeagueRow) -> List<Text> {
+  claim result[1] == row.transformer and result[2] == row.overload
 
-  is_ranked = not standing.overloads().is_empty()
-  flow = standing.findings?.reverse_flow
+  // The totals of a row with no rank are all zero, and the table is easier to scan without them.
   [
-    if is_ranked { "{rank}" } else { "-" },
-    standing.transformer,
-    standing.status().label,
-    if is_ranked { "{amounts.score(standing.severity())}" } else { "-" },
-    if is_ranked { "{amounts.hours(standing.overload_seconds())}" } else { "-" },
-    if is_ranked { "{amounts.hours(standing.suspected_seconds())}" } else { "-" },
-    cell(standing.findings.map(it => amounts.loading_percent(it.peak.loading)), "%"),
-    cell(flow.map(it => amounts.kw(it.most_in_an_interval, settings.step))),
-    cell(flow.map(it => amounts.hours(it.seconds))),
-    "{amounts.estimated_percent(standing.coverage)}%",
-    "{amounts.missing_percent(standing.coverage)}%",
+    cell(row.rank),
+    row.transformer,
+    row.overload,
+    cell(row.rank.map(_ => row.score)),
+    cell(row.rank.map(_ => row.overload_hours)),
+    cell(row.rank.map(_ => row.suspected_hours)),
+    cell(row.peak_loading_percent, "%"),
+    cell(row.reverse_peak_kw),
+    cell(row.reverse_hours),
+    "{row.estimated_percent}%",
+    "{row.missing_percent}%",
   ]
 }
 
-fn league_table(rows: [List<Text>]) -> Text {
+fn league_table(rows: [LeagueRow]) -> Text {
   titles = [
     ",,,,Total,Suspected,Peak,Reverse,Reverse,Estimated,Missing",
     "Rank,Transformer,Overload,Score,hours,hours,loading,peak kW,hours,data,data",
   ]
-  titled(titles, rows, words: [1, 2])
+  titled(titles, rows.map(league_cells), words: [1, 2])
 }
 
-fn plan_row(rank: Int, standing: Standing, remedy: Remedy?) -> List<Text> {
-  forecast = remedy?.forecast
+fn plan_cells(row: PlanRow) -> List<Text> {
   [
-    if standing.overloads().is_empty() { "-" } else { "{rank}" },
-    standing.transformer,
-    standing.status().label,
-    cell(remedy?.room_now),
-    remedy?.advice.label() else Status.no_data.label,
-    cell(forecast?.room),
-    cell(forecast.map(it => amounts.loading_percent(it.loading)), "%"),
-    remedy?.measured_advice.label() else Status.no_data.label,
-    "{amounts.estimated_percent(standing.coverage)}%",
-    "{amounts.missing_percent(standing.coverage)}%",
+    cell(row.rank),
+    row.transformer,
+    row.overload,
+    cell(row.room_now),
+    row.advice,
+    cell(row.room_after),
+    cell(row.peak_loading_percent, "%"),
+    row.measured_advice,
+    "{row.estimated_percent}%",
+    "{row.missing_percent}%",
   ]
 }
 
-fn plan_table(cars: Cars, rows: [List<Text>]) -> Text {
+fn plan_table(cars: Cars, rows: [PlanRow]) -> Text {
   count = cars.count.with_noun("more car", "more cars")
   kw = cars.charger.text().without_trailing_zeros()
   hours = cars.hours?.text() else "all day"
@@ -94,7 +93,7 @@ fn plan_table(cars: Cars, rows: [List<Text>]) -> Text {
     "Rank,Transformer,Overload,now,Advice,after,loading,advice,data,data",
   ]
   "Plan for {count} on each transformer, charging at {kw} kW, {hours}\n"
-    + titled(titles, rows, words: [1, 2, 4, 7])
+    + titled(titles, rows.map(plan_cells), words: [1, 2, 4, 7])
 }
 
 fn totals_row(title: Str, remedies: [Remedy]) -> List<Text> {
@@ -157,24 +156,23 @@ fn overload_section(transformer: Str, overload: Overload, settings: Settings) ->
   peak_section(title, overload.peak, settings)
 }
 
-// The whole league and any plan, and then who shares the peak of each transformer's worst overload.
-pub fn summary(league: League, plan: Plan?, settings: Settings) -> Text {
-  rows = List.filled_by(
-    league.standings.size,
-    index => league_row(index + 1, league.standings[index], settings),
-  )
-  var sections: List<Text> = [heading(league, settings), league_table(rows)]
+// The heading, the league's table and any plan's.
+fn opening_sections(listing: Listing, plan: Plan?) -> List<Text> {
+  var sections: List<Text> = [heading(listing.league), league_table(listing.league_rows())]
   if plan is some(made) {
-    plan_rows = List.filled_by(
-      league.standings.size,
-      index => plan_row(index + 1, league.standings[index], made.remedies[index]),
-    )
-    sections.push(plan_table(made.cars, plan_rows))
-    sections.push(plan_totals(made))
+    sections.push(plan_table(made.cars, listing.plan_rows(made)))
   }
 
-  sections.push(energy_account(league))
-  for standing in league.standings {
+  sections
+}
+
+// The tables and their totals, and then who shares the peak of each transformer's worst overload.
+pub fn summary(listing: Listing, plan: Plan?) -> Text {
+  settings = listing.league.sources.settings
+  var sections = opening_sections(listing, plan)
+  if plan is some(made) { sections.push(plan_totals(made)) }
+  sections.push(energy_account(listing.league))
+  for standing in listing.standings() {
     worst = standing.overloads().min_by(overload => -comparable(overload.severity)) else continue
     sections.push(overload_section(standing.transformer, worst, settings))
   }
@@ -182,24 +180,19 @@ pub fn summary(league: League, plan: Plan?, settings: Settings) -> Text {
   sections.join("\n")
 }
 
-// One transformer's rows, its highest peak and all its overloads.
-pub fn detail(league: League, plan: Plan?, index: Size, settings: Settings) -> Text {
-  standing = league.standings[index]
-  transformer = standing.transformer
-  var sections: List<Text> = [
-    heading(league, settings),
-    league_table([league_row(index + 1, standing, settings)]),
-  ]
-  if plan is some(made) {
-    sections.push(plan_table(made.cars, [plan_row(index + 1, standing, made.remedies[index])]))
-  }
+// The tables, and then each listed transformer's highest peak and all its overloads.
+pub fn detail(listing: Listing, plan: Plan?) -> Text {
+  settings = listing.league.sources.settings
+  var sections = opening_sections(listing, plan)
+  for standing in listing.standings() {
+    transformer = standing.transformer
+    if standing.findings is some(findings) {
+      sections.push(peak_section("{transformer}: highest loading", findings.peak, settings))
+    }
 
-  if standing.findings is some(findings) {
-    sections.push(peak_section("{transformer}: highest loading", findings.peak, settings))
-  }
-
-  for overload in standing.overloads() {
-    sections.push(overload_section(transformer, overload, settings))
+    for overload in standing.overloads() {
+      sections.push(overload_section(transformer, overload, settings))
+    }
   }
 
   sections.join("\n")
