@@ -3,6 +3,7 @@
 import csv
 import ./amounts { Hours, Kw, Kwh, Percent, Score }
 import ./calendar { exact_text }
+import ./findings { Peak }
 import ./league { League }
 import ./plan { Plan }
 import ./ratings { Rating }
@@ -68,7 +69,7 @@ pub LeagueRow is csv.Csv
 fn league_row(rank: Int?, standing: Standing, settings: Settings) -> LeagueRow {
   claim result.transformer == standing.transformer and is_label_of(result.overload, standing)
 
-  peak = standing.findings?.peak
+  peak: read Peak? = standing.findings?.peak
   flow = standing.findings?.reverse_flow
   LeagueRow {
     rank,

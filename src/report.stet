@@ -3,7 +3,6 @@ import printf
 import unicode
 import ./amounts
 import ./calendar { local_text }
-import ./charging { Cars }
 import ./findings { Overload, Peak, comparable }
 import ./league { League }
 import ./listing { LeagueRow, Listing, PlanRow }
@@ -20,8 +19,9 @@ fn aligned(rows: [List<Text>], words: [Int]) -> Text {
 }
 
 // Each of `titles` is a line of the table's head, with commas between its cells.
-fn titled(titles: [Str], rows: [List<Text>], words: [Int]) -> Text {
-  aligned(titles.map(line => line.split(',').map(title => "{title}")) + rows, words)
+fn titled(titles: [Str], take rows: List<List<Text>>, words: [Int]) -> Text {
+  for index, line in titles { rows.insert(index, line.split(',').map(title => "{title}")) }
+  aligned(rows, words)
 }
 
 fn heading(league: League) -> Text {
@@ -61,12 +61,13 @@ fn league_cells(row: LeagueRow) -> List<Text> {
   ]
 }
 
-fn league_table(rows: [LeagueRow]) -> Text {
+fn league_table(listing: Listing) -> Text {
   titles = [
     ",,,,Total,Suspected,Peak,Reverse,Reverse,Estimated,Missing",
     "Rank,Transformer,Overload,Score,hours,hours,loading,peak kW,hours,data,data",
   ]
-  titled(titles, rows.map(league_cells), words: [1, 2])
+  rows = listing.league_rows().map(league_cells)
+  titled(titles, rows, words: [1, 2])
 }
 
 fn plan_cells(row: PlanRow) -> List<Text> {
@@ -84,7 +85,8 @@ fn plan_cells(row: PlanRow) -> List<Text> {
   ]
 }
 
-fn plan_table(cars: Cars, rows: [PlanRow]) -> Text {
+fn plan_table(listing: Listing, plan: Plan) -> Text {
+  cars = plan.cars
   count = cars.count.with_noun("more car", "more cars")
   kw = cars.charger.text().without_trailing_zeros()
   hours = cars.hours?.text() else "all day"
@@ -92,8 +94,9 @@ fn plan_table(cars: Cars, rows: [PlanRow]) -> Text {
     ",,,Room,,Room,Peak,Measured,Estimated,Missing",
     "Rank,Transformer,Overload,now,Advice,after,loading,advice,data,data",
   ]
+  rows = listing.plan_rows(plan).map(plan_cells)
   "Plan for {count} on each transformer, charging at {kw} kW, {hours}\n"
-    + titled(titles, rows.map(plan_cells), words: [1, 2, 4, 7])
+    + titled(titles, rows, words: [1, 2, 4, 7])
 }
 
 fn totals_row(title: Str, remedies: [Remedy]) -> List<Text> {
@@ -158,10 +161,8 @@ fn overload_section(transformer: Str, overload: Overload, settings: Settings) ->
 
 // The heading, the league's table and any plan's.
 fn opening_sections(listing: Listing, plan: Plan?) -> List<Text> {
-  var sections: List<Text> = [heading(listing.league), league_table(listing.league_rows())]
-  if plan is some(made) {
-    sections.push(plan_table(made.cars, listing.plan_rows(made)))
-  }
+  var sections: List<Text> = [heading(listing.league), league_table(listing)]
+  if plan is some(made) { sections.push(plan_table(listing, made)) }
 
   sections
 }

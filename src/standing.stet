@@ -80,9 +80,10 @@ pub spec fn is_ranked(standings: [Standing]) -> Bool {
 }
 
 // Puts the worst first, and breaks ties by the peak's loading and then by name.
-pub fn ranked(standings: [Standing]) -> List<Standing> {
-  claim is_permutation(result, standings)
+pub fn ranked(take standings: List<Standing>) -> List<Standing> {
+  claim is_permutation(result, old standings)
   claim is_ranked(result)
 
-  standings.sorted_by(standing => standing.order())
+  standings.sort_by(standing => standing.order())
+  standings
 }
