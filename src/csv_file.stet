@@ -20,9 +20,10 @@ fn Parser.add_line(edit self, text: [u8]) -> Bool {
   @lines_read += 1
   if not @reader.is_mid_row() { @line = @lines_read }
   step = @reader.add_line(text)
+  if step is :row { return true }
   check_syntax(step)
   if @header is none and not @reader.names.is_empty() { @rename_columns() }
-  step is :row
+  false
 }
 
 // csv only decodes by exact names, and only its reader of a whole text can rename columns. So the
