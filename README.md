@@ -1,8 +1,45 @@
 # Transformer Loading League
 
-Adds household smart meter readings up to the transformers that supply them, ranks those under
-sustained overload, and shows who shares each peak. It can also plan each transformer's size and room
-for cars.
+This program is for the planners at an electric utility, who have to decide which neighborhood
+transformers to replace. Electric cars are straining those transformers, and they have no meters of
+their own. The homes that they supply do have smart meters, so the program adds up what those homes
+used at the same time.
+
+It prints a league, which ranks the transformers by how far and how long they were overloaded, and
+shows which homes share each peak. It can also plan what size each transformer should be, and how many
+more cars it has room for.
+
+## The files that you need
+You need three CSV files, each with a header. The folder sample/ has an example of each.
+
+The **readings** say what each meter recorded, and there may be several files of them. `import_kwh` is
+what the home drew in the minutes from `start`, and `export_kwh` is what it sent back. `quality` is
+`actual` or `estimated`. The last two columns are optional.
+
+    meter,start,minutes,import_kwh,export_kwh,quality
+    elm-12,2026-07-14 00:00,60,0.594,0.000,actual
+
+The **connections** say which transformer supplied each meter, and when. `until` is the first moment at
+which the meter is no longer connected, so a meter that moves has the same date in both rows. A blank
+is open-ended, and the `until` column is optional.
+
+    meter,transformer,from,until
+    oak-7,T-ASH,2016-05-01,2026-07-15
+    oak-7,T-OAK,2026-07-15,
+
+The **ratings** say what each transformer can carry. A season starts on a month and a day, and lasts
+until that transformer's next one. A single row covers the whole year.
+
+    transformer,season_start,kva
+    T-ELM,05-01,15
+    T-ELM,11-01,19.5
+
+A plan also needs a file of the sizes that are in stock, and corrected readings can come in a file of
+their own. Both are described below.
+
+## Running the league
+From the top of this project, build the program and run it on the sample. `-c` names the connections,
+`-r` names the ratings, and `-z` is the time zone that the homes are in.
 
     stet build
     tmp/main sample/readings.csv -c sample/connections.csv -r sample/ratings.csv -z America/Chicago
@@ -23,6 +60,23 @@ transformer's worst overload. Here's part of it:
       oak-5  9.33  44.4%  measured
       oak-7  2.31  11.0%  measured
 
+These options change what counts as an overload, and what is printed.
+
+| Option | Default | What it does |
+|-|-|-|
+| `-z`, `--zone NAME` | `UTC` | The local time zone, for dates, seasons and similar days |
+| `--interval TIME` | `15m` | The intervals that readings are aligned to. It has to divide an hour |
+| `--sustain TIME` | `2h` | How long an overload has to last |
+| `--max-gap TIME` | `4h` | The longest gap to fill. `0s` fills none |
+| `--power-factor N` | `1` | The homes' kW per kVA |
+| `--corrections FILE` | | Applies corrected and late readings, as described below |
+| `-t`, `--transformer NAME` | | Shows one transformer, with the shares of every overload's peak |
+| `--csv league` | | Prints a row for each transformer |
+| `--csv peaks` | | Prints a row for each meter in each overload's peak |
+
+It exits with 0 whether or not there are overloads, with 2 for a mistake in the input, and with 3 if
+its output couldn't be written.
+
 ## Reading the league
 - **Above the rating** means more than one watt above the season's rating times the power factor.
   Scores and loadings are measured from the rating itself, with no margin.
@@ -42,31 +96,34 @@ transformer's worst overload. Here's part of it:
 - **Reverse** flow is when the homes together export over one watt more than they draw.
 - **Estimated data** is the meters' estimated time on the transformer, as a share of their measured
   and estimated time on it. With no data it's 0.0.
-- **Missing data** is a share of the time that the meters were connected. Missing time adds no load,
-  so a transformer with a lot of it may be worse than it looks.
+- **Missing data** is a share of the time that the meters were connected.
 
-| Option | Default | What it does |
-|-|-|-|
-| `-z`, `--zone NAME` | `UTC` | The local time zone, for dates, seasons and similar days |
-| `--interval TIME` | `15m` | The intervals that readings are aligned to. It has to divide an hour |
-| `--sustain TIME` | `2h` | How long an overload has to last |
-| `--max-gap TIME` | `4h` | The longest gap to fill. `0s` fills none |
-| `--power-factor N` | `1` | The homes' kW per kVA |
-| `--corrections FILE` | | Applies corrected and late readings, as described below |
-| `-t`, `--transformer NAME` | | Shows one transformer, with the shares of every overload's peak |
-| `--csv league` | | Prints a row for each transformer |
-| `--csv peaks` | | Prints a row for each meter in each overload's peak |
-
-It exits with 0 whether or not there are overloads, with 2 for a mistake in the input, and with 3 if
-its output couldn't be written.
+## Limits that could mislead a planner
+- **Missing time adds no load.** So one unfilled interval can hide an overload, a silent neighbor can
+  confirm an export that it would have offset, and a plan can overstate the room. Blank rows at the
+  ends of the period don't count as missing.
+- **A confirmed overload may be mostly estimated.** The measured readings only have to show it for
+  `--sustain`, and all its hours and its score then count as confirmed.
+- **Loads are judged in whole intervals.** One that starts or ends partway through an interval can count
+  as a little shorter or longer than it was, so one that lasts for just `--sustain` can be missed.
+- **The plan is for the period's own days and homes.** It misses a harder season that the readings leave
+  out, and it's for the homes that a transformer had then, even if they've since moved.
+- **The charging hours may not be the ones that you meant.** Without `-z` they're in UTC, even if every
+  reading has an offset. A stray reading can stretch the period, and so lift the refusal of charging
+  hours that were never measured.
+- **Some bad input passes as good.** That goes for a placeholder such as 9999, a file that's cut inside
+  its last number, ditto marks (`"`) that swallow the rows between them, and a lost row of ratings.
+- **Some estimates stay wrong.** Measured hours can't correct an estimated day, since each correction has
+  to match one reading. A moved meter's gaps are filled from what it measured at its old home.
 
 ## Planning sizes and room for cars
-`--sizes` adds a plan, from the sizes that are in stock:
+`--sizes` adds a plan, from a file of the sizes that are in stock. Its columns are
+`size,season_start,kva`, where `size` is the nameplate kVA, and a size's rows are its ratings.
 
     tmp/main sample/readings.csv -c sample/connections.csv -r sample/ratings.csv -z America/Chicago \
       --sizes sample/sizes.csv --cars 1 --charging 18:00-07:00
 
-It follows the league's table, and `-t` shows that transformer's row of it:
+The plan follows the league's table, and `-t` shows that transformer's row of it:
 
     Plan for 1 more car on each transformer, charging at 7.2 kW, 18:00-07:00
                                   Room             Room     Peak  Measured  Estimated  Missing
@@ -92,8 +149,6 @@ It follows the league's table, and `-t` shows that transformer's row of it:
   can be over 100%, as a peak that isn't sustained is no overload.
 - **Measured advice** is from the measured load and the cars alone. Advice that differs from it
   **rests on estimates**.
-- **Missing data can overstate the room,** since missing time adds no load. So can a period that
-  leaves out the hardest season, as only its own days are tried.
 
 | Option | Default | What it does |
 |-|-|-|
@@ -106,7 +161,7 @@ It follows the league's table, and `-t` shows that transformer's row of it:
 The plan is refused if the period has no unbroken run of charging as long as `--sustain`, since any
 number of cars would seem to fit. It's also refused if the period has a silence, as described below.
 
-## The input
+## How the input is read
 Each file is CSV with a header. A file whose header is missing, or lacks a required column, stops the
 run even if it has no rows. A heading matches its column whatever its capitals, and two headings for
 one column stop the run.
@@ -118,18 +173,8 @@ local, and a bare date is the start of that day.
 one. A connection, rating or size that exactly repeats another counts once, with no warning. Any other
 clash stops the run, within a file or between files.
 
-**Readings,** in one file or several: `meter,start,minutes,import_kwh,export_kwh,quality`. The last
-two columns are optional. `export_kwh` is what the home sent back, and `quality` is `actual` or
-`estimated`. A reading's energy is spread evenly over its minutes.
-
-**Connections:** `meter,transformer,from,until`. `until` is the first moment at which the meter is
-no longer connected, so a meter that moves has the same date in both rows. A blank is open-ended,
-and the `until` column is optional.
-
-**Ratings:** `transformer,season_start,kva`. A season starts on a day such as `05-01`, and lasts
-until that transformer's next one. A single row covers the whole year.
-
-**Sizes:** `size,season_start,kva`. `size` is the nameplate kVA, and its rows are its ratings.
+A reading's energy is spread evenly over its minutes. One of more than an hour counts as estimated,
+since when its energy was used is a guess.
 
 A gap between two of a meter's readings is filled with the mean of what it measured at the same
 clock time on up to four similar days. Those are the nearest within two weeks, with weekdays for a
@@ -168,14 +213,21 @@ Among the corrections, an exact repeat counts once and any other overlap stops t
 overlap among the readings files, even if it has a correction.
 
 ## What's proved, and what's tested
+The program makes three promises, and each is proved for every input that it accepts:
+
+1. **A peak always comes from simultaneous demand,** and never from adding each home's separate maximum.
+   Its load and its shares are all from one interval.
+2. **Realigning intervals preserves every watt-hour.** A transformer's intervals add up to exactly the
+   net energy of its homes' readings and filled gaps.
+3. **An overload that appears only with estimated readings is labeled as suspected.** So is a transformer
+   whose overloads all do.
+
 The proofs start from the rows once they're parsed, and end at the league and the plan, before they're
-rounded and printed. They're about runs that finish, and don't rule out a crash.
+rounded and printed. So for these promises too, reading the files and printing the results are only
+tested. The proofs are about runs that finish, and don't rule out a crash. Their rules for loads,
+peaks, overloads and cars are about whole intervals.
 
-The rules for loads, peaks, overloads and cars are about whole intervals. So a load that starts or ends
-partway through one can count as a little shorter or longer than it was, and one that lasts for just
-`--sustain` can be missed.
-
-Proved:
+In full, these things are proved:
 - **Readings.** A row's net energy goes to its own meter and time. It counts as measured unless it's
   marked as estimated or is for over an hour. No meter has two readings for one moment.
 - **Corrections.** Each is either applied to its own meter or left out for a true reason: it overlaps a
@@ -219,11 +271,11 @@ Proved:
   the same ratings, that load never has less room than the load with estimates, so the advice never
   asks for less than the measured advice. That this load has no estimates in it is only tested.
 
-Checked on every run: each transformer's energy equals what its own meters recorded while they were
-on it, plus its filled gaps. All of it, with what had no transformer, accounts for all the readings.
-A plan also checks that each transformer's intervals line up with the cars'.
+Every run checks that each transformer's energy equals what its own meters recorded while they were
+on it, plus its filled gaps. It also checks that all of it, with what had no transformer, accounts for
+all the readings. A plan checks that each transformer's intervals line up with the cars'.
 
-Only tested:
+These things are only tested:
 - Parsing the files and options, that valid rows aren't refused, and passing them on to the
   calculation. That includes that every file is read and has its header checked, and that the answer
   is the same however the rows are spread over files or the headings are capitalized.
